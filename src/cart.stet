@@ -1,0 +1,23 @@
+// The cart of bags that missed their flights.
+import csv
+import ./codes { Airport, Code }
+
+pub data Bag { tag: Code, party: Code, destination: Airport }
+Bag is csv.Csv
+
+pub data RepeatedBag { tag: Code }
+
+pub RepeatedBag is Shown {
+  fn text(self) -> LogLine { "bag {@tag} is listed twice" }
+}
+
+pub fn parse(text: Str) -> List<Bag> {
+  bags = csv.decode<Bag>(text, ',')
+  var tags = Set<Text>()
+  for bag in bags {
+    if tags.has(bag.tag) { fail RepeatedBag { tag: bag.tag } }
+    tags.add(bag.tag)
+  }
+
+  bags
+}
