@@ -1,0 +1,22 @@
+// What the tests of several modules share.
+import time
+import ./codes { Airport, Code }
+import ./timetable { Airline, Flight }
+
+// Returns this time on the day that every scene begins, which it does at 09:00.
+pub fn at(time_of_day: Str) -> Moment {
+  time.parse("2027-03-01T{time_of_day}:00Z") else panic("that's a time")
+}
+
+// Reads a flight such as "A1 AMS 10:00 DXB 16:00", whose number begins with its airline.
+pub fn flight(line: Str) -> Flight {
+  [number, from, departs, to, arrives] = line.words().list() else panic("that's a flight")
+  Flight {
+    airline: if number.starts_with("A") { Airline.a } else { Airline.b },
+    number: Code(number),
+    from: Airport(from),
+    departs: at(departs),
+    to: Airport(to),
+    arrives: at(arrives),
+  }
+}

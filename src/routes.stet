@@ -1,0 +1,134 @@
+// Routes, and the search for the one that arrives first. Nothing here reaches the outside world.
+import ./codes { Airport }
+import ./timetable { Flight }
+
+pub type Route { pub readonly legs: List<Flight> }
+  claim @legs.size > 0
+  // Each leg starts where the previous one ends.
+  claim every i in 1..@legs.size { @legs[i].from == @legs[i - 1].to }
+
+pub fn Route.first(self) -> read Flight { @legs[0] }
+pub fn Route.last(self) -> read Flight { @legs[@legs.size - 1] }
+
+// What a bag needs from a route.
+pub data Trip {
+  from: Airport,
+  to: Airport,
+  now: Moment,
+  transfer: Duration,  // the least time before each departure, including the first
+}
+
+// Whether these are flights of the timetable that a bag can take one after another, from the cart.
+spec fn can_take(trip: Trip, flights: [Flight], legs: [Flight]) -> Bool {
+  legs.size > 0
+    and (every leg in legs { flights.has(leg) })
+    and legs[0].from == trip.from
+    and trip.now + trip.transfer <= legs[0].departs
+    and every i in 1..legs.size {
+      legs[i].from == legs[i - 1].to and legs[i - 1].arrives + trip.transfer <= legs[i].departs
+    }
+}
+
+// Returns the route that arrives first, and of those, one with the fewest legs.
+pub fn earliest(trip: Trip, flights: [Flight]) -> Route? {
+  claim if result is some(route) {
+    can_take(trip, flights, route.legs) and route.last().to == trip.to
+  }
+
+  // No way to the destination is missed, and none arrives sooner.
+  claim every other: List<Flight> {
+    if can_take(trip, flights, other) and other[other.size - 1].to == trip.to {
+      result is some(route) and route.last().arrives <= other[other.size - 1].arrives
+    }
+  }
+
+  var best = Map<Text, Route>()
+  loop {
+    invariant are_sound(trip, flights, best)
+
+    best = extended(trip, flights, best) else break
+  }
+
+  prove every other: List<Flight> {
+    if can_take(trip, flights, other) { is_matched(best, other[other.size - 1]) }
+  } by {
+    every_way_is_matched(trip, flights, best, other)
+  }
+
+  best.get(trip.to)
+}
+
+// The best route that's known to each airport.
+type Best = Map<Text, Route>
+
+// One round of the search, which adds a leg to the known routes wherever that reaches an airport
+// sooner. Returns none if it never does. A round only builds on the rounds before it, so the first
+// route that's found for an arrival time has the fewest legs.
+fn extended(trip: Trip, flights: [Flight], best: Best) -> Best? {
+  proved require are_sound(trip, flights, best)
+  claim if result is some(next) {
+    are_sound(trip, flights, next)
+  } else {
+    is_settled(trip, flights, best)
+  }
+
+  var next = copy best, has_improved = false
+  for at, flight in flights {
+    invariant are_sound(trip, flights, next)
+    invariant has_improved or (identical(next, best) and is_settled(trip, flights[..at], best))
+
+    if next.get(flight.to) is some(known) and known.last().arrives <= flight.arrives { continue }
+    next[flight.to] = route_ending_with(flight, trip, best) else continue
+    has_improved = true
+  }
+
+  if has_improved { next } else { none }
+}
+
+// Returns none if neither the cart nor the best route to the flight's airport is there in time.
+fn route_ending_with(flight: Flight, trip: Trip, best: Best) -> Route? {
+  proved require every airport, route in best { route.last().to == airport }
+
+  if flight.from == trip.from and trip.now + trip.transfer <= flight.departs {
+    return Route { legs: [flight] }
+  }
+
+  before = try best.get(flight.from)
+  if before.last().arrives + trip.transfer > flight.departs { return none }
+  Route { legs: before.legs + [flight] }
+}
+
+// ## Why the search is right
+
+spec fn are_sound(trip: Trip, flights: [Flight], best: Best) -> Bool {
+  every airport, route in best {
+    can_take(trip, flights, route.legs) and route.last().to == airport
+  }
+}
+
+spec fn can_board(trip: Trip, best: Best, flight: Flight) -> Bool {
+  (flight.from == trip.from and trip.now + trip.transfer <= flight.departs)
+    or (best.get(flight.from) is some(route)
+      and route.last().arrives + trip.transfer <= flight.departs)
+}
+
+// Whether a known route gets to where this flight goes, at least as early.
+spec fn is_matched(best: Best, flight: Flight) -> Bool {
+  best.get(flight.to) is some(route) and route.last().arrives <= flight.arrives
+}
+
+spec fn is_settled(trip: Trip, flights: [Flight], best: Best) -> Bool {
+  every flight in flights {
+    if can_board(trip, best, flight) { is_matched(best, flight) }
+  }
+}
+
+// If a known route matches all but the last leg, it's in time for that leg too.
+proof fn every_way_is_matched(trip: Trip, flights: [Flight], best: Best, legs: [Flight]) {
+  require is_settled(trip, flights, best), can_take(trip, flights, legs)
+  claim is_matched(best, legs[legs.size - 1])
+
+  if legs.size > 1 {
+    every_way_is_matched(trip, flights, best, legs[..legs.size - 1])
+  }
+}
