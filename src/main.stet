@@ -1,22 +1,33 @@
-// reroute CART TIMETABLE
+// reroute --airport CODE [--transfer TIME] CART TIMETABLE
 //
 // Books new flights for bags that missed a connection.
 import cli
 import io
+import ./airlines { Airlines }
 import ./cart
+import ./codes { Airport }
+import ./desk { Desk }
 import ./timetable
 
 // Books new flights for bags that missed a connection, and prints their tags.
 data Options {
-  cart: cli.File,  // a CSV file with the columns tag, party and destination
-  // a CSV file with the columns airline, flight, from, departs, to and arrives
-  timetable: cli.File,
+  airport: Airport,          // where the cart is, such as AMS
+  transfer: Transfer = 45m,  // the time that a bag needs before each flight
+  cart: cli.File,            // a CSV file with the columns tag, party and destination
+  timetable: cli.File,       // a CSV file with airline, flight, from, departs, to and arrives
 }
 
-Options is cli.Cli { cart as "CART", timetable as "TIMETABLE" }
+Options is cli.Cli {
+  airport as "--airport CODE",
+  transfer as "--transfer TIME",
+  cart as "CART",
+  timetable as "TIMETABLE"
+}
+
+type Transfer = Duration where it >= 0s, "can't be negative"
 
 // The ways that a whole run can fail. Each one holds the message for the user.
-type Failure = cannot_start(LogLine)
+type Failure = cannot_start(LogLine) | stopped(LogLine)
 
 fn run(options: Options) -> u8 {
   bags = cart.parse(io.read_text(options.cart.path())) catch e {
@@ -27,10 +38,20 @@ fn run(options: Options) -> u8 {
     fail Failure.cannot_start("can't read the timetable: {e}")
   }
 
-  Console.print(
-    "{bags.size.with_noun("bag", "bags")}, {flights.size.with_noun("flight", "flights")}"
-  )
-  0
+  servers = Airlines.from_settings() catch e { fail Failure.cannot_start("{e}") }
+
+  var counter = Desk {
+    airport: options.airport,
+    transfer: options.transfer,
+    flights,
+    airlines: servers,
+  }
+
+  counter.reroute(bags) catch e {
+    fail Failure.stopped("stopped partway, so run it again: {e}")
+  }
+
+  counter.exit_code
 }
 
 fn main() -> u8 {
@@ -38,6 +59,7 @@ fn main() -> u8 {
   run(options) catch failure {
     match failure {
       :cannot_start(message) => io.report(2, "reroute: {message}")
+      :stopped(message) => io.report(3, "reroute: {message}")
     }
   }
 }

@@ -1,28 +1,136 @@
-// These tests run the real main on a simulated machine.
-import server/scenarios { CommandResult, run_command, write_file }
+// These tests run the real main against two fake airlines, on a simulated disk, network and clock.
+// Each begins on 2027-03-01 at 09:00 UTC, with a cart in Amsterdam.
+import server/scenarios {
+  Behavior, CommandResult, Peers, peer_address, run_command, set_peer, set_peer_behavior,
+  write_file,
+}
+import ./fake_airlines { FakeAirlines }
+import ./helpers { flight }
 
 with scenarios
+with Peers = FakeAirlines {}
 
-fn with_tool(scene: fn()) {
-  files: [(Str, [u8])] = [
-    ("cart", "tag,party,destination\n1,ANN,SIN\n"),
-    ("timetable", "airline,flight,from,departs,to,arrives\n"),
+// The routes to Singapore are, from the earliest, A1 and B2, A3 and B4, and B5 alone.
+const departures: [Str] = [
+  "B5 AMS 12:00 SIN 23:00",
+  "A1 AMS 10:00 DXB 13:00",
+  "B2 DXB 14:00 SIN 19:00",
+  "A3 AMS 11:00 DOH 14:00",
+  "B4 DOH 15:00 SIN 21:00",
+]
+
+// Each bag is a row of the cart, such as "1,ANN,SIN".
+fn with_cart(bags: [Str], scene: fn()) {
+  variables: [Str] = [
+    "AIRLINE_A_URL={peer_address("A")}",
+    "AIRLINE_B_URL={peer_address("B")}",
+    "AIRLINE_A_TOKEN=token-A",
+    "AIRLINE_B_TOKEN=token-B",
   ]
-  scenarios.run(main, autostart: false, files: files, scene)
-}
-
-test "it reads the cart and the timetable" {
-  with_tool(() => {
-    expect run_command("cart timetable") == CommandResult { stdout: "1 bag, 0 flights\n" }
+  scenarios.run(main, autostart: false, settings: variables, () => {
+    write_cart(bags)
+    write_timetable(departures)
+    scene()
   })
 }
 
-test "a mistake in a file is reported with its line" {
-  with_tool(() => {
-    write_file("cart", "tag,party,destination\n1,ANN,Singapore\n")
-    expect run_command("cart timetable") == CommandResult {
-      exit_code: 2,
-      stderr: "reroute: can't read the cart: \"destination: must be a code such as AMS, on line 2\"\n",
+fn write_cart(bags: [Str]) {
+  write_file("cart", "tag,party,destination\n{bags.join("\n")}\n")
+}
+
+fn write_timetable(lines: [Str]) {
+  var text = "airline,flight,from,departs,to,arrives\n"
+  for leg in lines.map(line => flight(line)) {
+    text.add(
+      "{leg.airline.letter()},{leg.number},{leg.from},{leg.departs},{leg.to},{leg.arrives}\n"
+    )
+  }
+
+  write_file("timetable", text)
+}
+
+fn reroute(options: Str = "") -> CommandResult {
+  run_command("--airport AMS cart timetable {options}".trim())
+}
+
+// Shortens the output to its gist, such as "TAG 1 A1 B2, LOADED 2, NO ROUTE 3".
+fn gist(run: CommandResult) -> Text {
+  var notices = List<Text>()
+  for line in run.stdout.lines() {
+    words = line.words().list()
+    if line.starts_with(" ") {
+      notices[notices.size - 1].add(" {words[0]}")
+    } else {
+      notices.push(words[..if words[0] == "NO" { 3 } else { 2 }].join(" "))
     }
+  }
+
+  notices.join(", ")
+}
+
+// ## Routes
+
+test "a bag gets the route that arrives first" {
+  with_cart(["1,ANN,SIN"], () => {
+    expected = """
+      PLAN 1 to SIN, party ANN
+        A1 AMS 2027-03-01 10:00Z -> DXB 2027-03-01 13:00Z
+        B2 DXB 2027-03-01 14:00Z -> SIN 2027-03-01 19:00Z
+
+      """
+    expect reroute() == CommandResult { stdout: expected }
+  })
+}
+
+test "a longer transfer time rules out the tight routes" {
+  with_cart(["1,ANN,SIN"], () => { expect gist(reroute("--transfer 61m")) == "PLAN 1 B5" })
+}
+
+test "a bag with no route doesn't hold up the others" {
+  with_cart(["1,ANN,JFK", "2,BOB,DXB"], () => {
+    run = reroute()
+    expect gist(run) == "NO ROUTE 1, PLAN 2 A1" and run.exit_code == 1
+  })
+}
+
+// ## Scans
+
+test "a bag that either airline has loaded is left alone" {
+  with_cart(["1,ANN,SIN"], () => {
+    Peers.load("1", each("A", "B"))
+    expect reroute()
+      == CommandResult { stdout: "LOADED 1 at AMS 2027-03-01 09:00Z, so it isn't rerouted\n" }
+  })
+}
+
+test "a bag whose scans can't be had is held" {
+  with_cart(["1,ANN,DXB"], () => {
+    set_peer("B", each(:down, :stall, :status(404), :status(401), :status(500)))
+    run = reroute()
+    expect gist(run) == "HOLD 1" and run.exit_code == 3
+  })
+}
+
+test "a bag whose scans can't be understood is held" {
+  with_cart(["1,ANN,DXB"], () => {
+    unknown = `{"scans":[{"event":"LOADED","airport":"AMS","at":"2027-03-01T08:00:00Z"}]}`
+    set_peer_behavior("B", Behavior { body: each("<html>", `{}`, `{"scans":null}`, unknown) })
+    expect gist(reroute()) == "HOLD 1"
+  })
+}
+
+// ## Mistakes
+
+test "a mistake in a file is reported with its line" {
+  with_cart(["1,ANN,Singapore"], () => {
+    message = `reroute: can't read the cart: "destination: must be a code such as AMS, on line 2"`
+    expect reroute() == CommandResult { exit_code: 2, stderr: "{message}\n" }
+  })
+}
+
+test "a wrong option is refused" {
+  with_cart(["1,ANN,SIN"], () => {
+    run = reroute(each("--transfer=-1m", "--airport ams"))
+    expect run.exit_code == 2 and run.stdout == ""
   })
 }

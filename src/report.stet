@@ -1,0 +1,46 @@
+// What the handlers are told about each bag, and how it's worded.
+import printf
+import time
+import ./airlines { Trouble }
+import ./cart { Bag }
+import ./routes { Route }
+import ./scans { Scan }
+
+pub type Outcome =
+  | planned(Route)
+  | loaded(Scan)
+  | no_route
+  | on_hold(Trouble)  // running the command again may settle it
+
+// A run exits with the highest code of any bag.
+pub table Outcome.exit_code(self) -> u8 {
+  :planned(_) or :loaded(_) => 0
+  :no_route                 => 1
+  :on_hold(_)               => 3
+}
+
+pub fn describe(bag: Bag, outcome: Outcome) -> Text {
+  match outcome {
+    :planned(route) => "PLAN {bag.tag} to {bag.destination}, party {bag.party}\n{itinerary(route)}"
+    :loaded(scan) => "LOADED {bag.tag} at {scan.airport} {minute(scan.at)}, so it isn't rerouted\n"
+    :no_route => "NO ROUTE {bag.tag} to {bag.destination}\n"
+    :on_hold(trouble) => {
+      detail = printf.replace_control_chars(trouble.detail)
+      "HOLD {bag.tag} and run again. Airline {trouble.airline.letter()}: {detail}\n"
+    }
+  }
+}
+
+fn itinerary(route: Route) -> Text {
+  var lines = ""
+  for leg in route.legs {
+    lines.add("  {leg.number} {leg.from} {minute(leg.departs)} -> {leg.to} {minute(leg.arrives)}\n")
+  }
+
+  lines
+}
+
+fn minute(moment: Moment) -> Text {
+  clock = time.time_of_day(moment)
+  "{time.date(moment)} {clock.hour.zero_pad(2)}:{clock.minute.zero_pad(2)}Z"
+}

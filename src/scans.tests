@@ -1,0 +1,22 @@
+import ./helpers { at }
+
+fn scan(event: Event, airport: Airport, time: Str) -> Scan { Scan { event, airport, at: at(time) } }
+
+expect loading([], "AMS") is none
+
+test "the flight that brought the bag doesn't count, once the bag is scanned here" {
+  inbound = scan(:loaded, "LHR", "07:00")
+  expect loading([scan(:unloaded, "AMS", "08:30"), inbound], "AMS") is none
+  expect loading([inbound], "AMS") == inbound
+  expect loading([inbound, scan(:seen, "AMS", "07:00")], "AMS") == inbound
+}
+
+test "a loading here counts, whatever follows it" {
+  outbound = scan(:loaded, "AMS", "08:40")
+  expect loading([outbound, scan(:unloaded, each("AMS", "DXB"), "15:00")], "AMS") == outbound
+}
+
+test "a loading further on counts, even if the one here wasn't scanned" {
+  onward = scan(:loaded, "DXB", "15:00")
+  expect loading([scan(:seen, "AMS", "08:30"), onward], "AMS") == onward
+}
