@@ -1,4 +1,5 @@
 // Routes, and the search for the one that arrives first. Nothing here reaches the outside world.
+import json { Json }
 import ./codes { Airport }
 import ./timetable { Flight }
 
@@ -6,6 +7,8 @@ pub type Route { pub readonly legs: List<Flight> }
   claim @legs.size > 0
   // Each leg starts where the previous one ends.
   claim every i in 1..@legs.size { @legs[i].from == @legs[i - 1].to }
+
+pub Route is Json
 
 pub fn Route.first(self) -> read Flight { @legs[0] }
 pub fn Route.last(self) -> read Flight { @legs[@legs.size - 1] }

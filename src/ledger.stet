@@ -1,0 +1,76 @@
+// Remembers each bag's booking from one run to the next, in a folder with a file for each bag.
+//
+// A booking is saved before any of its space is claimed, and is only removed once all of it has
+// been released. So wherever a run stops, the next one knows all that the airlines may be holding.
+import io
+import json { Json }
+import uuid
+import ./cart { Bag }
+import ./routes { Route }
+
+// A booking is tentative while its space is being claimed or released, and no tag stands for it.
+pub type Stage = tentative | tagged
+
+pub data Booking { id: Text, bag: Bag, route: Route, stage: Stage }
+Booking is Json { is_saved = true }
+
+// Each change is on the disk when its method returns. If one fails, the run has to stop.
+pub type Ledger { folder: Path, lock: io.Lock, pub readonly bookings: Map<Text, Booking> }
+  claim every tag, booking in @bookings { booking.bag.tag == tag }
+
+pub data Damaged { file: Text, detail: Text }
+
+pub Damaged is Shown {
+  fn text(self) -> LogLine { "{@file} is damaged: {@detail}" }
+}
+
+// Waits for any other run that has this ledger open. The folder has to exist, since a misspelled
+// one would otherwise look like a ledger with no bookings.
+pub fn Ledger.open(folder: Path) -> Ledger {
+  lock = io.lock("{folder}/")
+  io.sync(folder)  // The last run may have stopped between a change and its sync.
+
+  var bookings = Map<Text, Booking>()
+  for name in io.list_names(folder) {
+    tag = name.strip_suffix(".json") else continue
+    booking = json.decode_saved<Booking>(io.read("{folder}/{name}")) catch json.Error(e) {
+      fail Damaged { file: name, detail: "{e}" }
+    }
+
+    if booking.bag.tag != tag {
+      fail Damaged { file: name, detail: "it's about another bag" }
+    }
+
+    bookings[tag] = booking
+  }
+
+  Ledger { folder, lock, bookings }
+}
+
+// Starts a tentative booking, for a bag that has none.
+pub fn Ledger.begin(edit self, bag: Bag, route: Route) -> Booking {
+  require not @bookings.has(bag.tag)
+  claim if succeeds { result.bag == bag and result.route == route }
+
+  booking = Booking { id: "{uuid.v4(Random.bytes(16))}", bag, route, stage: :tentative }
+  @save(booking)
+  booking
+}
+
+pub fn Ledger.set_stage(edit self, booking: Booking, stage: Stage) {
+  require @bookings.get(booking.bag.tag)?.id == booking.id
+
+  @save(Booking { ..booking, stage })
+}
+
+pub fn Ledger.remove(edit self, booking: Booking) {
+  require @bookings.get(booking.bag.tag)?.id == booking.id
+
+  io.remove("{@folder}/{booking.bag.tag}.json")
+  _ = @bookings.swap_remove(booking.bag.tag)
+}
+
+fn Ledger.save(edit self, booking: Booking) {
+  io.save("{@folder}/{booking.bag.tag}.json", json.encode(booking))
+  @bookings[booking.bag.tag] = booking
+}
