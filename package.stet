@@ -4,3 +4,4 @@ stet 55 sha384:26ddffcae810c9e652173bd82c143449b901fbec22662ef3d37be99e9c436ea6b
 limits src/main.stet
   may read args
   may connect to $AIRLINE_A_URL with AIRLINE_A_TOKEN, $AIRLINE_B_URL with AIRLINE_B_TOKEN
+  may edit $LEDGER_DIR

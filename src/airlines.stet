@@ -2,8 +2,9 @@
 import error
 import json { Json }
 import web
+import ./ledger { Booking }
 import ./scans { Scan }
-import ./timetable { Airline }
+import ./timetable { Airline, Flight }
 
 pub type Airlines { a: web.Client, b: web.Client }
 
@@ -17,7 +18,9 @@ pub fn Airlines.from_settings() -> Airlines {
 
 // Every call in the API is safe to repeat.
 fn patient(api: web.Client) -> web.Client {
-  web.Client { ..api, timeout: 5s, retry: web.Retry { max_attempts: 3, time_limit: 20s } }
+  statuses: List<u16> = [429, 500, 502, 503, 504]
+  retry = web.Retry { max_attempts: 3, statuses, time_limit: 20s, keep_last_response: true }
+  web.Client { ..api, timeout: 5s, retry }
 }
 
 fn Airlines.server(self, airline: Airline) -> read web.Client {
@@ -34,6 +37,8 @@ fn trouble(airline: Airline, problem: error.Error) -> Trouble {
   Trouble { airline, detail: problem.operator_message() }
 }
 
+// ## Scans
+
 data ScanList is Json { scans: List<Scan> }
 
 // Either airline may have loaded the bag, so this needs an answer from both.
@@ -49,3 +54,82 @@ pub fn Airlines.scans(self, tag: Str) -> List<Scan> {
 
   found
 }
+
+// ## Claims
+
+data ClaimRequest is Json {
+  bag: Text,
+  flight: Text,
+  from: Text,
+  departs: Moment,
+  to: Text,
+  arrives: Moment,
+}
+
+data ClaimReply is Json { status: Text }
+
+pub type Answer = confirmed | refused(Flight) | unknown(Flight, Trouble)
+
+// Claims the legs in order, and stops at the first that isn't confirmed.
+pub fn Airlines.secure(self, booking: Booking) -> Answer {
+  for leg in 0..booking.route.legs.size {
+    answer = @claim_leg(booking, leg)
+    if answer is not :confirmed { return answer }
+  }
+
+  :confirmed
+}
+
+fn Airlines.claim_leg(self, booking: Booking, leg: Size) -> Answer {
+  flight = booking.route.legs[leg]
+  body = json.encode(ClaimRequest {
+    bag: booking.bag.tag,
+    flight: flight.number,
+    from: flight.from,
+    departs: flight.departs,
+    to: flight.to,
+    arrives: flight.arrives,
+  })
+
+  call = web.Request { method: "PUT", body: :json(body) }
+  reply = @server(flight.airline)
+      .request("/claims/{claim_id(booking, leg)}", call).parse_json<ClaimReply>() catch e {
+    return if e.code == "409" {
+      :refused(flight)
+    } else {
+      :unknown(flight, trouble(flight.airline, e))
+    }
+  }
+
+  if reply.status == "confirmed" { return :confirmed }
+  :unknown(flight, Trouble {
+    airline: flight.airline,
+    detail: "a claim wasn't confirmed or refused",
+  })
+}
+
+// Releases every leg, whether or not it was claimed. If one fails, the others are still released.
+pub fn Airlines.release(self, booking: Booking) {
+  var problem: Trouble? = none
+  for leg in 0..booking.route.legs.size {
+    @release_leg(booking, leg) catch e { problem = e }
+  }
+
+  if problem is some(e) { fail e }
+}
+
+fn Airlines.release_leg(self, booking: Booking, leg: Size) {
+  airline = booking.route.legs[leg].airline
+  call = web.Request { method: "DELETE" }
+  response = @server(airline).request("/claims/{claim_id(booking, leg)}", call) catch e {
+    fail trouble(airline, e)
+  }
+
+  // A 202 would only mean that the airline means to release it.
+  if response.status is not 200 | 204 {
+    fail Trouble { airline, detail: "a release wasn't confirmed" }
+  }
+}
+
+// It's the same in every run, so that a later one can repeat or release the claim.
+fn claim_id(booking: Booking, leg: Size) -> Text { "{booking.id}.{leg + 1}" }

@@ -1,10 +1,20 @@
-// Both airlines, as README.md describes them on a good day. The peers are named "A" and "B".
+// Both airlines, as README.md describes them. The peers are named "A" and "B".
 import json
 import server/scenarios { FakeResponse, PeerRequest, Peers }
 import ./scans { Scan }
 
+pub data Claim { booking: Text, bag: Text, flight: Text, is_held: Bool }
+
 pub shared type FakeAirlines {
+  pub claims: Map<Text, Claim> = Map(),  // all that were ever asked for, by id
+  pub released: Set<Text> = Set(),
+  pub room: Map<Text, Int> = Map(),     // a flight that isn't listed has room for everything
   pub loaded: Map<Text, Text> = Map(),  // the airline that has loaded each of these bags
+
+  // Ways to misbehave.
+  pub garbled: Map<Text, FakeResponse> = Map(),  // what's sent in place of a flight's confirmation
+  pub release_status: Map<Text, Int> = Map(),  // what an airline says when it ignores a release
+  pub leaving: Set<Text> = Set(),  // bags that are loaded as soon as they're claimed for
 }
 
 pub FakeAirlines is Peers {
@@ -12,6 +22,8 @@ pub FakeAirlines is Peers {
     expect request.header("authorization") == "Bearer token-{request.peer}"
     match request.route {
       ["GET", "bags", tag, "scans"] => @scans(request, tag)
+      ["PUT", "claims", id] => @take_claim(request, id)
+      ["DELETE", "claims", id] => @release(request, id)
       else => FakeResponse { status: 404 }
     }
   }
@@ -26,4 +38,54 @@ fn FakeAirlines.scans(self, request: PeerRequest, tag: Str) -> FakeResponse {
   FakeResponse { body: json.object().put("scans", found).finish() }
 }
 
+fn FakeAirlines.take_claim(edit self, request: PeerRequest, id: Str) -> FakeResponse {
+  (bag, flight, booking) = (request.text_at("bag"), request.text_at("flight"), id.cut('.').0)
+  expect flight.starts_with(request.peer)
+  if @released.has("{request.peer} {id}") { return FakeResponse { status: 409 } }
+
+  // A bag never has space on two routes at once.
+  expect @claims.all(
+    (_, other) => not other.is_held or other.bag != bag or other.booking == booking
+  )
+
+  taken =
+    @claims.count((other_id, other) => other.is_held and other.flight == flight and other_id != id)
+  is_held = not (@room.get(flight) is some(room) and taken >= room)
+  @claims[id] = Claim { booking, bag, flight, is_held }
+  if @leaving.has(bag) { @loaded[bag] = request.peer }
+  if not is_held { return FakeResponse { status: 409 } }
+  @garbled.get(flight) else FakeResponse { status: 201, body: `{"status":"confirmed"}` }
+}
+
+fn FakeAirlines.release(edit self, request: PeerRequest, id: Str) -> FakeResponse {
+  if @release_status.get(request.peer) is some(status) { return FakeResponse { status } }
+  @released.add("{request.peer} {id}")
+  if edit @claims.get(id) is some(held) and held.flight.starts_with(request.peer) {
+    held.is_held = false
+  }
+
+  FakeResponse { status: 204 }
+}
+
+// The space that's held, in the order of the tags, such as "1 A1 B2, 2 B5".
+pub fn FakeAirlines.held(self) -> Text {
+  var by_bag = Map<Text, Text>()
+  for _, each_claim in @claims {
+    if each_claim.is_held {
+      by_bag.get_or_insert(each_claim.bag, each_claim.bag).add(" {each_claim.flight}")
+    }
+  }
+
+  by_bag.values().sorted().join(", ")
+}
+
+pub fn FakeAirlines.set_room(edit self, flight: Str, bags: Int) { @room[flight] = bags }
 pub fn FakeAirlines.load(edit self, tag: Str, airline: Str) { @loaded[tag] = airline }
+pub fn FakeAirlines.load_during_claim(edit self, tag: Str) { @leaving.add(tag) }
+pub fn FakeAirlines.garble(edit self, flight: Str, reply: FakeResponse) { @garbled[flight] = reply }
+
+pub fn FakeAirlines.ignore_releases(edit self, airline: Str, status: Int) {
+  @release_status[airline] = status
+}
+
+pub fn FakeAirlines.accept_releases(edit self) { @release_status.clear() }

@@ -2,11 +2,14 @@
 //
 // Books new flights for bags that missed a connection.
 import cli
+import error
 import io
+import settings
 import ./airlines { Airlines }
 import ./cart
 import ./codes { Airport }
 import ./desk { Desk }
+import ./ledger { Ledger }
 import ./timetable
 
 // Books new flights for bags that missed a connection, and prints their tags.
@@ -29,6 +32,10 @@ type Transfer = Duration where it >= 0s, "can't be negative"
 // The ways that a whole run can fail. Each one holds the message for the user.
 type Failure = cannot_start(LogLine) | stopped(LogLine)
 
+fn ledger_folder() -> Path {
+  settings.path("LEDGER_DIR") else fail error.other("LEDGER_DIR isn't set")
+}
+
 fn run(options: Options) -> u8 {
   bags = cart.parse(io.read_text(options.cart.path())) catch e {
     fail Failure.cannot_start("can't read the cart: {e}")
@@ -39,13 +46,10 @@ fn run(options: Options) -> u8 {
   }
 
   servers = Airlines.from_settings() catch e { fail Failure.cannot_start("{e}") }
+  folder = ledger_folder() catch e { fail Failure.cannot_start("{e}") }
+  book = Ledger.open(folder) catch e { fail Failure.cannot_start("can't open the ledger: {e}") }
 
-  var counter = Desk {
-    airport: options.airport,
-    transfer: options.transfer,
-    flights,
-    airlines: servers,
-  }
+  var counter = Desk.new(options.airport, options.transfer, flights, servers, book)
 
   counter.reroute(bags) catch e {
     fail Failure.stopped("stopped partway, so run it again: {e}")

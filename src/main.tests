@@ -1,8 +1,8 @@
 // These tests run the real main against two fake airlines, on a simulated disk, network and clock.
 // Each begins on 2027-03-01 at 09:00 UTC, with a cart in Amsterdam.
 import server/scenarios {
-  Behavior, CommandResult, Peers, peer_address, run_command, set_peer, set_peer_behavior,
-  write_file,
+  Behavior, CommandResult, FakeResponse, Peers, peer_address, run_command, set_peer,
+  set_peer_behavior, write_file,
 }
 import ./fake_airlines { FakeAirlines }
 import ./helpers { flight }
@@ -11,7 +11,7 @@ with scenarios
 with Peers = FakeAirlines {}
 
 // The routes to Singapore are, from the earliest, A1 and B2, A3 and B4, and B5 alone.
-const departures: [Str] = [
+const departures: List<Text> = [
   "B5 AMS 12:00 SIN 23:00",
   "A1 AMS 10:00 DXB 13:00",
   "B2 DXB 14:00 SIN 19:00",
@@ -26,8 +26,9 @@ fn with_cart(bags: [Str], scene: fn()) {
     "AIRLINE_B_URL={peer_address("B")}",
     "AIRLINE_A_TOKEN=token-A",
     "AIRLINE_B_TOKEN=token-B",
+    "LEDGER_DIR=ledger",
   ]
-  scenarios.run(main, autostart: false, settings: variables, () => {
+  scenarios.run(main, autostart: false, settings: variables, files: [("ledger/README", "")], () => {
     write_cart(bags)
     write_timetable(departures)
     scene()
@@ -38,7 +39,7 @@ fn write_cart(bags: [Str]) {
   write_file("cart", "tag,party,destination\n{bags.join("\n")}\n")
 }
 
-fn write_timetable(lines: [Str]) {
+fn write_timetable(lines: [Text]) {
   var text = "airline,flight,from,departs,to,arrives\n"
   for leg in lines.map(line => flight(line)) {
     text.add(
@@ -73,33 +74,124 @@ fn gist(run: CommandResult) -> Text {
 test "a bag gets the route that arrives first" {
   with_cart(["1,ANN,SIN"], () => {
     expected = """
-      PLAN 1 to SIN, party ANN
+      TAG 1 to SIN, party ANN
         A1 AMS 2027-03-01 10:00Z -> DXB 2027-03-01 13:00Z
         B2 DXB 2027-03-01 14:00Z -> SIN 2027-03-01 19:00Z
 
       """
     expect reroute() == CommandResult { stdout: expected }
+    expect Peers.held() == "1 A1 B2"
   })
 }
 
 test "a longer transfer time rules out the tight routes" {
-  with_cart(["1,ANN,SIN"], () => { expect gist(reroute("--transfer 61m")) == "PLAN 1 B5" })
+  with_cart(["1,ANN,SIN"], () => { expect gist(reroute("--transfer 61m")) == "TAG 1 B5" })
 }
 
 test "a bag with no route doesn't hold up the others" {
   with_cart(["1,ANN,JFK", "2,BOB,DXB"], () => {
     run = reroute()
-    expect gist(run) == "NO ROUTE 1, PLAN 2 A1" and run.exit_code == 1
+    expect gist(run) == "NO ROUTE 1, TAG 2 A1" and run.exit_code == 1
+  })
+}
+
+test "a second run prints the same tag, and takes no more space" {
+  with_cart(["1,ANN,SIN"], () => {
+    expect reroute() == reroute()
+    expect Peers.held() == "1 A1 B2"
+  })
+}
+
+// ## Backing out
+
+test "after a refusal, the earlier legs are released and the next route is tried" {
+  with_cart(["1,ANN,SIN"], () => {
+    Peers.set_room("B2", 0)
+    expect gist(reroute()) == "TAG 1 A3 B4" and Peers.held() == "1 A3 B4"
+  })
+}
+
+test "if every route is refused, nothing is held" {
+  with_cart(["1,ANN,SIN", "2,BOB,SIN"], () => {
+    for number in ["B2", "B4", "B5"] { Peers.set_room(number, 0) }
+    run = reroute()
+    expect gist(run) == "NO ROUTE 1, NO ROUTE 2" and run.exit_code == 1 and Peers.held() == ""
+    expect Peers.claims.size == 5  // The second bag didn't ask again.
+  })
+}
+
+test "a claim with an unclear answer is released, in case it took effect" {
+  with_cart(["1,ANN,SIN"], () => {
+    Peers.garble(
+      "B2",
+      each(
+        FakeResponse { status: 0 },
+        FakeResponse { status: 500 },
+        FakeResponse { body: "<html>" },
+        FakeResponse { status: 202, body: `{"status":"waitlisted"}` },
+      ),
+    )
+    expect gist(reroute()) == "TAG 1 A3 B4" and Peers.held() == "1 A3 B4"
+  })
+}
+
+test "a bag isn't said to have no route when an airline didn't answer" {
+  with_cart(["1,ANN,DXB", "2,BOB,JFK"], () => {
+    Peers.garble("A1", FakeResponse { status: 500 })
+    run = reroute()
+    expect gist(run) == "HOLD 1, NO ROUTE 2" and run.exit_code == 3 and Peers.held() == ""
+  })
+}
+
+test "an airline whose claims keep failing is left alone" {
+  with_cart(["1,ANN,SIN"], () => {
+    broken = [0, 1, 2, 3, 4, 5].map(i => "A{i} AMS 10:00 SIN 20:0{i}")
+    write_timetable(broken + ["B5 AMS 12:00 SIN 23:00"])
+    for i in 0..6 { Peers.garble("A{i}", FakeResponse { status: 400 }) }
+    expect gist(reroute()) == "TAG 1 B5" and Peers.claims.size == 4
+  })
+}
+
+test "a bag gets no other route until its space is released" {
+  with_cart(["1,ANN,SIN"], () => {
+    Peers.set_room("B2", 0)
+    Peers.ignore_releases("A", each(404, 500, 202))
+    expect gist(reroute()) == "HOLD 1" and Peers.held() == "1 A1"
+    expect gist(reroute()) == "HOLD 1" and Peers.held() == "1 A1"
+
+    Peers.accept_releases()
+    expect gist(reroute()) == "TAG 1 A3 B4" and Peers.held() == "1 A3 B4"
+  })
+}
+
+test "space that's left over is released even if its bag is no longer on the cart" {
+  with_cart(["1,ANN,SIN"], () => {
+    Peers.set_room("B2", 0)
+    Peers.ignore_releases("A", 500)
+    _ = reroute()
+    write_cart([])
+    expect gist(reroute()) == "HOLD 1"
+
+    Peers.accept_releases()
+    expect reroute() == CommandResult {} and Peers.held() == ""
   })
 }
 
 // ## Scans
+
+test "a bag that's loaded while its route is being claimed gets no tag, and keeps no space" {
+  with_cart(["1,ANN,SIN"], () => {
+    Peers.load_during_claim("1")
+    expect gist(reroute()) == "LOADED 1" and Peers.held() == ""
+  })
+}
 
 test "a bag that either airline has loaded is left alone" {
   with_cart(["1,ANN,SIN"], () => {
     Peers.load("1", each("A", "B"))
     expect reroute()
       == CommandResult { stdout: "LOADED 1 at AMS 2027-03-01 09:00Z, so it isn't rerouted\n" }
+    expect Peers.claims.is_empty()
   })
 }
 

@@ -7,21 +7,21 @@ import ./routes { Route }
 import ./scans { Scan }
 
 pub type Outcome =
-  | planned(Route)
+  | tagged(Route)
   | loaded(Scan)
   | no_route
   | on_hold(Trouble)  // running the command again may settle it
 
 // A run exits with the highest code of any bag.
 pub table Outcome.exit_code(self) -> u8 {
-  :planned(_) or :loaded(_) => 0
-  :no_route                 => 1
-  :on_hold(_)               => 3
+  :tagged(_) or :loaded(_) => 0
+  :no_route                => 1
+  :on_hold(_)              => 3
 }
 
 pub fn describe(bag: Bag, outcome: Outcome) -> Text {
   match outcome {
-    :planned(route) => "PLAN {bag.tag} to {bag.destination}, party {bag.party}\n{itinerary(route)}"
+    :tagged(route) => "TAG {bag.tag} to {bag.destination}, party {bag.party}\n{itinerary(route)}"
     :loaded(scan) => "LOADED {bag.tag} at {scan.airport} {minute(scan.at)}, so it isn't rerouted\n"
     :no_route => "NO ROUTE {bag.tag} to {bag.destination}\n"
     :on_hold(trouble) => {

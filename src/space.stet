@@ -1,0 +1,42 @@
+// What this run has learned about which flights are worth asking for.
+import ./airlines { Trouble }
+import ./timetable { Flight }
+
+// After this many claims with no usable answer, an airline is left alone for the rest of the run.
+// Otherwise a broken server would be tried on every flight in the timetable.
+const max_troubles = 3
+
+pub type Space {
+  // The most bags that each flight can still take. Nothing is known of one that isn't listed.
+  room: Map<Flight, Size> = Map(),
+  troubles: List<(Flight, Trouble)> = [],
+}
+
+pub fn Space.new() -> Space { Space {} }
+
+pub fn Space.may_fit(self, flight: Flight, bags: Int) -> Bool {
+  not (@room.get(flight) is some(room) and room < bags)
+}
+
+// Returns why this flight is being avoided, if it is.
+pub fn Space.trouble_with(self, flight: Flight) -> Trouble? {
+  var count = 0
+  for (other, trouble) in @troubles {
+    if other.airline != flight.airline { continue }
+    count += 1
+    if other == flight or count == max_troubles { return trouble }
+  }
+
+  none
+}
+
+pub fn Space.is_worth_asking(self, flight: Flight, bags: Int) -> Bool {
+  @may_fit(flight, bags) and @trouble_with(flight) is none
+}
+
+// The flight took this many bags and refused the next, and those that it took are being released.
+pub fn Space.note_refusal(edit self, flight: Flight, accepted: Size) { @room[flight] = accepted }
+
+pub fn Space.note_trouble(edit self, flight: Flight, trouble: Trouble) {
+  @troubles.push((flight, trouble))
+}
