@@ -21,3 +21,8 @@ pub fn parse(text: Str) -> List<Bag> {
 
   bags
 }
+
+// Groups the bags that should travel together, in the order of each group's first bag.
+pub fn parties(bags: [Bag]) -> List<List<Bag>> {
+  bags.group_by(bag => (bag.party, bag.destination)).values()
+}

@@ -41,7 +41,7 @@ pub fn Desk.reroute(edit self, bags: [Bag]) {
     if @needs_route(bag) { waiting.push(bag) }
   }
 
-  for bag in waiting { @place(bag) }
+  for party in cart.parties(waiting) { @place(party) }
 }
 
 // If it returns false, the handlers have been told why.
@@ -57,12 +57,41 @@ fn Desk.needs_route(edit self, bag: Bag) -> Bool {
 
 // ## Booking
 
-fn Desk.place(edit self, bag: Bag) {
-  loop {
-    open_flights = @flights.filter(flight => @space.is_worth_asking(flight, 1))
-    route = routes.earliest(@trip(bag), open_flights) else return @tell(bag, @dead_end(bag))
-    if @attempt(bag, route).is_empty() { return }
+// Books as many of the party as possible on one route, and then does the same for the rest. Each
+// attempt that fails rules out a flight for a group of that size, so this comes to an end.
+fn Desk.place(edit self, party: [Bag]) {
+  var waiting = copy party, size = party.size
+  while not waiting.is_empty() {
+    // Flights only fill up and leave, so a size that had no route needn't be tried again.
+    size = min(size, waiting.size)
+    if @choose(waiting[0], size) is some(route) {
+      waiting = @attempt(waiting[..size], route) + waiting[size..]
+    } else if size > 1 {
+      size -= 1
+    } else {
+      outcome = @dead_end(waiting[0])
+      for bag in waiting { @tell(bag, outcome) }
+      return
+    }
   }
+}
+
+// Returns the route to try for this many bags of this bag's party. One that another of its bags
+// already has comes before any other.
+fn Desk.choose(self, bag: Bag, size: Int) -> Route? {
+  trip = @trip(bag)
+  open_flights = @flights.filter(flight => @space.is_worth_asking(flight, size))
+  var shared_routes = List<Route>()
+  for _, booking in @ledger.bookings {
+    if booking.stage != :tagged or booking.bag.party != bag.party { continue }
+    open_legs = booking.route.legs.filter(leg => open_flights.has(leg))
+    if booking.bag.destination == bag.destination
+        and routes.earliest(trip, open_legs) is some(route) {
+      shared_routes.push(route)
+    }
+  }
+
+  shared_routes.min_by(route => route.last().arrives) else routes.earliest(trip, open_flights)
 }
 
 fn Desk.trip(self, bag: Bag) -> Trip {
@@ -77,19 +106,33 @@ fn Desk.dead_end(self, bag: Bag) -> Outcome {
   :on_hold(troubles.first() else return :no_route)
 }
 
-// Returns the bags that still need a route.
-fn Desk.attempt(edit self, bag: Bag, route: Route) -> List<Bag> {
-  booking = @ledger.begin(bag, route)
-  match @airlines.secure(booking) {
-    :confirmed => {
-      if not @issue(booking) { _ = @back_out([booking]) }
-      return []
+// Books the route for all of these bags or for none, and returns those that still need one.
+fn Desk.attempt(edit self, bags: [Bag], route: Route) -> List<Bag> {
+  var bookings = List<Booking>()
+  for at, bag in bags {
+    booking = @ledger.begin(bag, route)
+    bookings.push(booking)
+    match @airlines.secure(booking) {
+      :confirmed => continue
+      :refused(flight) => @space.note_refusal(flight, at)
+      :unknown(flight, trouble) => @space.note_trouble(flight, trouble)
     }
-    :refused(flight) => @space.note_refusal(flight, 0)
-    :unknown(flight, trouble) => @space.note_trouble(flight, trouble)
+
+    return @back_out(bookings) + bags[at + 1..]
   }
 
-  @back_out([booking])
+  // Slow answers can use up the time that the bags needed.
+  if Clock.now() + @transfer > route.first().departs { return @back_out(bookings) }
+
+  for booking in bookings {
+    if @issue(booking) {
+      for leg in route.legs { @space.note_booked(leg) }
+    } else {
+      _ = @back_out([booking])
+    }
+  }
+
+  []
 }
 
 // Prints the tag for a booking whose legs are all confirmed, unless the bag has left in the

@@ -102,7 +102,61 @@ test "a second run prints the same tag, and takes no more space" {
   })
 }
 
+// ## Parties
+
+test "a party stays together on a later route, and leaves the earlier one for a bag that fits" {
+  with_cart(["1,ANN,SIN", "2,BOB,SIN", "3,ANN,SIN"], () => {
+    Peers.set_room("B2", 1)
+    expect gist(reroute()) == "TAG 1 A3 B4, TAG 3 A3 B4, TAG 2 A1 B2"
+    expect Peers.held() == "1 A3 B4, 2 A1 B2, 3 A3 B4"
+  })
+}
+
+test "a party that fits nowhere is split, with as many together as possible" {
+  with_cart(["1,ANN,SIN", "2,ANN,SIN", "3,ANN,SIN", "4,ANN,SIN"], () => {
+    for (number, room) in [("A1", 2), ("B4", 1), ("B5", 3)] { Peers.set_room(number, room) }
+    expect gist(reroute()) == "TAG 1 B5, TAG 2 B5, TAG 3 B5, TAG 4 A1 B2"
+    expect Peers.held() == "1 B5, 2 B5, 3 B5, 4 A1 B2"
+  })
+}
+
+test "some of a party go even if the rest can't" {
+  with_cart(["1,ANN,DXB", "2,ANN,DXB", "3,ANN,DXB"], () => {
+    Peers.set_room("A1", 1)
+    expect gist(reroute()) == "TAG 1 A1, NO ROUTE 2, NO ROUTE 3" and Peers.held() == "1 A1"
+  })
+}
+
+test "a party's bags each go to their own destination" {
+  with_cart(["1,ANN,SIN", "2,ANN,DOH"], () => { expect gist(reroute()) == "TAG 1 A1 B2, TAG 2 A3" })
+}
+
+test "a bag that turns up later joins its party" {
+  with_cart(["1,ANN,SIN", "2,ANN,SIN"], () => {
+    Peers.set_room("B2", 1)
+    expect gist(reroute()) == "TAG 1 A3 B4, TAG 2 A3 B4"
+
+    write_cart(["3,ANN,SIN", "4,BOB,SIN"])
+    expect gist(reroute()) == "TAG 3 A3 B4, TAG 4 A1 B2"
+  })
+}
+
+test "the rest of a party keeps its route when one bag is loaded meanwhile" {
+  with_cart(["1,ANN,SIN", "2,ANN,SIN"], () => {
+    Peers.load_during_claim("1")
+    expect gist(reroute()) == "LOADED 1, TAG 2 A1 B2" and Peers.held() == "2 A1 B2"
+  })
+}
+
 // ## Backing out
+
+test "a route is given up if there's too little time left once it's confirmed" {
+  with_cart(["1,ANN,SIN"], () => {
+    set_peer_behavior("A", Behavior { path: "/claims", delay: 4s })
+    expect gist(reroute("--transfer 3598s")) == "TAG 1 A3 B4" and Peers.held() == "1 A3 B4"
+    expect Peers.claims.size == 4
+  })
+}
 
 test "after a refusal, the earlier legs are released and the next route is tried" {
   with_cart(["1,ANN,SIN"], () => {

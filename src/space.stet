@@ -37,6 +37,10 @@ pub fn Space.is_worth_asking(self, flight: Flight, bags: Int) -> Bool {
 // The flight took this many bags and refused the next, and those that it took are being released.
 pub fn Space.note_refusal(edit self, flight: Flight, accepted: Size) { @room[flight] = accepted }
 
+pub fn Space.note_booked(edit self, flight: Flight) {
+  if edit @room.get(flight) is some(room) { room -= 1 }
+}
+
 pub fn Space.note_trouble(edit self, flight: Flight, trouble: Trouble) {
   @troubles.push((flight, trouble))
 }
