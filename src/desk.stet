@@ -4,7 +4,7 @@ import ./airlines { Airlines, Trouble }
 import ./cart { Bag }
 import ./codes { Airport }
 import ./ledger { Booking, Ledger }
-import ./report { Outcome }
+import ./report { Outcome, VoidReason }
 import ./routes { Route, Trip }
 import ./scans { Scan }
 import ./space { Space }
@@ -33,6 +33,7 @@ pub fn Desk.new(
 // An airline's trouble only holds up the bag that it's about. This fails if the ledger or the
 // output can't be written, and the next run then carries on from the ledger.
 pub fn Desk.reroute(edit self, bags: [Bag]) {
+  @ledger.forget_finished(Clock.now())
   leftovers = @ledger.bookings.values().filter(booking => booking.stage == :tentative)
   _ = @back_out(leftovers)
 
@@ -46,13 +47,35 @@ pub fn Desk.reroute(edit self, bags: [Bag]) {
 
 // If it returns false, the handlers have been told why.
 fn Desk.needs_route(edit self, bag: Bag) -> Bool {
-  if @ledger.bookings.get(bag.tag) is some(earlier) {
-    // One that's still tentative couldn't be released, and the bag is on hold.
-    if earlier.stage == :tagged { _ = @issue(earlier) }
-    return false
+  earlier = @ledger.bookings.get(bag.tag) else return @is_still_here(bag)
+
+  // A booking that's still tentative couldn't be released, so its bag is already on hold.
+  if earlier.stage == :tentative or not @is_still_here(bag) { return false }
+
+  if @outdated(earlier, bag) is some(reason) { return @withdraw(earlier, reason) }
+  match @airlines.secure(earlier) {
+    :confirmed => _ = @issue(earlier)
+    :refused(flight) => return @withdraw(earlier, :dropped(flight))
+    :unknown(_, trouble) => @tell(bag, :on_hold(trouble))
   }
 
-  @is_still_here(bag)
+  false
+}
+
+// A tag stands until its first flight leaves, even with less than the transfer time to go, since
+// the bag may well be on its way there.
+fn Desk.outdated(self, booking: Booking, bag: Bag) -> VoidReason? {
+  first = booking.route.first()
+  if booking.bag != bag or first.from != @airport { return :changed }
+  if first.departs <= Clock.now() { :missed(first) } else { none }
+}
+
+// Takes back a tag and releases its route. Returns whether the bag is free to take another. The
+// handlers are told first, so that a crash can't leave them trusting a tag that has no space.
+fn Desk.withdraw(edit self, booking: Booking, reason: VoidReason) -> Bool {
+  @tell(booking.bag, :void(reason))
+  @ledger.set_stage(booking, :tentative)
+  not @back_out([booking]).is_empty()
 }
 
 // ## Booking

@@ -80,6 +80,14 @@ pub fn FakeAirlines.held(self) -> Text {
 }
 
 pub fn FakeAirlines.set_room(edit self, flight: Str, bags: Int) { @room[flight] = bags }
+
+pub fn FakeAirlines.cancel(edit self, flight: Str) {
+  @room[flight] = 0
+  for _, edit each_claim in @claims {
+    if each_claim.flight == flight { each_claim.is_held = false }
+  }
+}
+
 pub fn FakeAirlines.load(edit self, tag: Str, airline: Str) { @loaded[tag] = airline }
 pub fn FakeAirlines.load_during_claim(edit self, tag: Str) { @leaving.add(tag) }
 pub fn FakeAirlines.garble(edit self, flight: Str, reply: FakeResponse) { @garbled[flight] = reply }

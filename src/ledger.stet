@@ -1,7 +1,8 @@
 // Remembers each bag's booking from one run to the next, in a folder with a file for each bag.
 //
 // A booking is saved before any of its space is claimed, and is only removed once all of it has
-// been released. So wherever a run stops, the next one knows all that the airlines may be holding.
+// been released or flown. So wherever a run stops, the next one knows all that the airlines may be
+// holding.
 import io
 import json { Json }
 import uuid
@@ -68,6 +69,13 @@ pub fn Ledger.remove(edit self, booking: Booking) {
 
   io.remove("{@folder}/{booking.bag.tag}.json")
   _ = @bookings.swap_remove(booking.bag.tag)
+}
+
+// Forgets the bookings whose flights are long over, even allowing for delays.
+pub fn Ledger.forget_finished(edit self, now: Moment) {
+  for booking in @bookings.values() {
+    if booking.route.last().arrives + 48h < now { @remove(booking) }
+  }
 }
 
 fn Ledger.save(edit self, booking: Booking) {

@@ -2,7 +2,7 @@
 // Each begins on 2027-03-01 at 09:00 UTC, with a cart in Amsterdam.
 import server/scenarios {
   Behavior, CommandResult, FakeResponse, Peers, peer_address, run_command, set_peer,
-  set_peer_behavior, write_file,
+  set_peer_behavior, read_file, wait, write_file,
 }
 import ./fake_airlines { FakeAirlines }
 import ./helpers { flight }
@@ -92,13 +92,6 @@ test "a bag with no route doesn't hold up the others" {
   with_cart(["1,ANN,JFK", "2,BOB,DXB"], () => {
     run = reroute()
     expect gist(run) == "NO ROUTE 1, TAG 2 A1" and run.exit_code == 1
-  })
-}
-
-test "a second run prints the same tag, and takes no more space" {
-  with_cart(["1,ANN,SIN"], () => {
-    expect reroute() == reroute()
-    expect Peers.held() == "1 A1 B2"
   })
 }
 
@@ -228,6 +221,70 @@ test "space that's left over is released even if its bag is no longer on the car
 
     Peers.accept_releases()
     expect reroute() == CommandResult {} and Peers.held() == ""
+  })
+}
+
+// ## Bags that already have a tag
+
+test "a second run prints the same tag, and takes no more space" {
+  with_cart(["1,ANN,SIN"], () => {
+    first = reroute()
+    wait(each(0s, 59m))
+    expect reroute() == first and Peers.held() == "1 A1 B2" and Peers.claims.size == 2
+  })
+}
+
+test "a bag that's loaded onto its new flight keeps its space" {
+  with_cart(["1,ANN,SIN"], () => {
+    _ = reroute()
+    Peers.load("1", "A")
+    wait(each(0s, 61m))
+    expect gist(reroute()) == "LOADED 1" and Peers.held() == "1 A1 B2"
+  })
+}
+
+test "a bag that misses its new flight too gives up that route for another" {
+  with_cart(["1,ANN,SIN"], () => {
+    _ = reroute()
+    wait(61m)
+    run = reroute()
+    expect run.stdout.starts_with("VOID 1 and take off its earlier tag, because A1 has left\n")
+    expect gist(run) == "VOID 1, TAG 1 A3 B4" and run.exit_code == 0 and Peers.held() == "1 A3 B4"
+  })
+}
+
+test "when a leg is canceled, the rest of the route is released" {
+  with_cart(["1,ANN,SIN"], () => {
+    _ = reroute()
+    Peers.cancel(each("A1", "B2"))
+    expect gist(reroute()) == "VOID 1, TAG 1 A3 B4" and Peers.held() == "1 A3 B4"
+  })
+}
+
+test "a bag whose destination has changed is booked again" {
+  with_cart(["1,ANN,SIN"], () => {
+    _ = reroute()
+    write_cart(["1,ANN,DOH"])
+    expect gist(reroute()) == "VOID 1, TAG 1 A3" and Peers.held() == "1 A3"
+  })
+}
+
+test "a tag that can't be confirmed again is neither printed nor taken back" {
+  with_cart(["1,ANN,SIN"], () => {
+    _ = reroute()
+    Peers.garble("B2", FakeResponse { status: 500 })
+    expect gist(reroute()) == "HOLD 1" and Peers.held() == "1 A1 B2"
+  })
+}
+
+test "a booking is forgotten two days after it lands" {
+  with_cart(["1,ANN,SIN"], () => {
+    _ = reroute()
+    write_cart([])
+    wait(57h)
+    expect reroute() == CommandResult {} and read_file("ledger/1.json") is not none
+    wait(2h)
+    expect reroute() == CommandResult {} and read_file("ledger/1.json") is none
   })
 }
 

@@ -5,18 +5,22 @@ import ./airlines { Trouble }
 import ./cart { Bag }
 import ./routes { Route }
 import ./scans { Scan }
+import ./timetable { Flight }
 
 pub type Outcome =
   | tagged(Route)
   | loaded(Scan)
   | no_route
+  | void(VoidReason)  // an earlier tag no longer stands, and another outcome follows
   | on_hold(Trouble)  // running the command again may settle it
+
+pub type VoidReason = missed(Flight) | dropped(Flight) | changed
 
 // A run exits with the highest code of any bag.
 pub table Outcome.exit_code(self) -> u8 {
-  :tagged(_) or :loaded(_) => 0
-  :no_route                => 1
-  :on_hold(_)              => 3
+  :tagged(_) or :loaded(_) or :void(_) => 0
+  :no_route                            => 1
+  :on_hold(_)                          => 3
 }
 
 pub fn describe(bag: Bag, outcome: Outcome) -> Text {
@@ -24,10 +28,19 @@ pub fn describe(bag: Bag, outcome: Outcome) -> Text {
     :tagged(route) => "TAG {bag.tag} to {bag.destination}, party {bag.party}\n{itinerary(route)}"
     :loaded(scan) => "LOADED {bag.tag} at {scan.airport} {minute(scan.at)}, so it isn't rerouted\n"
     :no_route => "NO ROUTE {bag.tag} to {bag.destination}\n"
+    :void(reason) => "VOID {bag.tag} and take off its earlier tag, because {explain(reason)}\n"
     :on_hold(trouble) => {
       detail = printf.replace_control_chars(trouble.detail)
       "HOLD {bag.tag} and run again. Airline {trouble.airline.letter()}: {detail}\n"
     }
+  }
+}
+
+fn explain(reason: VoidReason) -> Text {
+  match reason {
+    :missed(flight) => "{flight.number} has left"
+    :dropped(flight) => "{flight.number} no longer has space for it"
+    :changed => "its party, destination or airport has changed"
   }
 }
 
