@@ -31,10 +31,14 @@ fn Airlines.server(self, airline: Airline) -> read web.Client {
 }
 
 // An airline gave no answer that can be relied on. If the call was a change, it may have been made.
-pub data Trouble { airline: Airline, detail: Text }
+pub data Trouble { airline: Airline, detail: Text, is_timeout: Bool = false }
 
 fn trouble(airline: Airline, problem: error.Error) -> Trouble {
-  Trouble { airline, detail: problem.operator_message() }
+  Trouble {
+    airline,
+    detail: problem.operator_message(),
+    is_timeout: problem.cause is :timed_out | :slow,
+  }
 }
 
 // ## Scans

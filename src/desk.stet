@@ -10,6 +10,10 @@ import ./scans { Scan }
 import ./space { Space }
 import ./timetable { Flight }
 
+// No bag can be rerouted without its scans. So after they time out for this many bags in a row, the
+// rest are put on hold at once, and the handlers aren't kept waiting for each.
+const max_scan_timeouts = 3
+
 pub type Desk {
   airport: Airport,
   transfer: Duration,
@@ -17,6 +21,7 @@ pub type Desk {
   airlines: Airlines,
   ledger: Ledger,
   space: Space = Space.new(),
+  scan_timeouts: List<Trouble> = [],
   pub readonly exit_code: u8 = 0,
 }
 
@@ -83,6 +88,8 @@ fn Desk.withdraw(edit self, booking: Booking, reason: VoidReason) -> Bool {
 // Books as many of the party as possible on one route, and then does the same for the rest. Each
 // attempt that fails rules out a flight for a group of that size, so this comes to an end.
 fn Desk.place(edit self, party: [Bag]) {
+  if @scan_outage() is some(trouble) { return @tell_each(party, :on_hold(trouble)) }
+
   var waiting = copy party, size = party.size
   while not waiting.is_empty() {
     // Flights only fill up and leave, so a size that had no route needn't be tried again.
@@ -92,9 +99,7 @@ fn Desk.place(edit self, party: [Bag]) {
     } else if size > 1 {
       size -= 1
     } else {
-      outcome = @dead_end(waiting[0])
-      for bag in waiting { @tell(bag, outcome) }
-      return
+      return @tell_each(waiting, @dead_end(waiting[0]))
     }
   }
 }
@@ -188,17 +193,33 @@ fn Desk.back_out(edit self, bookings: [Booking]) -> List<Bag> {
 
 // If it returns false, the handlers have been told why.
 fn Desk.is_still_here(edit self, bag: Bag) -> Bool {
-  found = @airlines.scans(bag.tag) catch trouble {
+  loading = @find_loading(bag) catch trouble {
     @tell(bag, :on_hold(trouble))
     return false
   }
 
-  loading = scans.loading(found, @airport) else return true
-  @tell(bag, :loaded(loading))
+  @tell(bag, :loaded(loading else return true))
   false
 }
+
+fn Desk.find_loading(edit self, bag: Bag) -> Scan? {
+  if @scan_outage() is some(trouble) { fail trouble }
+  found = @airlines.scans(bag.tag) catch trouble {
+    if trouble.is_timeout { @scan_timeouts.push(trouble) }
+    fail trouble
+  }
+
+  @scan_timeouts.clear()
+  scans.loading(found, @airport)
+}
+
+fn Desk.scan_outage(self) -> Trouble? { @scan_timeouts.get(max_scan_timeouts - 1) }
 
 fn Desk.tell(edit self, bag: Bag, outcome: Outcome) {
   @exit_code = max(@exit_code, outcome.exit_code())
   io.write_stdout(report.describe(bag, outcome))
+}
+
+fn Desk.tell_each(edit self, bags: [Bag], outcome: Outcome) {
+  for bag in bags { @tell(bag, outcome) }
 }

@@ -314,6 +314,15 @@ test "a bag whose scans can't be had is held" {
   })
 }
 
+test "an airline that hangs doesn't keep the handlers waiting for every bag" {
+  with_cart(["1,A,SIN", "2,B,SIN", "3,C,SIN", "4,D,SIN", "5,E,SIN", "6,F,SIN"], () => {
+    set_peer("B", :stall)
+    began = Clock.now()
+    expect gist(reroute()) == "HOLD 1, HOLD 2, HOLD 3, HOLD 4, HOLD 5, HOLD 6"
+    expect Clock.now() - began < 1m and Peers.claims.is_empty()
+  })
+}
+
 test "a bag whose scans can't be understood is held" {
   with_cart(["1,ANN,DXB"], () => {
     unknown = `{"scans":[{"event":"LOADED","airport":"AMS","at":"2027-03-01T08:00:00Z"}]}`
