@@ -1,8 +1,9 @@
 // These tests run the real main against two fake airlines, on a simulated disk, network and clock.
 // Each begins on 2027-03-01 at 09:00 UTC, with a cart in Amsterdam.
+import tasks
 import server/scenarios {
   Behavior, CommandResult, FakeResponse, Peers, peer_address, run_command, set_peer,
-  set_peer_behavior, read_file, wait, write_file,
+  set_peer_behavior, read_file, wait, start_command, write_file,
 }
 import ./fake_airlines { FakeAirlines }
 import ./helpers { flight }
@@ -344,5 +345,124 @@ test "a wrong option is refused" {
   with_cart(["1,ANN,SIN"], () => {
     run = reroute(each("--transfer=-1m", "--airport ams"))
     expect run.exit_code == 2 and run.stdout == ""
+  })
+}
+
+// ## Whatever fails
+//
+// At every claim, the fake airlines also check that the bag has no space on another route.
+
+// Every tag that a run has printed and not taken back has to have all of its space.
+fn expect_tags_stand(run: CommandResult) {
+  held = Peers.held().split_text(", ").list().map(route => "TAG {route}")
+  for notice in gist(run).split_text(", ") {
+    if notice.starts_with("TAG") { expect held.has(notice) }
+  }
+}
+
+// Once the trouble is over, one more run tags every bag, and no other space is held.
+fn expect_recovery(bag_count: Int) {
+  wait(1m)  // Calls that were delayed arrive in this time.
+  run = reroute()
+  tags = gist(run).split_text(", ").filter_map(notice => notice.strip_prefix("TAG "))
+  expect run.exit_code == 0 and tags.size == bag_count
+  expect Peers.held() == tags.sorted().join(", ")
+}
+
+test "whatever fails while a party is booked, its tags stand and no space is lost" {
+  set_time_limit(120s)
+  with_cart(["1,ANN,SIN", "2,ANN,SIN"], () => {
+    Peers.set_room("B2", 1)
+    run = simulate(() => reroute())
+    expect_tags_stand(run)
+    expect_recovery(2)
+    expect_tags_stand(run)
+  })
+}
+
+test "whatever fails while a tag is replaced, the old route is released" {
+  set_time_limit(120s)
+  with_cart(["1,ANN,SIN"], () => {
+    _ = reroute()
+    Peers.cancel("B2")
+    expect_tags_stand(simulate(() => reroute()))
+    expect_recovery(1)
+  })
+}
+
+test "whatever fails, a loaded bag is never claimed for" {
+  with_cart(["1,ANN,SIN"], () => {
+    Peers.load("1", "B")
+    run = simulate(() => reroute())
+    expect not run.stdout.contains("TAG") and Peers.claims.is_empty()
+  })
+}
+
+test "two handlers can run the same cart at once, against flaky airlines" {
+  set_time_limit(120s)
+  with_cart(["1,ANN,SIN", "2,BOB,SIN"], () => {
+    Peers.set_room("B2", 1)
+    for airline in ["A", "B"] { set_peer(airline, :flaky(30)) }
+    runs = simulate(only: [], () => tasks.map_index(2, _ => reroute()))
+
+    for airline in ["A", "B"] { set_peer(airline, :ok) }
+    expect_recovery(2)
+    for run in runs { expect_tags_stand(run) }
+  })
+}
+
+test "a tag that couldn't be printed is printed by the next run" {
+  with_cart(["1,ANN,SIN"], () => {
+    process = start_command("--airport AMS cart timetable")
+    process.close_output()
+    expect process.wait_for_exit(1m) == 3
+    expect gist(reroute()) == "TAG 1 A1 B2" and Peers.claims.size == 2
+  })
+}
+
+// ## A model
+
+type Room = Int where 0 <= it <= 3
+type Party = ann | bob | cy
+
+// Knows every flight's room beforehand. Parties go in the order of the cart. Each time, as many of
+// a party as fit on any one route take the earliest route that fits them.
+fn model(parties: [Party], take room: List<Int>) -> Text {
+  // The positions in `departures` of each route's legs, from the earliest route.
+  ways: List<(Text, List<Int>)> = [("A1 B2", [1, 2]), ("A3 B4", [3, 4]), ("B5", [0])]
+  var notices = List<Text>()
+  for first, party in parties {
+    if parties.find(party) != first { continue }
+    var tags = List<Int>()
+    for tag, owner in parties {
+      if owner == party { tags.push(tag) }
+    }
+
+    while not tags.is_empty() {
+      fits = ways.map(((_, legs)) => min(tags.size, legs.map(leg => room[leg]).min() else 0))
+      most = fits.max() else 0
+      if most == 0 { break }
+      (name, legs) = ways[fits.find(most) else panic("the most is one of them")]
+      for leg in legs { room[leg] -= most }
+      for _ in 0..most { notices.push("TAG {tags.remove(0)} {name}") }
+    }
+
+    for tag in tags { notices.push("NO ROUTE {tag}") }
+  }
+
+  notices.join(", ")
+}
+
+test "matches a model that knows every flight's room" (parties: List<Party>, room: [Room; 5]) {
+  set_time_limit(120s)
+  var rows = List<Text>()
+  for tag, party in parties { rows.push("{tag},{party.name.upper_ascii()},SIN") }
+  with_cart(rows.map(row => row[..]), () => {
+    for i, line in departures { Peers.set_room(flight(line).number, room[i]) }
+    expected = model(parties, room.map(bags => Int(bags)))
+    expect gist(reroute()) == expected
+
+    tags = expected.split_text(", ").filter_map(notice => notice.strip_prefix("TAG "))
+    expect Peers.held() == tags.sorted().join(", ")
   })
 }
