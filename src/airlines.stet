@@ -76,6 +76,12 @@ pub type Answer = confirmed | refused(Flight) | unknown(Flight, Trouble)
 
 // Claims the legs in order, and stops at the first that isn't confirmed.
 pub fn Airlines.secure(self, booking: Booking) -> Answer {
+  claim if result is :confirmed {
+    every leg in 0..booking.route.legs.size {
+      Airlines.claim_leg(_, booking, leg) returned :confirmed
+    }
+  }
+
   for leg in 0..booking.route.legs.size {
     answer = @claim_leg(booking, leg)
     if answer is not :confirmed { return answer }
@@ -114,6 +120,10 @@ fn Airlines.claim_leg(self, booking: Booking, leg: Size) -> Answer {
 
 // Releases every leg, whether or not it was claimed. If one fails, the others are still released.
 pub fn Airlines.release(self, booking: Booking) {
+  claim if succeeds {
+    every leg in 0..booking.route.legs.size { Airlines.release_leg(_, booking, leg) returned _ }
+  }
+
   var problem: Trouble? = none
   for leg in 0..booking.route.legs.size {
     @release_leg(booking, leg) catch e { problem = e }

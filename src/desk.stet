@@ -38,7 +38,28 @@ pub fn Desk.new(
 // An airline's trouble only holds up the bag that it's about. This fails if the ledger or the
 // output can't be written, and the next run then carries on from the ledger.
 pub fn Desk.reroute(edit self, bags: [Bag]) {
-  @ledger.forget_finished(Clock.now())
+  // A tag is printed only for a route that the airlines confirmed for that bag.
+  claim before report.describe(bag, outcome) {
+    if outcome is :tagged(route) {
+      any Airlines.secure(_, booking) returned answer {
+        answer is :confirmed and booking.bag == bag and booking.route == route
+      }
+    }
+  }
+
+  // It's printed only if the bag's latest scans don't show it as loaded.
+  claim before report.describe(bag, outcome) {
+    if outcome is :tagged(_) { last Desk.find_loading(_, bag) returned none }
+  }
+
+  // Space is only claimed for a booking that's been saved, by this run or with an earlier tag.
+  claim before Airlines.secure(_, booking) {
+    booking.stage == :tagged or any Ledger.begin(_, _, _) returned saved { saved == booking }
+  }
+
+  // A booking is kept until all of its space is released.
+  claim before Ledger.remove(_, booking) { Airlines.release(_, booking) returned _ }
+
   leftovers = @ledger.bookings.values().filter(booking => booking.stage == :tentative)
   _ = @back_out(leftovers)
 
@@ -203,6 +224,10 @@ fn Desk.is_still_here(edit self, bag: Bag) -> Bool {
 }
 
 fn Desk.find_loading(edit self, bag: Bag) -> Scan? {
+  claim if succeeds {
+    last Airlines.scans(_, bag.tag) returned found and result == scans.loading(found, @airport)
+  }
+
   if @scan_outage() is some(trouble) { fail trouble }
   found = @airlines.scans(bag.tag) catch trouble {
     if trouble.is_timeout { @scan_timeouts.push(trouble) }

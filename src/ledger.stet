@@ -45,7 +45,9 @@ pub fn Ledger.open(folder: Path) -> Ledger {
     bookings[tag] = booking
   }
 
-  Ledger { folder, lock, bookings }
+  var ledger = Ledger { folder, lock, bookings }
+  ledger.forget_finished(Clock.now())
+  ledger
 }
 
 // Starts a tentative booking, for a bag that has none.
@@ -72,7 +74,7 @@ pub fn Ledger.remove(edit self, booking: Booking) {
 }
 
 // Forgets the bookings whose flights are long over, even allowing for delays.
-pub fn Ledger.forget_finished(edit self, now: Moment) {
+fn Ledger.forget_finished(edit self, now: Moment) {
   for booking in @bookings.values() {
     if booking.route.last().arrives + 48h < now { @remove(booking) }
   }

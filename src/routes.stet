@@ -45,6 +45,11 @@ pub fn earliest(trip: Trip, flights: [Flight]) -> Route? {
     }
   }
 
+  // A bag is never sent to a flight that has already left.
+  claim if trip.transfer >= 0s and result is some(route) {
+    every leg in route.legs { leg.departs >= trip.now }
+  }
+
   var best = Map<Text, Route>()
   loop {
     invariant are_sound(trip, flights, best)
@@ -58,7 +63,12 @@ pub fn earliest(trip: Trip, flights: [Flight]) -> Route? {
     every_way_is_matched(trip, flights, best, other)
   }
 
-  best.get(trip.to)
+  route = try best.get(trip.to)
+  if trip.transfer >= 0s {
+    proof none_has_left(trip, flights, route.legs)
+  }
+
+  route
 }
 
 // The best route that's known to each airport.
@@ -134,4 +144,11 @@ proof fn every_way_is_matched(trip: Trip, flights: [Flight], best: Best, legs: [
   if legs.size > 1 {
     every_way_is_matched(trip, flights, best, legs[..legs.size - 1])
   }
+}
+
+proof fn none_has_left(trip: Trip, flights: [Flight], legs: [Flight]) {
+  require trip.transfer >= 0s, can_take(trip, flights, legs)
+  claim every leg in legs { leg.departs >= trip.now }
+
+  if legs.size > 1 { none_has_left(trip, flights, legs[..legs.size - 1]) }
 }
