@@ -19,3 +19,25 @@
 5. Space on a route that collapsed is given back, by the next run if this one can't.
 6. A bag gets the earliest arrival that has room for its party, and a party is split only when it
    has to be.
+
+## Other rules
+- Parties are served in the order of the cart. A party is the bags with the same booking reference
+  and destination.
+- A party that has to be split goes in the largest groups that fit. A bag whose party already has a
+  tag takes that route if it can, even if another arrives sooner.
+- Of routes that arrive at the same time, the one with the fewest legs wins.
+- A flight that refuses a bag is taken to be full for the rest of the run.
+- A claim with no clear answer is released, and its flight is avoided for the rest of the run, so the
+  bag may get a later route. After three such claims, the whole airline is avoided.
+- A bag is held unless both airlines give its scans. After they time out for three bags in a row,
+  the rest of the cart is held without asking.
+- A route is given up if less than the transfer time is left once its legs are confirmed.
+- An earlier tag stands, and is printed again, until its first flight leaves, even with less than
+  the transfer time to go. It's void if that flight has left without the bag, if an airline has
+  dropped a leg, or if the bag's party, destination or airport has changed. Only the tags of bags on
+  the cart are looked at.
+- A tagged bag that's scanned as loaded keeps its space, whichever flight it's on.
+- A bag is held until every leg of its collapsed route is released.
+- A booking is forgotten 48 hours after its last flight was due to land.
+- A mistake in either file, a bag or a flight that's listed twice, or a damaged file in the ledger
+  stops the run before it calls an airline.
