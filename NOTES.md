@@ -25,6 +25,7 @@
   and destination.
 - A party that has to be split goes in the largest groups that fit. A bag whose party already has a
   tag takes that route if it can, even if another arrives sooner.
+- A bag whose destination is this airport gets no route.
 - Of routes that arrive at the same time, the one with the fewest legs wins.
 - A flight that refuses a bag is taken to be full for the rest of the run.
 - A claim with no clear answer is released, and its flight is avoided for the rest of the run, so the

@@ -109,6 +109,7 @@ fn Desk.withdraw(edit self, booking: Booking, reason: VoidReason) -> Bool {
 // Books as many of the party as possible on one route, and then does the same for the rest. Each
 // attempt that fails rules out a flight for a group of that size, so this comes to an end.
 fn Desk.place(edit self, party: [Bag]) {
+  if party[0].destination == @airport { return @tell_each(party, :no_route) }
   if @scan_outage() is some(trouble) { return @tell_each(party, :on_hold(trouble)) }
 
   var waiting = copy party, size = party.size

@@ -96,6 +96,13 @@ test "a bag with no route doesn't hold up the others" {
   })
 }
 
+test "a bag that's already at its destination isn't sent on a round trip" {
+  with_cart(["1,ANN,AMS"], () => {
+    write_timetable(["A1 AMS 10:00 DXB 13:00", "A2 DXB 14:00 AMS 17:00"])
+    expect gist(reroute()) == "NO ROUTE 1" and Peers.claims.is_empty()
+  })
+}
+
 // ## Parties
 
 test "a party stays together on a later route, and leaves the earlier one for a bag that fits" {
