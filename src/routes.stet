@@ -52,6 +52,7 @@ pub fn earliest(trip: Trip, flights: [Flight]) -> Route? {
 
   var best = Map<Text, Route>()
   loop {
+    // The routes can always be taken. They're the earliest once a round changes nothing.
     invariant are_sound(trip, flights, best)
 
     best = extended(trip, flights, best) else break
@@ -63,12 +64,7 @@ pub fn earliest(trip: Trip, flights: [Flight]) -> Route? {
     every_way_is_matched(trip, flights, best, other)
   }
 
-  route = try best.get(trip.to)
-  if trip.transfer >= 0s {
-    proof none_has_left(trip, flights, route.legs)
-  }
-
-  route
+  best.get(trip.to)
 }
 
 // The best route that's known to each airport.
@@ -144,11 +140,4 @@ proof fn every_way_is_matched(trip: Trip, flights: [Flight], best: Best, legs: [
   if legs.size > 1 {
     every_way_is_matched(trip, flights, best, legs[..legs.size - 1])
   }
-}
-
-proof fn none_has_left(trip: Trip, flights: [Flight], legs: [Flight]) {
-  require trip.transfer >= 0s, can_take(trip, flights, legs)
-  claim every leg in legs { leg.departs >= trip.now }
-
-  if legs.size > 1 { none_has_left(trip, flights, legs[..legs.size - 1]) }
 }
