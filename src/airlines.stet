@@ -70,6 +70,12 @@ data ClaimRequest is Json {
   arrives: Moment,
 }
 
+spec fn names(request: ClaimRequest, flight: Flight) -> Bool {
+  request.flight == flight.number
+    and (request.from == flight.from and request.departs == flight.departs)
+    and (request.to == flight.to and request.arrives == flight.arrives)
+}
+
 data ClaimReply is Json { status: Text }
 
 pub type Answer = confirmed | refused(Flight) | unknown(Flight, Trouble)
@@ -91,6 +97,23 @@ pub fn Airlines.secure(self, booking: Booking) -> Answer {
 }
 
 fn Airlines.claim_leg(self, booking: Booking, leg: Size) -> Answer {
+  // The request names this bag and this leg. Which server `server` picks is only tested.
+  claim before json.encode<ClaimRequest>(sent) {
+    sent.bag == booking.bag.tag and names(sent, booking.route.legs[leg])
+  }
+
+  claim before web.Client.request(server, _, call) {
+    identical(server, @server(booking.route.legs[leg].airline))
+      and any json.encode<ClaimRequest>(_) returned sent {
+        call.body is :json(body) and body == sent
+      }
+  }
+
+  // It only counts as confirmed if the airline's reply says so.
+  claim if result is :confirmed {
+    last web.Response.parse_json<ClaimReply> returned said and said.status == "confirmed"
+  }
+
   flight = booking.route.legs[leg]
   body = json.encode(ClaimRequest {
     bag: booking.bag.tag,

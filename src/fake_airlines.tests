@@ -1,9 +1,16 @@
 // Both airlines, as README.md describes them. The peers are named "A" and "B".
 import json
+import time
 import server/scenarios { FakeResponse, PeerRequest, Peers }
 import ./scans { Scan }
 
-pub data Claim { booking: Text, bag: Text, flight: Text, is_held: Bool }
+pub data Claim {
+  booking: Text,
+  bag: Text,
+  flight: Text,
+  leg: Text,  // all that the request said of the flight, worded as a line of a tag is
+  is_held: Bool,
+}
 
 pub shared type FakeAirlines {
   pub claims: Map<Text, Claim> = Map(),  // all that were ever asked for, by id
@@ -51,10 +58,20 @@ fn FakeAirlines.take_claim(edit self, request: PeerRequest, id: Str) -> FakeResp
   taken =
     @claims.count((other_id, other) => other.is_held and other.flight == flight and other_id != id)
   is_held = not (@room.get(flight) is some(room) and taken >= room)
-  @claims[id] = Claim { booking, bag, flight, is_held }
+  @claims[id] = Claim { booking, bag, flight, leg: leg_of(request), is_held }
   if @leaving.has(bag) { @loaded[bag] = request.peer }
   if not is_held { return FakeResponse { status: 409 } }
   @garbled.get(flight) else FakeResponse { status: 201, body: `{"status":"confirmed"}` }
+}
+
+fn leg_of(request: PeerRequest) -> Text {
+  (from, to) = (stop_of(request, "from", "departs"), stop_of(request, "to", "arrives"))
+  "{request.text_at("flight")} {from} -> {to}"
+}
+
+fn stop_of(request: PeerRequest, airport_field: Str, time_field: Str) -> Text {
+  moment = time.parse(request.text_at(time_field)) else panic("a claim's times are RFC 3339")
+  "{request.text_at(airport_field)} {"{moment}".replace("T", " ").replace(":00.000Z", "Z")}"
 }
 
 fn FakeAirlines.release(edit self, request: PeerRequest, id: Str) -> FakeResponse {

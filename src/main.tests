@@ -52,7 +52,20 @@ fn write_timetable(lines: [Text]) {
 }
 
 fn reroute(options: Str = "") -> CommandResult {
-  run_command("--airport AMS cart timetable {options}".trim())
+  run = run_command("--airport AMS cart timetable {options}".trim())
+  expect_legs_were_claimed(run)
+  run
+}
+
+// Each leg on a tag has to be one that was claimed for that bag, with the same airports and times.
+fn expect_legs_were_claimed(run: CommandResult) {
+  var bag = ""
+  for line in run.stdout.lines() {
+    if line.strip_prefix("TAG ") is some(rest) { bag = rest.cut(' ').0 }
+    if line.strip_prefix("  ") is some(leg) {
+      expect Peers.claims.any((_, sent) => sent.bag == bag and sent.leg == leg)
+    }
+  }
 }
 
 // Shortens the output to its gist, such as "TAG 1 A1 B2, LOADED 2, NO ROUTE 3".
