@@ -143,6 +143,7 @@ fn Airlines.claim_leg(self, booking: Booking, leg: Size) -> Answer {
 
 // Releases every leg, whether or not it was claimed. If one fails, the others are still released.
 pub fn Airlines.release(self, booking: Booking) {
+  claim every leg in 0..booking.route.legs.size { Airlines.release_leg(_, booking, leg) called }
   claim if succeeds {
     every leg in 0..booking.route.legs.size { Airlines.release_leg(_, booking, leg) returned _ }
   }

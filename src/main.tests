@@ -282,6 +282,41 @@ test "when a leg is canceled, the rest of the route is released" {
   })
 }
 
+test "an airline that won't release its leg doesn't leave the other's space held" {
+  (stubborn, kept) = each(("A", "1 A1"), ("B", "1 B2"))
+  with_cart(["1,ANN,SIN"], () => {
+    _ = reroute()
+    wait(61m)
+    Peers.ignore_releases(stubborn, 500)
+    expect gist(reroute()) == "VOID 1, HOLD 1" and Peers.held() == kept
+  })
+}
+
+test "a void tag's space is released by a later run, even if its bag has left the cart" {
+  with_cart(["1,ANN,SIN"], () => {
+    _ = reroute()
+    Peers.cancel("B2")
+    Peers.ignore_releases("A", 500)
+    expect gist(reroute()) == "VOID 1, HOLD 1" and Peers.held() == "1 A1"
+
+    Peers.accept_releases()
+    write_cart([])
+    expect reroute() == CommandResult {} and Peers.held() == ""
+  })
+}
+
+test "a void tag isn't printed again, even if the reason for it goes away" {
+  with_cart(["1,ANN,SIN"], () => {
+    _ = reroute()
+    for airline in ["A", "B"] { Peers.ignore_releases(airline, 500) }
+    write_cart(["1,ANN,DOH"])
+    expect gist(reroute()) == "VOID 1, HOLD 1"
+
+    write_cart(["1,ANN,SIN"])
+    expect gist(reroute()) == "HOLD 1" and Peers.held() == "1 A1 B2"
+  })
+}
+
 test "a bag whose destination has changed is booked again" {
   with_cart(["1,ANN,SIN"], () => {
     _ = reroute()
