@@ -24,5 +24,9 @@ pub fn parse(text: Str) -> List<Bag> {
 
 // Groups the bags that should travel together, in the order of each group's first bag.
 pub fn parties(bags: [Bag]) -> List<List<Bag>> {
+  claim every party in result {
+    party.size > 0 and every bag in party { bag.destination == party[0].destination }
+  }
+
   bags.group_by(bag => (bag.party, bag.destination)).values()
 }

@@ -60,6 +60,9 @@ pub fn Desk.reroute(edit self, bags: [Bag]) {
   // A booking is kept until all of its space is released.
   claim before Ledger.remove(_, booking) { Airlines.release(_, booking) returned _ }
 
+  // All that's printed goes through `tell`, which has more conditions for a tag.
+  claim never uses Stdout except [Desk.tell]
+
   leftovers = @ledger.bookings.values().filter(booking => booking.stage == :tentative)
   _ = @back_out(leftovers)
 
@@ -99,6 +102,8 @@ fn Desk.outdated(self, booking: Booking, bag: Bag) -> VoidReason? {
 // Takes back a tag and releases its route. Returns whether the bag is free to take another. The
 // handlers are told first, so that a crash can't leave them trusting a tag that has no space.
 fn Desk.withdraw(edit self, booking: Booking, reason: VoidReason) -> Bool {
+  proved require @ledger.bookings.get(booking.bag.tag) == booking
+
   @tell(booking.bag, :void(reason))
   @ledger.set_stage(booking, :tentative)
   not @back_out([booking]).is_empty()
@@ -109,11 +114,15 @@ fn Desk.withdraw(edit self, booking: Booking, reason: VoidReason) -> Bool {
 // Books as many of the party as possible on one route, and then does the same for the rest. Each
 // attempt that fails rules out a flight for a group of that size, so this comes to an end.
 fn Desk.place(edit self, party: [Bag]) {
+  proved require party.size > 0, every bag in party { bag.destination == party[0].destination }
+
   if party[0].destination == @airport { return @tell_each(party, :no_route) }
   if @scan_outage() is some(trouble) { return @tell_each(party, :on_hold(trouble)) }
 
   var waiting = copy party, size = party.size
   while not waiting.is_empty() {
+    invariant every bag in waiting { party.has(bag) }
+
     // Flights only fill up and leave, so a size that had no route needn't be tried again.
     size = min(size, waiting.size)
     if @choose(waiting[0], size) is some(route) {
@@ -129,10 +138,18 @@ fn Desk.place(edit self, party: [Bag]) {
 // Returns the route to try for this many bags of this bag's party. One that another of its bags
 // already has comes before any other.
 fn Desk.choose(self, bag: Bag, size: Int) -> Route? {
+  claim if result is some(route) {
+    route.goes(@airport, bag.destination) and route.connects(@flights, @transfer)
+  }
+
   trip = @trip(bag)
   open_flights = @flights.filter(flight => @space.is_worth_asking(flight, size))
   var shared_routes = List<Route>()
   for _, booking in @ledger.bookings {
+    invariant every route in shared_routes {
+      route.goes(@airport, bag.destination) and route.connects(@flights, @transfer)
+    }
+
     if booking.stage != :tagged or booking.bag.party != bag.party { continue }
     open_legs = booking.route.legs.filter(leg => open_flights.has(leg))
     if booking.bag.destination == bag.destination
@@ -158,8 +175,18 @@ fn Desk.dead_end(self, bag: Bag) -> Outcome {
 
 // Books the route for all of these bags or for none, and returns those that still need one.
 fn Desk.attempt(edit self, bags: [Bag], route: Route) -> List<Bag> {
+  // A new route is made of the timetable's flights, with the time to transfer between them.
+  proved require route.connects(@flights, @transfer)
+  proved require every bag in bags { route.goes(@airport, bag.destination) }
+  claim if succeeds {
+    every bag in result { bags.has(bag) }
+  }
+
   var bookings = List<Booking>()
   for at, bag in bags {
+    invariant bookings.size == at
+    invariant every i, booking in bookings { booking.bag == bags[i] and booking.route == route }
+
     booking = @ledger.begin(bag, route)
     bookings.push(booking)
     match @airlines.secure(booking) {
@@ -188,6 +215,8 @@ fn Desk.attempt(edit self, bags: [Bag], route: Route) -> List<Bag> {
 // Prints the tag for a booking whose legs are all confirmed, unless the bag has left in the
 // meantime. Returns whether it did.
 fn Desk.issue(edit self, booking: Booking) -> Bool {
+  proved require booking.route.goes(@airport, booking.bag.destination)
+
   if not @is_still_here(booking.bag) { return false }
   @ledger.set_stage(booking, :tagged)
   @tell(booking.bag, :tagged(booking.route))
@@ -197,6 +226,12 @@ fn Desk.issue(edit self, booking: Booking) -> Bool {
 // Releases tentative bookings, and returns the bags that are now free to take another route. The
 // others are put on hold, and stay in the ledger for the next run to release.
 fn Desk.back_out(edit self, bookings: [Booking]) -> List<Bag> {
+  claim if succeeds {
+    every bag in result {
+      any booking in bookings { booking.bag == bag }
+    }
+  }
+
   var freed = List<Bag>()
   for booking in bookings {
     @airlines.release(booking) catch trouble {
@@ -231,7 +266,7 @@ fn Desk.find_loading(edit self, bag: Bag) -> Scan? {
 
   if @scan_outage() is some(trouble) { fail trouble }
   found = @airlines.scans(bag.tag) catch trouble {
-    if trouble.is_timeout { @scan_timeouts.push(trouble) }
+    if trouble.is_timeout { @scan_timeouts.push(trouble) } else { @scan_timeouts.clear() }
     fail trouble
   }
 
@@ -242,10 +277,15 @@ fn Desk.find_loading(edit self, bag: Bag) -> Scan? {
 fn Desk.scan_outage(self) -> Trouble? { @scan_timeouts.get(max_scan_timeouts - 1) }
 
 fn Desk.tell(edit self, bag: Bag, outcome: Outcome) {
+  // A tag's route goes from this airport to that bag's destination.
+  proved require if outcome is :tagged(route) { route.goes(@airport, bag.destination) }
+
   @exit_code = max(@exit_code, outcome.exit_code())
   io.write_stdout(report.describe(bag, outcome))
 }
 
 fn Desk.tell_each(edit self, bags: [Bag], outcome: Outcome) {
+  proved require outcome is not :tagged(_)
+
   for bag in bags { @tell(bag, outcome) }
 }

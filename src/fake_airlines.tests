@@ -22,6 +22,7 @@ pub shared type FakeAirlines {
   pub garbled: Map<Text, FakeResponse> = Map(),  // what's sent in place of a flight's confirmation
   pub release_status: Map<Text, Int> = Map(),  // what an airline says when it ignores a release
   pub leaving: Set<Text> = Set(),  // bags that are loaded as soon as they're claimed for
+  pub scan_replies: Map<Text, FakeResponse> = Map(),  // what's sent in place of a bag's scans
 }
 
 pub FakeAirlines is Peers {
@@ -37,6 +38,7 @@ pub FakeAirlines is Peers {
 }
 
 fn FakeAirlines.scans(self, request: PeerRequest, tag: Str) -> FakeResponse {
+  if @scan_replies.get(tag) is some(reply) { return reply }
   var found = List<Scan>()
   if @loaded.get(tag) == request.peer {
     found.push(Scan { event: :loaded, airport: "AMS", at: request.at })
@@ -108,6 +110,10 @@ pub fn FakeAirlines.cancel(edit self, flight: Str) {
 pub fn FakeAirlines.load(edit self, tag: Str, airline: Str) { @loaded[tag] = airline }
 pub fn FakeAirlines.load_during_claim(edit self, tag: Str) { @leaving.add(tag) }
 pub fn FakeAirlines.garble(edit self, flight: Str, reply: FakeResponse) { @garbled[flight] = reply }
+
+pub fn FakeAirlines.garble_scans(edit self, tag: Str, reply: FakeResponse) {
+  @scan_replies[tag] = reply
+}
 
 pub fn FakeAirlines.ignore_releases(edit self, airline: Str, status: Int) {
   @release_status[airline] = status

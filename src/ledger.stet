@@ -18,6 +18,7 @@ Booking is Json { is_saved = true }
 // Each change is on the disk when its method returns. If one fails, the run has to stop.
 pub type Ledger { folder: Path, lock: io.Lock, pub readonly bookings: Map<Text, Booking> }
   claim every tag, booking in @bookings { booking.bag.tag == tag }
+  claim every _, booking in @bookings { booking.route.last().to == booking.bag.destination }
 
 pub data Damaged { file: Text, detail: Text }
 
@@ -42,6 +43,10 @@ pub fn Ledger.open(folder: Path) -> Ledger {
       fail Damaged { file: name, detail: "it's about another bag" }
     }
 
+    if booking.route.last().to != booking.bag.destination {
+      fail Damaged { file: name, detail: "its route doesn't end at the bag's destination" }
+    }
+
     bookings[tag] = booking
   }
 
@@ -53,6 +58,7 @@ pub fn Ledger.open(folder: Path) -> Ledger {
 // Starts a tentative booking, for a bag that has none.
 pub fn Ledger.begin(edit self, bag: Bag, route: Route) -> Booking {
   require not @bookings.has(bag.tag)
+  proved require route.last().to == bag.destination
   claim if succeeds { result.bag == bag and result.route == route }
 
   booking = Booking { id: "{uuid.v4(Random.bytes(16))}", bag, route, stage: :tentative }
@@ -62,6 +68,7 @@ pub fn Ledger.begin(edit self, bag: Bag, route: Route) -> Booking {
 
 pub fn Ledger.set_stage(edit self, booking: Booking, stage: Stage) {
   require @bookings.get(booking.bag.tag)?.id == booking.id
+  proved require booking.route.last().to == booking.bag.destination
 
   @save(Booking { ..booking, stage })
 }
@@ -81,6 +88,8 @@ fn Ledger.forget_finished(edit self, now: Moment) {
 }
 
 fn Ledger.save(edit self, booking: Booking) {
+  proved require booking.route.last().to == booking.bag.destination
+
   io.save("{@folder}/{booking.bag.tag}.json", json.encode(booking))
   @bookings[booking.bag.tag] = booking
 }

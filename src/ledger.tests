@@ -37,7 +37,7 @@ test "a folder that's missing isn't taken for an empty ledger" {
   expect Ledger.open("legder") fails io.Error { reason: :missing, .. }
 }
 
-test "a booking that's cut off, misfiled or has a gap in its route is refused" {
+test "a booking that's cut off, misfiled or has a gap or the wrong end in its route is refused" {
   _ = book()
   saved = io.read_text("ledger/1.json")
   io.save(
@@ -46,6 +46,7 @@ test "a booking that's cut off, misfiled or has a gap in its route is refused" {
       saved.trim_suffix("}"),
       saved.replace(`"tag":"1"`, `"tag":"2"`),
       saved.replace(`"from":"DXB"`, `"from":"DOH"`),
+      saved.replace(`"to":"SIN"`, `"to":"JFK"`),
     ),
   )
   expect Ledger.open("ledger") fails Damaged { file: "1.json", .. }

@@ -51,8 +51,8 @@ fn write_timetable(lines: [Text]) {
   write_file("timetable", text)
 }
 
-fn reroute(options: Str = "") -> CommandResult {
-  run = run_command("--airport AMS cart timetable {options}".trim())
+fn reroute(options: Str = "", airport: Str = "AMS") -> CommandResult {
+  run = run_command("--airport {airport} cart timetable {options}".trim())
   expect_legs_were_claimed(run)
   run
 }
@@ -325,6 +325,26 @@ test "a bag whose destination has changed is booked again" {
   })
 }
 
+test "a bag that turns up at another airport is booked again from there" {
+  with_cart(["1,ANN,SIN"], () => {
+    _ = reroute()
+    (airport, legs) = each(("DOH", "B4"), ("DXB", "B2"))
+    run = reroute(airport: airport)
+    expect run.stdout.contains("because its party, destination or airport has changed\n")
+    expect gist(run) == "VOID 1, TAG 1 {legs}" and Peers.held() == "1 {legs}"
+  })
+}
+
+test "a bag whose party has changed is booked again" {
+  with_cart(["1,ANN,SIN"], () => {
+    _ = reroute()
+    write_cart(["1,BOB,SIN"])
+    run = reroute()
+    expect gist(run) == "VOID 1, TAG 1 A1 B2" and run.stdout.contains("party BOB")
+    expect Peers.held() == "1 A1 B2"
+  })
+}
+
 test "a tag that can't be confirmed again is neither printed nor taken back" {
   with_cart(["1,ANN,SIN"], () => {
     _ = reroute()
@@ -376,6 +396,28 @@ test "an airline that hangs doesn't keep the handlers waiting for every bag" {
     began = Clock.now()
     expect gist(reroute()) == "HOLD 1, HOLD 2, HOLD 3, HOLD 4, HOLD 5, HOLD 6"
     expect Clock.now() - began < 1m and Peers.claims.is_empty()
+  })
+}
+
+test "scans that time out for three bags, but not in a row, hold only those bags" {
+  with_cart(["1,A,SIN", "2,B,SIN", "3,C,SIN", "4,D,SIN", "5,E,SIN"], () => {
+    for tag in ["1", "2", "4"] { Peers.garble_scans(tag, FakeResponse { delay_ms: 60_000 }) }
+    expect gist(reroute()) == "HOLD 1, HOLD 2, HOLD 4, TAG 3 A1 B2, TAG 5 A1 B2"
+  })
+}
+
+test "a quick error also ends a row of timeouts" {
+  with_cart(["1,A,SIN", "2,B,SIN", "3,C,SIN", "4,D,SIN", "5,E,SIN"], () => {
+    for tag in ["1", "2", "4"] { Peers.garble_scans(tag, FakeResponse { delay_ms: 60_000 }) }
+    Peers.garble_scans("3", FakeResponse { status: 404 })
+    expect gist(reroute()) == "HOLD 1, HOLD 2, HOLD 3, HOLD 4, TAG 5 A1 B2"
+  })
+}
+
+test "after three timeouts in a row, nothing is claimed for a bag whose scans came earlier" {
+  with_cart(["1,A,SIN", "2,B,SIN", "3,C,SIN", "4,D,SIN", "5,E,SIN"], () => {
+    for tag in ["2", "3", "4"] { Peers.garble_scans(tag, FakeResponse { delay_ms: 60_000 }) }
+    expect gist(reroute()) == "HOLD 2, HOLD 3, HOLD 4, HOLD 5, HOLD 1" and Peers.claims.is_empty()
   })
 }
 

@@ -13,6 +13,16 @@ pub Route is Json
 pub fn Route.first(self) -> read Flight { @legs[0] }
 pub fn Route.last(self) -> read Flight { @legs[@legs.size - 1] }
 
+pub spec fn Route.goes(self, from: Airport, to: Airport) -> Bool {
+  @legs[0].from == from and @legs[@legs.size - 1].to == to
+}
+
+// Whether each leg is one of these flights, with this much time after the leg before it.
+pub spec fn Route.connects(self, flights: [Flight], transfer: Duration) -> Bool {
+  (every leg in @legs { flights.has(leg) })
+    and every i in 1..@legs.size { @legs[i - 1].arrives + transfer <= @legs[i].departs }
+}
+
 // What a bag needs from a route.
 pub data Trip {
   from: Airport,
