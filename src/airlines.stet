@@ -2,11 +2,19 @@
 import error
 import json { Json }
 import web
+import ./cart { Bag }
 import ./ledger { Booking }
 import ./scans { Scan }
 import ./timetable { Airline, Flight }
 
-pub type Airlines { a: web.Client, b: web.Client }
+// It keeps a record of its calls for proofs, by each bag's tag. It can't be copied, since the calls
+// of a copy would be missing from that record.
+pub unique type Airlines {
+  a: web.Client,
+  b: web.Client,
+  // There's no entry if the latest try to get the bag's scans failed.
+  pub readonly latest_scans: ProofOnly<SpecMap<Text, List<Scan>>> = proof_only(SpecMap()),
+}
 
 // Each token goes only to its own airline.
 pub fn Airlines.from_settings() -> Airlines {
@@ -46,7 +54,13 @@ fn trouble(airline: Airline, problem: error.Error) -> Trouble {
 data ScanList is Json { scans: List<Scan> }
 
 // Either airline may have loaded the bag, so this needs an answer from both.
-pub fn Airlines.scans(self, tag: Str) -> List<Scan> {
+pub fn Airlines.scans(edit self, tag: Text) -> List<Scan> {
+  claim if succeeds { @latest_scans.get(tag) == result } else { not @latest_scans.has(tag) }
+  claim every other: Text {
+    other == tag or @latest_scans.get(other) == (old @latest_scans).get(other)
+  }
+
+  @latest_scans = proof_only(@latest_scans.without(tag))
   var found = List<Scan>()
   for airline in Airline.all {
     list = @server(airline).get_json<ScanList>("/bags/{tag}/scans") catch e {
@@ -56,7 +70,13 @@ pub fn Airlines.scans(self, tag: Str) -> List<Scan> {
     found.append(list.scans)
   }
 
+  @latest_scans = proof_only(@latest_scans.with_entry(tag, found))
   found
+}
+
+// Whether the bag's latest scans came, and don't show it as loaded.
+pub spec fn Airlines.saw_no_loading(self, bag: Bag, here: Str) -> Bool {
+  @latest_scans.get(bag.tag) is some(found) and scans.show_no_loading(found, here)
 }
 
 // ## Claims

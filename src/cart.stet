@@ -11,10 +11,24 @@ pub RepeatedBag is Shown {
   fn text(self) -> LogLine { "bag {@tag} is listed twice" }
 }
 
+pub spec fn are_distinct(bags: [Bag]) -> Bool {
+  every j in 0..bags.size {
+    every i in 0..j { bags[i].tag != bags[j].tag }
+  }
+}
+
+pub spec fn has_tag(bags: [Bag], tag: Text) -> Bool {
+  any bag in bags { bag.tag == tag }
+}
+
 pub fn parse(text: Str) -> List<Bag> {
+  claim if succeeds { are_distinct(result) }
+
   bags = csv.decode<Bag>(text, ',')
   var tags = Set<Text>()
-  for bag in bags {
+  for at, bag in bags {
+    invariant are_distinct(bags[..at]), every seen in bags[..at] { tags.has(seen.tag) }
+
     if tags.has(bag.tag) { fail RepeatedBag { tag: bag.tag } }
     tags.add(bag.tag)
   }
@@ -24,6 +38,17 @@ pub fn parse(text: Str) -> List<Bag> {
 
 // Groups the bags that should travel together, in the order of each group's first bag.
 pub fn parties(bags: [Bag]) -> List<List<Bag>> {
+  proved require are_distinct(bags)
+  claim every party in result {
+    are_distinct(party) and every bag in party { bags.has(bag) }
+  }
+
+  claim every j in 0..result.size {
+    every i in 0..j {
+      every bag in result[j] { not has_tag(result[i], bag.tag) }
+    }
+  }
+
   claim every party in result {
     party.size > 0 and every bag in party { bag.destination == party[0].destination }
   }

@@ -38,6 +38,8 @@ pub fn Desk.new(
 // An airline's trouble only holds up the bag that it's about. This fails if the ledger or the
 // output can't be written, and the next run then carries on from the ledger.
 pub fn Desk.reroute(edit self, bags: [Bag]) {
+  proved require cart.are_distinct(bags)
+
   // A tag is printed only for a route that the airlines confirmed for that bag.
   claim before report.describe(bag, outcome) {
     if outcome is :tagged(route) {
@@ -50,6 +52,11 @@ pub fn Desk.reroute(edit self, bags: [Bag]) {
   // It's printed only if the bag's latest scans don't show it as loaded.
   claim before report.describe(bag, outcome) {
     if outcome is :tagged(_) { last Desk.find_loading(_, bag) returned none }
+  }
+
+  // Nothing is claimed for a bag unless its latest scans came, and don't show it as loaded.
+  claim before Airlines.secure(servers, booking) {
+    servers.saw_no_loading(booking.bag, old @airport)
   }
 
   // Space is only claimed for a booking that's been saved, by this run or with an earlier tag.
@@ -67,15 +74,25 @@ pub fn Desk.reroute(edit self, bags: [Bag]) {
   _ = @back_out(leftovers)
 
   var waiting = List<Bag>()
-  for bag in bags {
+  for at, bag in bags {
+    invariant @are_waiting(waiting), every each in waiting { bags[..at].has(each) }
+
     if @needs_route(bag) { waiting.push(bag) }
   }
 
-  for party in cart.parties(waiting) { @place(party) }
+  parties = cart.parties(waiting)
+  for at, party in parties {
+    invariant every i in at..parties.size { @are_waiting(parties[i]) }
+
+    @place(party)
+  }
 }
 
 // If it returns false, the handlers have been told why.
 fn Desk.needs_route(edit self, bag: Bag) -> Bool {
+  claim if succeeds and result { @is_waiting(bag) }
+  claim @only_changed_for([bag], old self)
+
   earlier = @ledger.bookings.get(bag.tag) else return @is_still_here(bag)
 
   // A booking that's still tentative couldn't be released, so its bag is already on hold.
@@ -94,6 +111,10 @@ fn Desk.needs_route(edit self, bag: Bag) -> Bool {
 // A tag stands until its first flight leaves, even with less than the transfer time to go, since
 // the bag may well be on its way there.
 fn Desk.outdated(self, booking: Booking, bag: Bag) -> VoidReason? {
+  claim if result is none {
+    booking.bag == bag and booking.route.legs[0].from == @airport
+  }
+
   first = booking.route.first()
   if booking.bag != bag or first.from != @airport { return :changed }
   if first.departs <= Clock.now() { :missed(first) } else { none }
@@ -115,6 +136,8 @@ fn Desk.withdraw(edit self, booking: Booking, reason: VoidReason) -> Bool {
 // attempt that fails rules out a flight for a group of that size, so this comes to an end.
 fn Desk.place(edit self, party: [Bag]) {
   proved require party.size > 0, every bag in party { bag.destination == party[0].destination }
+  proved require @are_waiting(party)
+  claim @only_changed_for(party, old self)
 
   if party[0].destination == @airport { return @tell_each(party, :no_route) }
   if @scan_outage() is some(trouble) { return @tell_each(party, :on_hold(trouble)) }
@@ -122,6 +145,7 @@ fn Desk.place(edit self, party: [Bag]) {
   var waiting = copy party, size = party.size
   while not waiting.is_empty() {
     invariant every bag in waiting { party.has(bag) }
+    invariant @are_waiting(waiting), @only_changed_for(party, old self)
 
     // Flights only fill up and leave, so a size that had no route needn't be tried again.
     size = min(size, waiting.size)
@@ -167,6 +191,8 @@ fn Desk.trip(self, bag: Bag) -> Trip {
 
 // There's no route to try, but there may be one on a flight that's only being avoided for this run.
 fn Desk.dead_end(self, bag: Bag) -> Outcome {
+  claim result is :no_route | :on_hold(_)
+
   route = routes.earliest(@trip(bag), @flights.filter(flight => @space.may_fit(flight, 1)))
     else return :no_route
   troubles = route.legs.filter_map(leg => @space.trouble_with(leg))
@@ -178,14 +204,18 @@ fn Desk.attempt(edit self, bags: [Bag], route: Route) -> List<Bag> {
   // A new route is made of the timetable's flights, with the time to transfer between them.
   proved require route.connects(@flights, @transfer)
   proved require every bag in bags { route.goes(@airport, bag.destination) }
+  proved require @are_waiting(bags)
   claim if succeeds {
-    every bag in result { bags.has(bag) }
+    @are_waiting(result) and every bag in result { bags.has(bag) }
   }
+
+  claim @only_changed_for(bags, old self)
 
   var bookings = List<Booking>()
   for at, bag in bags {
     invariant bookings.size == at
     invariant every i, booking in bookings { booking.bag == bags[i] and booking.route == route }
+    invariant every booking in bookings { Airlines.secure(_, booking) returned :confirmed }
 
     booking = @ledger.begin(bag, route)
     bookings.push(booking)
@@ -202,6 +232,8 @@ fn Desk.attempt(edit self, bags: [Bag], route: Route) -> List<Bag> {
   if Clock.now() + @transfer > route.first().departs { return @back_out(bookings) }
 
   for booking in bookings {
+    invariant @only_changed_for(bags, old self)
+
     if @issue(booking) {
       for leg in route.legs { @space.note_booked(leg) }
     } else {
@@ -216,6 +248,7 @@ fn Desk.attempt(edit self, bags: [Bag], route: Route) -> List<Bag> {
 // meantime. Returns whether it did.
 fn Desk.issue(edit self, booking: Booking) -> Bool {
   proved require booking.route.goes(@airport, booking.bag.destination)
+  claim @only_changed_for([booking.bag], old self)
 
   if not @is_still_here(booking.bag) { return false }
   @ledger.set_stage(booking, :tagged)
@@ -226,14 +259,18 @@ fn Desk.issue(edit self, booking: Booking) -> Bool {
 // Releases tentative bookings, and returns the bags that are now free to take another route. The
 // others are put on hold, and stay in the ledger for the next run to release.
 fn Desk.back_out(edit self, bookings: [Booking]) -> List<Bag> {
+  spec bags = bookings.map(booking => booking.bag)
   claim if succeeds {
-    every bag in result {
-      any booking in bookings { booking.bag == bag }
-    }
+    every bag in result { bags.has(bag) }
   }
 
+  claim if succeeds and cart.are_distinct(bags) { cart.are_distinct(result) }
+
   var freed = List<Bag>()
-  for booking in bookings {
+  for at, booking in bookings {
+    invariant every bag in freed { bags[..at].has(bag) }
+    invariant if cart.are_distinct(bags) { cart.are_distinct(freed) }
+
     @airlines.release(booking) catch trouble {
       @tell(booking.bag, :on_hold(trouble))
       continue
@@ -250,6 +287,9 @@ fn Desk.back_out(edit self, bookings: [Booking]) -> List<Bag> {
 
 // If it returns false, the handlers have been told why.
 fn Desk.is_still_here(edit self, bag: Bag) -> Bool {
+  claim if succeeds and result { @airlines.saw_no_loading(bag, @airport) }
+  claim @only_changed_for([bag], old self)
+
   loading = @find_loading(bag) catch trouble {
     @tell(bag, :on_hold(trouble))
     return false
@@ -288,4 +328,20 @@ fn Desk.tell_each(edit self, bags: [Bag], outcome: Outcome) {
   proved require outcome is not :tagged(_)
 
   for bag in bags { @tell(bag, outcome) }
+}
+
+// ## Terms for the proofs
+
+// Whether a bag may be given a new route.
+spec fn Desk.is_waiting(self, bag: Bag) -> Bool { @airlines.saw_no_loading(bag, @airport) }
+
+spec fn Desk.are_waiting(self, bags: [Bag]) -> Bool {
+  cart.are_distinct(bags) and every bag in bags { @is_waiting(bag) }
+}
+
+spec fn Desk.only_changed_for(self, bags: [Bag], earlier: Desk) -> Bool {
+  every tag: Text {
+    cart.has_tag(bags, tag)
+      or @airlines.latest_scans.get(tag) == earlier.airlines.latest_scans.get(tag)
+  }
 }
