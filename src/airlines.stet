@@ -14,6 +14,8 @@ pub unique type Airlines {
   b: web.Client,
   // There's no entry if the latest try to get the bag's scans failed.
   pub readonly latest_scans: ProofOnly<SpecMap<Text, List<Scan>>> = proof_only(SpecMap()),
+  // The booking that may have space, from its first claim until all of its legs are released.
+  pub readonly held: ProofOnly<SpecMap<Text, Booking>> = proof_only(SpecMap()),
 }
 
 // Each token goes only to its own airline.
@@ -22,6 +24,22 @@ pub fn Airlines.from_settings() -> Airlines {
     a: patient(web.from_env(url: "AIRLINE_A_URL", bearer: "AIRLINE_A_TOKEN")),
     b: patient(web.from_env(url: "AIRLINE_B_URL", bearer: "AIRLINE_B_TOKEN")),
   }
+}
+
+// Starts the record from the bookings that earlier runs may have claimed space for.
+pub fn Airlines.resume(edit self, _bookings: Map<Text, Booking>) {
+  claim every tag: Text { @held.get(tag) == _bookings.get(tag) }
+
+  @held = proof_only(SpecMap.of(_bookings))
+}
+
+// Whether the bag can't have space under any other booking.
+spec fn Airlines.holds_no_other(self, booking: Booking) -> Bool {
+  if @held.get(booking.bag.tag) is some(other) { other.is_same_as(booking) } else { true }
+}
+
+spec fn Airlines.only_changed_for(self, tag: Text, earlier: Airlines) -> Bool {
+  every other: Text { other == tag or @held.get(other) == earlier.held.get(other) }
 }
 
 // Every call in the API is safe to repeat.
@@ -101,13 +119,17 @@ data ClaimReply is Json { status: Text }
 pub type Answer = confirmed | refused(Flight) | unknown(Flight, Trouble)
 
 // Claims the legs in order, and stops at the first that isn't confirmed.
-pub fn Airlines.secure(self, booking: Booking) -> Answer {
+pub fn Airlines.secure(edit self, booking: Booking) -> Answer {
+  // A bag never has space on two routes at once.
+  proved require @holds_no_other(booking)
+  claim @held.get(booking.bag.tag) == booking, @only_changed_for(booking.bag.tag, old self)
   claim if result is :confirmed {
     every leg in 0..booking.route.legs.size {
       Airlines.claim_leg(_, booking, leg) returned :confirmed
     }
   }
 
+  @held = proof_only(@held.with_entry(booking.bag.tag, booking))
   for leg in 0..booking.route.legs.size {
     answer = @claim_leg(booking, leg)
     if answer is not :confirmed { return answer }
@@ -162,7 +184,10 @@ fn Airlines.claim_leg(self, booking: Booking, leg: Size) -> Answer {
 }
 
 // Releases every leg, whether or not it was claimed. If one fails, the others are still released.
-pub fn Airlines.release(self, booking: Booking) {
+pub fn Airlines.release(edit self, booking: Booking) {
+  proved require @holds_no_other(booking)
+  claim if succeeds { not @held.has(booking.bag.tag) } else { identical(@held, old @held) }
+  claim @only_changed_for(booking.bag.tag, old self)
   claim every leg in 0..booking.route.legs.size { Airlines.release_leg(_, booking, leg) called }
   claim if succeeds {
     every leg in 0..booking.route.legs.size { Airlines.release_leg(_, booking, leg) returned _ }
@@ -174,6 +199,7 @@ pub fn Airlines.release(self, booking: Booking) {
   }
 
   if problem is some(e) { fail e }
+  @held = proof_only(@held.without(booking.bag.tag))
 }
 
 fn Airlines.release_leg(self, booking: Booking, leg: Size) {

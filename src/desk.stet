@@ -24,6 +24,10 @@ pub type Desk {
   scan_timeouts: List<Trouble> = [],
   pub readonly exit_code: u8 = 0,
 }
+  // The ledger has every booking that may have space.
+  claim every tag: Text {
+    if @airlines.held.get(tag) is some(booking) { booking.bag.tag == tag and @ledger.has(booking) }
+  }
 
 pub fn Desk.new(
   take airport: Airport,
@@ -32,6 +36,7 @@ pub fn Desk.new(
   take airlines: Airlines,
   take ledger: Ledger,
 ) -> Desk {
+  airlines.resume(ledger.bookings)
   Desk { airport, transfer, flights, airlines, ledger }
 }
 
@@ -39,6 +44,9 @@ pub fn Desk.new(
 // output can't be written, and the next run then carries on from the ledger.
 pub fn Desk.reroute(edit self, bags: [Bag]) {
   proved require cart.are_distinct(bags)
+
+  // Any booking that an earlier run saved may have space.
+  proved require every tag: Text { @airlines.held.get(tag) == @ledger.bookings.get(tag) }
 
   // A tag is printed only for a route that the airlines confirmed for that bag.
   claim before report.describe(bag, outcome) {
@@ -66,6 +74,11 @@ pub fn Desk.reroute(edit self, bags: [Bag]) {
 
   // A booking is kept until all of its space is released.
   claim before Ledger.remove(_, booking) { Airlines.release(_, booking) returned _ }
+
+  // No call gets past the airlines' record, and the record isn't started again.
+  claim never uses network except [Airlines.scans, Airlines.secure, Airlines.release]
+  claim never uses Airlines.from_settings
+  claim never uses Airlines.resume
 
   // All that's printed goes through `tell`, which has more conditions for a tag.
   claim never uses Stdout except [Desk.tell]
@@ -124,6 +137,8 @@ fn Desk.outdated(self, booking: Booking, bag: Bag) -> VoidReason? {
 // handlers are told first, so that a crash can't leave them trusting a tag that has no space.
 fn Desk.withdraw(edit self, booking: Booking, reason: VoidReason) -> Bool {
   proved require @ledger.bookings.get(booking.bag.tag) == booking
+  claim if succeeds and result { not @ledger.bookings.has(booking.bag.tag) }
+  claim @only_changed_for([booking.bag], old self)
 
   @tell(booking.bag, :void(reason))
   @ledger.set_stage(booking, :tentative)
@@ -213,7 +228,9 @@ fn Desk.attempt(edit self, bags: [Bag], route: Route) -> List<Bag> {
 
   var bookings = List<Booking>()
   for at, bag in bags {
-    invariant bookings.size == at
+    invariant bookings.size == at, @only_changed_for(bags, old self)
+    invariant every booking in bookings { @ledger.has(booking) }
+    invariant every i in at..bags.size { @is_waiting(bags[i]) }
     invariant every i, booking in bookings { booking.bag == bags[i] and booking.route == route }
     invariant every booking in bookings { Airlines.secure(_, booking) returned :confirmed }
 
@@ -231,8 +248,9 @@ fn Desk.attempt(edit self, bags: [Bag], route: Route) -> List<Bag> {
   // Slow answers can use up the time that the bags needed.
   if Clock.now() + @transfer > route.first().departs { return @back_out(bookings) }
 
-  for booking in bookings {
+  for at, booking in bookings {
     invariant @only_changed_for(bags, old self)
+    invariant every i in at..bookings.size { @ledger.has(bookings[i]) }
 
     if @issue(booking) {
       for leg in route.legs { @space.note_booked(leg) }
@@ -247,7 +265,8 @@ fn Desk.attempt(edit self, bags: [Bag], route: Route) -> List<Bag> {
 // Prints the tag for a booking whose legs are all confirmed, unless the bag has left in the
 // meantime. Returns whether it did.
 fn Desk.issue(edit self, booking: Booking) -> Bool {
-  proved require booking.route.goes(@airport, booking.bag.destination)
+  proved require booking.route.goes(@airport, booking.bag.destination), @ledger.has(booking)
+  claim if succeeds and not result { identical(@ledger.bookings, old @ledger.bookings) }
   claim @only_changed_for([booking.bag], old self)
 
   if not @is_still_here(booking.bag) { return false }
@@ -260,15 +279,18 @@ fn Desk.issue(edit self, booking: Booking) -> Bool {
 // others are put on hold, and stay in the ledger for the next run to release.
 fn Desk.back_out(edit self, bookings: [Booking]) -> List<Bag> {
   spec bags = bookings.map(booking => booking.bag)
+  proved require every booking in bookings { @may_release(booking) }
+  claim @only_changed_for(bags, old self)
   claim if succeeds {
-    every bag in result { bags.has(bag) }
+    every bag in result { bags.has(bag) and not @ledger.bookings.has(bag.tag) }
   }
 
   claim if succeeds and cart.are_distinct(bags) { cart.are_distinct(result) }
 
   var freed = List<Bag>()
   for at, booking in bookings {
-    invariant every bag in freed { bags[..at].has(bag) }
+    invariant every bag in freed { bags[..at].has(bag) and not @ledger.bookings.has(bag.tag) }
+    invariant @only_changed_for(bags, old self), every each in bookings { @may_release(each) }
     invariant if cart.are_distinct(bags) { cart.are_distinct(freed) }
 
     @airlines.release(booking) catch trouble {
@@ -333,7 +355,17 @@ fn Desk.tell_each(edit self, bags: [Bag], outcome: Outcome) {
 // ## Terms for the proofs
 
 // Whether a bag may be given a new route.
-spec fn Desk.is_waiting(self, bag: Bag) -> Bool { @airlines.saw_no_loading(bag, @airport) }
+spec fn Desk.is_waiting(self, bag: Bag) -> Bool {
+  @airlines.saw_no_loading(bag, @airport) and not @ledger.bookings.has(bag.tag)
+}
+
+spec fn Desk.may_release(self, booking: Booking) -> Bool {
+  if @ledger.bookings.get(booking.bag.tag) is some(saved) {
+    saved.is_same_as(booking)
+  } else {
+    true
+  }
+}
 
 spec fn Desk.are_waiting(self, bags: [Bag]) -> Bool {
   cart.are_distinct(bags) and every bag in bags { @is_waiting(bag) }
@@ -342,6 +374,7 @@ spec fn Desk.are_waiting(self, bags: [Bag]) -> Bool {
 spec fn Desk.only_changed_for(self, bags: [Bag], earlier: Desk) -> Bool {
   every tag: Text {
     cart.has_tag(bags, tag)
-      or @airlines.latest_scans.get(tag) == earlier.airlines.latest_scans.get(tag)
+      or (@airlines.latest_scans.get(tag) == earlier.airlines.latest_scans.get(tag)
+        and @ledger.bookings.get(tag) == earlier.ledger.bookings.get(tag))
   }
 }

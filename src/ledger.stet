@@ -15,6 +15,11 @@ pub type Stage = tentative | tagged
 pub data Booking { id: Text, bag: Bag, route: Route, stage: Stage }
 Booking is Json { is_saved = true }
 
+// Whether these are one booking, at any stage.
+pub spec fn Booking.is_same_as(self, other: Booking) -> Bool {
+  @id == other.id and @bag == other.bag and @route == other.route
+}
+
 // Each change is on the disk when its method returns. If one fails, the run has to stop.
 pub type Ledger { folder: Path, lock: io.Lock, pub readonly bookings: Map<Text, Booking> }
   claim every tag, booking in @bookings { booking.bag.tag == tag }
@@ -58,7 +63,12 @@ pub fn Ledger.open(folder: Path) -> Ledger {
 // Starts a tentative booking, for a bag that has none.
 pub fn Ledger.begin(edit self, bag: Bag, route: Route) -> Booking {
   require not @bookings.has(bag.tag)
-  proved require route.last().to == bag.destination
+  proved require not @bookings.has(bag.tag), route.last().to == bag.destination
+  claim if succeeds {
+    @bookings.get(bag.tag) == result and result.stage == :tentative
+  }
+
+  claim @only_changed_for(bag.tag, old self)
   claim if succeeds { result.bag == bag and result.route == route }
 
   booking = Booking { id: "{uuid.v4(Random.bytes(16))}", bag, route, stage: :tentative }
@@ -68,13 +78,17 @@ pub fn Ledger.begin(edit self, bag: Bag, route: Route) -> Booking {
 
 pub fn Ledger.set_stage(edit self, booking: Booking, stage: Stage) {
   require @bookings.get(booking.bag.tag)?.id == booking.id
-  proved require booking.route.last().to == booking.bag.destination
+  proved require @has(booking)
+  claim @has(booking), @only_changed_for(booking.bag.tag, old self)
+  claim if succeeds { @bookings.get(booking.bag.tag)?.stage == stage }
 
   @save(Booking { ..booking, stage })
 }
 
 pub fn Ledger.remove(edit self, booking: Booking) {
   require @bookings.get(booking.bag.tag)?.id == booking.id
+  claim if succeeds { not @bookings.has(booking.bag.tag) }
+  claim @only_changed_for(booking.bag.tag, old self)
 
   io.remove("{@folder}/{booking.bag.tag}.json")
   _ = @bookings.swap_remove(booking.bag.tag)
@@ -92,4 +106,14 @@ fn Ledger.save(edit self, booking: Booking) {
 
   io.save("{@folder}/{booking.bag.tag}.json", json.encode(booking))
   @bookings[booking.bag.tag] = booking
+}
+
+pub spec fn Ledger.has(self, booking: Booking) -> Bool {
+  @bookings.get(booking.bag.tag) is some(saved) and saved.is_same_as(booking)
+}
+
+spec fn Ledger.only_changed_for(self, tag: Text, earlier: Ledger) -> Bool {
+  every other: Text {
+    other == tag or @bookings.get(other) == earlier.bookings.get(other)
+  }
 }
