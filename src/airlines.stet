@@ -4,6 +4,7 @@ import json { Json }
 import web
 import ./cart { Bag }
 import ./ledger { Booking }
+import ./routes { Route }
 import ./scans { Scan }
 import ./timetable { Airline, Flight }
 
@@ -16,6 +17,8 @@ pub unique type Airlines {
   pub readonly latest_scans: ProofOnly<SpecMap<Text, List<Scan>>> = proof_only(SpecMap()),
   // The booking that may have space, from its first claim until all of its legs are released.
   pub readonly held: ProofOnly<SpecMap<Text, Booking>> = proof_only(SpecMap()),
+  // The bags whose latest claims were all confirmed, with no release begun since.
+  pub readonly confirmed: ProofOnly<SpecSet<Text>> = proof_only(SpecSet()),
 }
 
 // Each token goes only to its own airline.
@@ -28,9 +31,12 @@ pub fn Airlines.from_settings() -> Airlines {
 
 // Starts the record from the bookings that earlier runs may have claimed space for.
 pub fn Airlines.resume(edit self, _bookings: Map<Text, Booking>) {
-  claim every tag: Text { @held.get(tag) == _bookings.get(tag) }
+  claim every tag: Text {
+    @held.get(tag) == _bookings.get(tag) and not @confirmed.has(tag)
+  }
 
   @held = proof_only(SpecMap.of(_bookings))
+  @confirmed = proof_only(SpecSet())
 }
 
 // Whether the bag can't have space under any other booking.
@@ -38,8 +44,20 @@ spec fn Airlines.holds_no_other(self, booking: Booking) -> Bool {
   if @held.get(booking.bag.tag) is some(other) { other.is_same_as(booking) } else { true }
 }
 
+// Whether every leg of this route is confirmed for this bag, and none has been given up since.
+pub spec fn Airlines.have_confirmed(self, bag: Bag, route: Route) -> Bool {
+  @confirmed.has(bag.tag)
+    and @held.get(bag.tag) is some(booking)
+    and booking.bag == bag
+    and booking.route == route
+}
+
 spec fn Airlines.only_changed_for(self, tag: Text, earlier: Airlines) -> Bool {
-  every other: Text { other == tag or @held.get(other) == earlier.held.get(other) }
+  every other: Text {
+    other == tag
+      or (@held.get(other) == earlier.held.get(other)
+        and @confirmed.has(other) == earlier.confirmed.has(other))
+  }
 }
 
 // Every call in the API is safe to repeat.
@@ -123,6 +141,7 @@ pub fn Airlines.secure(edit self, booking: Booking) -> Answer {
   // A bag never has space on two routes at once.
   proved require @holds_no_other(booking)
   claim @held.get(booking.bag.tag) == booking, @only_changed_for(booking.bag.tag, old self)
+  claim @confirmed.has(booking.bag.tag) == (result is :confirmed)
   claim if result is :confirmed {
     every leg in 0..booking.route.legs.size {
       Airlines.claim_leg(_, booking, leg) returned :confirmed
@@ -130,11 +149,13 @@ pub fn Airlines.secure(edit self, booking: Booking) -> Answer {
   }
 
   @held = proof_only(@held.with_entry(booking.bag.tag, booking))
+  @confirmed = proof_only(@confirmed.without(booking.bag.tag))
   for leg in 0..booking.route.legs.size {
     answer = @claim_leg(booking, leg)
     if answer is not :confirmed { return answer }
   }
 
+  @confirmed = proof_only(@confirmed.with_key(booking.bag.tag))
   :confirmed
 }
 
@@ -187,12 +208,13 @@ fn Airlines.claim_leg(self, booking: Booking, leg: Size) -> Answer {
 pub fn Airlines.release(edit self, booking: Booking) {
   proved require @holds_no_other(booking)
   claim if succeeds { not @held.has(booking.bag.tag) } else { identical(@held, old @held) }
-  claim @only_changed_for(booking.bag.tag, old self)
+  claim not @confirmed.has(booking.bag.tag), @only_changed_for(booking.bag.tag, old self)
   claim every leg in 0..booking.route.legs.size { Airlines.release_leg(_, booking, leg) called }
   claim if succeeds {
     every leg in 0..booking.route.legs.size { Airlines.release_leg(_, booking, leg) returned _ }
   }
 
+  @confirmed = proof_only(@confirmed.without(booking.bag.tag))
   var problem: Trouble? = none
   for leg in 0..booking.route.legs.size {
     @release_leg(booking, leg) catch e { problem = e }

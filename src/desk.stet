@@ -45,8 +45,10 @@ pub fn Desk.new(
 pub fn Desk.reroute(edit self, bags: [Bag]) {
   proved require cart.are_distinct(bags)
 
-  // Any booking that an earlier run saved may have space.
-  proved require every tag: Text { @airlines.held.get(tag) == @ledger.bookings.get(tag) }
+  // Any booking that an earlier run saved may have space, but has to be confirmed again.
+  proved require every tag: Text {
+    @airlines.held.get(tag) == @ledger.bookings.get(tag) and not @airlines.confirmed.has(tag)
+  }
 
   // A tag is printed only for a route that the airlines confirmed for that bag.
   claim before report.describe(bag, outcome) {
@@ -74,6 +76,14 @@ pub fn Desk.reroute(edit self, bags: [Bag]) {
 
   // A booking is kept until all of its space is released.
   claim before Ledger.remove(_, booking) { Airlines.release(_, booking) returned _ }
+
+  // A tag keeps its space until the handlers are told that it's void: only `back_out` releases
+  // space, and it only takes bookings that are tentative.
+  claim never uses Airlines.release except [Desk.back_out]
+  claim before Ledger.set_stage(_, booking, stage) {
+    stage == :tagged
+      or (last Desk.tell(_, bag, outcome) returned _ and bag == booking.bag and outcome is :void(_))
+  }
 
   // No call gets past the airlines' record, and the record isn't started again.
   claim never uses network except [Airlines.scans, Airlines.secure, Airlines.release]
@@ -229,7 +239,7 @@ fn Desk.attempt(edit self, bags: [Bag], route: Route) -> List<Bag> {
   var bookings = List<Booking>()
   for at, bag in bags {
     invariant bookings.size == at, @only_changed_for(bags, old self)
-    invariant every booking in bookings { @ledger.has(booking) }
+    invariant every booking in bookings { @is_ready(booking) }
     invariant every i in at..bags.size { @is_waiting(bags[i]) }
     invariant every i, booking in bookings { booking.bag == bags[i] and booking.route == route }
     invariant every booking in bookings { Airlines.secure(_, booking) returned :confirmed }
@@ -250,7 +260,7 @@ fn Desk.attempt(edit self, bags: [Bag], route: Route) -> List<Bag> {
 
   for at, booking in bookings {
     invariant @only_changed_for(bags, old self)
-    invariant every i in at..bookings.size { @ledger.has(bookings[i]) }
+    invariant every i in at..bookings.size { @is_ready(bookings[i]) }
 
     if @issue(booking) {
       for leg in route.legs { @space.note_booked(leg) }
@@ -266,6 +276,7 @@ fn Desk.attempt(edit self, bags: [Bag], route: Route) -> List<Bag> {
 // meantime. Returns whether it did.
 fn Desk.issue(edit self, booking: Booking) -> Bool {
   proved require booking.route.goes(@airport, booking.bag.destination), @ledger.has(booking)
+  proved require @airlines.have_confirmed(booking.bag, booking.route)
   claim if succeeds and not result { identical(@ledger.bookings, old @ledger.bookings) }
   claim @only_changed_for([booking.bag], old self)
 
@@ -342,6 +353,11 @@ fn Desk.tell(edit self, bag: Bag, outcome: Outcome) {
   // A tag's route goes from this airport to that bag's destination.
   proved require if outcome is :tagged(route) { route.goes(@airport, bag.destination) }
 
+  // Its legs are confirmed, with no release since, and the ledger has it as tagged.
+  proved require if outcome is :tagged(route) {
+    @airlines.have_confirmed(bag, route) and @ledger.bookings.get(bag.tag)?.stage == :tagged
+  }
+
   @exit_code = max(@exit_code, outcome.exit_code())
   io.write_stdout(report.describe(bag, outcome))
 }
@@ -359,9 +375,16 @@ spec fn Desk.is_waiting(self, bag: Bag) -> Bool {
   @airlines.saw_no_loading(bag, @airport) and not @ledger.bookings.has(bag.tag)
 }
 
+// Whether a new booking has all of its space, but no tag yet.
+spec fn Desk.is_ready(self, booking: Booking) -> Bool {
+  @ledger.bookings.get(booking.bag.tag) == booking
+    and booking.stage == :tentative
+    and @airlines.have_confirmed(booking.bag, booking.route)
+}
+
 spec fn Desk.may_release(self, booking: Booking) -> Bool {
   if @ledger.bookings.get(booking.bag.tag) is some(saved) {
-    saved.is_same_as(booking)
+    saved.is_same_as(booking) and saved.stage == :tentative
   } else {
     true
   }
@@ -375,6 +398,8 @@ spec fn Desk.only_changed_for(self, bags: [Bag], earlier: Desk) -> Bool {
   every tag: Text {
     cart.has_tag(bags, tag)
       or (@airlines.latest_scans.get(tag) == earlier.airlines.latest_scans.get(tag)
+        and @airlines.held.get(tag) == earlier.airlines.held.get(tag)
+        and @airlines.confirmed.has(tag) == earlier.airlines.confirmed.has(tag)
         and @ledger.bookings.get(tag) == earlier.ledger.bookings.get(tag))
   }
 }
