@@ -96,18 +96,27 @@ pub fn Airlines.scans(edit self, tag: Text) -> List<Scan> {
     other == tag or @latest_scans.get(other) == (old @latest_scans).get(other)
   }
 
-  @latest_scans = proof_only(@latest_scans.without(tag))
-  var found = List<Scan>()
-  for airline in Airline.all {
-    list = @server(airline).get_json<ScanList>("/bags/{tag}/scans") catch e {
-      fail trouble(airline, e)
+  // Each airline has answered about this bag, and none of its scans is left out.
+  claim if succeeds {
+    every airline: Airline {
+      last Airlines.scans_from(_, airline, tag) returned given
+        and every scan in given { result.has(scan) }
     }
-
-    found.append(list.scans)
   }
 
+  @latest_scans = proof_only(@latest_scans.without(tag))
+  var found = List<Scan>()
+  for airline in Airline.all { found.append(@scans_from(airline, tag)) }
   @latest_scans = proof_only(@latest_scans.with_entry(tag, found))
   found
+}
+
+fn Airlines.scans_from(self, airline: Airline, tag: Str) -> List<Scan> {
+  list = @server(airline).get_json<ScanList>("/bags/{tag}/scans") catch e {
+    fail trouble(airline, e)
+  }
+
+  list.scans
 }
 
 // Whether the bag's latest scans came, and don't show it as loaded.

@@ -15,8 +15,9 @@ pub data Claim {
 pub shared type FakeAirlines {
   pub claims: Map<Text, Claim> = Map(),  // all that were ever asked for, by id
   pub released: Set<Text> = Set(),
-  pub room: Map<Text, Int> = Map(),     // a flight that isn't listed has room for everything
-  pub loaded: Map<Text, Text> = Map(),  // the airline that has loaded each of these bags
+  pub room: Map<Text, Int> = Map(),      // a flight that isn't listed has room for everything
+  pub loaded: Map<Text, Text> = Map(),   // the airline that has loaded each of these bags
+  pub history: List<(Text, Scan)> = [],  // other scans, of every bag, with the airline of each
 
   // Ways to misbehave.
   pub garbled: Map<Text, FakeResponse> = Map(),  // what's sent in place of a flight's confirmation
@@ -39,7 +40,7 @@ pub FakeAirlines is Peers {
 
 fn FakeAirlines.scans(self, request: PeerRequest, tag: Str) -> FakeResponse {
   if @scan_replies.get(tag) is some(reply) { return reply }
-  var found = List<Scan>()
+  var found = @history.filter(((airline, _)) => airline == request.peer).map(((_, scan)) => scan)
   if @loaded.get(tag) == request.peer {
     found.push(Scan { event: :loaded, airport: "AMS", at: request.at })
   }
@@ -108,6 +109,7 @@ pub fn FakeAirlines.cancel(edit self, flight: Str) {
 }
 
 pub fn FakeAirlines.load(edit self, tag: Str, airline: Str) { @loaded[tag] = airline }
+pub fn FakeAirlines.add_scan(edit self, airline: Str, scan: Scan) { @history.push((airline, scan)) }
 pub fn FakeAirlines.load_during_claim(edit self, tag: Str) { @leaving.add(tag) }
 pub fn FakeAirlines.garble(edit self, flight: Str, reply: FakeResponse) { @garbled[flight] = reply }
 

@@ -6,7 +6,8 @@ import server/scenarios {
   set_peer_behavior, read_file, wait, start_command, write_file,
 }
 import ./fake_airlines { FakeAirlines }
-import ./helpers { flight }
+import ./helpers { at, flight }
+import ./scans { Scan }
 
 with scenarios
 with Peers = FakeAirlines {}
@@ -379,6 +380,35 @@ test "a bag that either airline has loaded is left alone" {
     expect reroute()
       == CommandResult { stdout: "LOADED 1 at AMS 2027-03-01 09:00Z, so it isn't rerouted\n" }
     expect Peers.claims.is_empty()
+  })
+}
+
+test "one airline's harmless scans don't hide the other's loading" {
+  (loader, other) = each(("A", "B"), ("B", "A"))
+  with_cart(["1,ANN,SIN"], () => {
+    Peers.add_scan(loader, Scan { event: :loaded, airport: "AMS", at: at("08:40") })
+    Peers.add_scan(other, Scan { event: :seen, airport: "AMS", at: at("08:50") })
+    expect gist(reroute()) == "LOADED 1" and Peers.claims.is_empty()
+  })
+}
+
+test "a bag that one airline flew in is rerouted once the other has seen it here" {
+  (loader, other) = each(("A", "B"), ("B", "A"))
+  with_cart(["1,ANN,SIN"], () => {
+    Peers.add_scan(loader, Scan { event: :loaded, airport: "LHR", at: at("07:00") })
+    expect gist(reroute()) == "LOADED 1"
+
+    Peers.add_scan(other, Scan { event: :seen, airport: "AMS", at: at("08:50") })
+    expect gist(reroute()) == "TAG 1 A1 B2"
+  })
+}
+
+test "a loaded bag isn't given a new route, even if its earlier tag is out of date" {
+  with_cart(["1,ANN,SIN"], () => {
+    _ = reroute()
+    Peers.load("1", "A")
+    write_cart(["1,ANN,DOH"])
+    expect gist(reroute()) == "LOADED 1" and Peers.held() == "1 A1 B2"
   })
 }
 
