@@ -34,6 +34,11 @@ pub Damaged is Shown {
 // Waits for any other run that has this ledger open. The folder has to exist, since a misspelled
 // one would otherwise look like a ledger with no bookings.
 pub fn Ledger.open(folder: Path) -> Ledger {
+  // A booking is only forgotten two days after its last flight was due to land.
+  claim before Ledger.remove(_, booking) {
+    any Clock.now() returned now { booking.route.last().arrives + 48h < now }
+  }
+
   lock = io.lock("{folder}/")
   io.sync(folder)  // The last run may have stopped between a change and its sync.
 

@@ -33,6 +33,14 @@ test "each change is there after a power cut" {
   expect Ledger.open("ledger").bookings.is_empty()
 }
 
+test "a change that the last run didn't get to sync is kept once the ledger has been opened" {
+  _ = book()
+  io.remove("ledger/1.json", durable: false)
+  expect Ledger.open("ledger").bookings.is_empty()
+  Disk.restart(0)
+  expect Ledger.open("ledger").bookings.is_empty()
+}
+
 test "a folder that's missing isn't taken for an empty ledger" {
   expect Ledger.open("legder") fails io.Error { reason: :missing, .. }
 }

@@ -10,6 +10,7 @@ import ./cart
 import ./codes { Airport }
 import ./desk { Desk }
 import ./ledger { Ledger }
+import ./report
 import ./timetable
 
 // Books new flights for bags that missed a connection, and prints their tags.
@@ -31,6 +32,23 @@ type Transfer = Duration where it >= 0s, "can't be negative"
 
 // The ways that a whole run can fail. Each one holds the message for the user.
 type Failure = cannot_start(LogLine) | stopped(LogLine)
+
+// The desk's rules cover the whole program, since it has no other way to call an airline, print a
+// bag's line or change the ledger's files.
+claim never uses network except [Desk.reroute]
+claim never uses report.describe except [Desk.reroute]
+
+claim never uses files except [
+  files.read,
+  Ledger.open,
+  Ledger.begin,
+  Ledger.set_stage,
+  Ledger.remove,
+]
+
+claim never uses Ledger.remove except [Ledger.open, Desk.reroute]
+claim never uses Ledger.set_stage except [Desk.reroute]
+claim never uses Ledger.begin except [Desk.attempt]
 
 fn ledger_folder() -> Path {
   settings.path("LEDGER_DIR") else fail error.other("LEDGER_DIR isn't set")

@@ -239,6 +239,7 @@ test "space that's left over is released even if its bag is no longer on the car
     Peers.ignore_releases("A", 500)
     _ = reroute()
     write_cart([])
+    wait(each(0s, 24h))
     expect gist(reroute()) == "HOLD 1"
 
     Peers.accept_releases()
