@@ -103,6 +103,13 @@ test "a longer transfer time rules out the tight routes" {
   with_cart(["1,ANN,SIN"], () => { expect gist(reroute("--transfer 61m")) == "TAG 1 B5" })
 }
 
+test "the transfer time is 45 minutes by default" {
+  with_cart(["1,ANN,SIN"], () => {
+    write_timetable(["A1 AMS 10:00 DXB 13:00", "B2 DXB 13:44 SIN 18:00", "B3 DXB 13:45 SIN 19:00"])
+    expect gist(reroute()) == "TAG 1 A1 B3"
+  })
+}
+
 test "a bag with no route doesn't hold up the others" {
   with_cart(["1,ANN,JFK", "2,BOB,DXB"], () => {
     run = reroute()
@@ -156,6 +163,48 @@ test "a bag that turns up later joins its party" {
   })
 }
 
+test "a bag that joins a party that was split takes the earlier of its routes" {
+  with_cart(["1,ANN,SIN", "2,ANN,SIN"], () => {
+    for number in ["B2", "B4", "B5"] { Peers.set_room(number, 1) }
+    expect gist(reroute()) == "TAG 1 A1 B2, TAG 2 A3 B4"
+
+    for number in ["B2", "B4"] { Peers.set_room(number, 2) }
+    write_cart(["3,ANN,SIN"])
+    expect gist(reroute()) == "TAG 3 A1 B2"
+  })
+}
+
+test "a bag doesn't follow one of its party that's going further" {
+  with_cart(["1,ANN,SIN"], () => {
+    expect gist(reroute()) == "TAG 1 A1 B2"
+
+    write_timetable(departures + ["B6 AMS 10:00 DXB 12:00"])
+    write_cart(["2,ANN,DXB"])
+    expect gist(reroute()) == "TAG 2 B6"
+  })
+}
+
+test "a bag doesn't follow one of its party whose route is void" {
+  with_cart(["1,ANN,SIN"], () => {
+    Peers.set_room("B2", 0)
+    expect gist(reroute()) == "TAG 1 A3 B4"
+
+    Peers.cancel("B4")
+    Peers.set_room("B2", 1)
+    Peers.ignore_releases("A", 500)
+    write_cart(["1,ANN,SIN", "2,ANN,SIN"])
+    expect gist(reroute()) == "VOID 1, HOLD 1, TAG 2 A1 B2"
+    expect not Peers.claims.any((_, sent) => sent.bag == "2" and sent.flight == "A3")
+  })
+}
+
+test "a flight that this run has filled isn't asked again" {
+  with_cart(["1,ANN,DXB", "2,ANN,DXB", "3,BOB,DXB"], () => {
+    Peers.set_room("A1", 1)
+    expect gist(reroute()) == "TAG 1 A1, NO ROUTE 2, NO ROUTE 3" and Peers.claims.size == 3
+  })
+}
+
 test "the rest of a party keeps its route when one bag is loaded meanwhile" {
   with_cart(["1,ANN,SIN", "2,ANN,SIN"], () => {
     Peers.load_during_claim("1")
@@ -204,9 +253,17 @@ test "a claim with an unclear answer is released, in case it took effect" {
   })
 }
 
+test "a call that fails is tried three times" {
+  with_cart(["1,ANN,DXB"], () => {
+    Peers.garble("A1", FakeResponse { status: 503 })
+    expect gist(reroute()) == "HOLD 1"
+    expect Peers.respond.calls.count(call => call.args.request.route[0] == "PUT") == 3
+  })
+}
+
 test "a bag isn't said to have no route when an airline didn't answer" {
   with_cart(["1,ANN,DXB", "2,BOB,JFK"], () => {
-    Peers.garble("A1", FakeResponse { status: 500 })
+    Peers.garble("A1", FakeResponse { status: each(500, 401, 404, 429) })
     run = reroute()
     expect gist(run) == "HOLD 1, NO ROUTE 2" and run.exit_code == 3 and Peers.held() == ""
   })
@@ -269,7 +326,7 @@ test "a bag that's loaded onto its new flight keeps its space" {
 test "a bag that misses its new flight too gives up that route for another" {
   with_cart(["1,ANN,SIN"], () => {
     _ = reroute()
-    wait(61m)
+    wait(each(at("10:00") - Clock.now(), 61m))
     run = reroute()
     expect run.stdout.starts_with("VOID 1 and take off its earlier tag, because A1 has left\n")
     expect gist(run) == "VOID 1, TAG 1 A3 B4" and run.exit_code == 0 and Peers.held() == "1 A3 B4"
@@ -279,8 +336,11 @@ test "a bag that misses its new flight too gives up that route for another" {
 test "when a leg is canceled, the rest of the route is released" {
   with_cart(["1,ANN,SIN"], () => {
     _ = reroute()
-    Peers.cancel(each("A1", "B2"))
-    expect gist(reroute()) == "VOID 1, TAG 1 A3 B4" and Peers.held() == "1 A3 B4"
+    canceled = each("A1", "B2")
+    Peers.cancel(canceled)
+    run = reroute()
+    expect run.stdout.contains("because {canceled} no longer has space for it\n")
+    expect gist(run) == "VOID 1, TAG 1 A3 B4" and Peers.held() == "1 A3 B4"
   })
 }
 
@@ -418,6 +478,7 @@ test "a bag whose scans can't be had is held" {
     set_peer("B", each(:down, :stall, :status(404), :status(401), :status(500)))
     run = reroute()
     expect gist(run) == "HOLD 1" and run.exit_code == 3
+    expect run.stdout.starts_with("HOLD 1 and run again. Airline B: ")
   })
 }
 
@@ -466,6 +527,29 @@ test "a mistake in a file is reported with its line" {
   with_cart(["1,ANN,Singapore"], () => {
     message = `reroute: can't read the cart: "destination: must be a code such as AMS, on line 2"`
     expect reroute() == CommandResult { exit_code: 2, stderr: "{message}\n" }
+  })
+}
+
+test "a repeat or a damaged booking stops the run before it calls an airline" {
+  with_cart(["1,ANN,SIN"], () => {
+    message = match each(0..3) {
+      0 => {
+        write_cart(["1,ANN,SIN", "1,BOB,DXB"])
+        "can't read the cart: bag 1 is listed twice"
+      }
+      1 => {
+        write_timetable(departures + departures)
+        "can't read the timetable: flight B5 at "
+      }
+      else => {
+        write_file("ledger/2.json", "")
+        `can't open the ledger: "2.json" is damaged`
+      }
+    }
+
+    run = reroute()
+    expect run.exit_code == 2 and run.stdout == "" and run.stderr.starts_with("reroute: {message}")
+    expect Peers.respond never called
   })
 }
 

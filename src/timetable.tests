@@ -12,6 +12,10 @@ test "a flight number may come again on another day, but not at the same time" {
   expect parse("{header}{monday}{monday.replace("DXB", "DOH")}") fails RepeatedFlight { .. }
 }
 
+test "the two airlines may use the same flight number at the same time" {
+  expect parse("{header}{monday}{monday.replace("B,XB1", "A,XB1")}").size == 2
+}
+
 test "an impossible flight is refused" {
   row = each(
     monday.replace("B,XB1", "C,XC1"),
