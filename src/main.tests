@@ -8,6 +8,7 @@ import server/scenarios {
 import ./fake_airlines { FakeAirlines }
 import ./helpers { at, flight }
 import ./scans { Scan }
+import ./timetable { Airline }
 
 with scenarios
 with Peers = FakeAirlines {}
@@ -623,6 +624,14 @@ test "two handlers can run the same cart at once, against flaky airlines" {
   })
 }
 
+test "two handlers who run the same bag at once get the same tag" {
+  set_time_limit(120s)
+  with_cart(["1,ANN,DXB"], () => {
+    runs = simulate(only: [], () => tasks.map_index(2, _ => reroute()))
+    expect runs.all(run => gist(run) == "TAG 1 A1") and Peers.claims.size == 1
+  })
+}
+
 test "a tag that couldn't be printed is printed by the next run" {
   with_cart(["1,ANN,SIN"], () => {
     process = start_command("--airport AMS cart timetable")
@@ -676,5 +685,106 @@ test "matches a model that knows every flight's room" (parties: List<Party>, roo
 
     tags = expected.split_text(", ").filter_map(notice => notice.strip_prefix("TAG "))
     expect Peers.held() == tags.sorted().join(", ")
+  })
+}
+
+// ## A day of runs
+//
+// The proofs are about one run. This checks what has to hold from one to the next.
+
+type Tag = Int where 1 <= it <= 3
+type Row = Int where 0 <= it < 5  // a position in `departures`
+
+table Place | code: Str {
+  amsterdam | "AMS"
+  dubai     | "DXB"
+}
+
+table Destination | code: Str {
+  singapore       | "SIN"
+  doha            | "DOH"
+}
+
+type Mishap =
+  | nothing
+  | load(Tag)
+  | cancel(Row)
+  | garble(Row)
+  | stop_releasing(Airline)
+  | mend
+  | hour_passes
+
+// Something happens, and then a handler runs a cart. Bags 1 and 2 are one party.
+data Turn { mishap: Mishap, place: Place, cart: [Destination?; 3] }
+type Turns = List<Turn> where it.size <= 6
+
+fn bring_about(mishap: Mishap) {
+  match mishap {
+    :nothing => {}
+    :load(tag) => Peers.load("{tag}", "B")
+    :cancel(row) => Peers.cancel(flight(departures[row]).number)
+    :garble(row) => Peers.garble(flight(departures[row]).number, FakeResponse { status: 500 })
+    :stop_releasing(airline) => Peers.ignore_releases(airline.letter(), 500)
+    :mend => Peers.accept_releases()
+    :hour_passes => wait(1h)
+  }
+}
+
+fn run_turn(turn: Turn) -> CommandResult {
+  var rows = List<Text>()
+  for i, destination in turn.cart {
+    if destination is some(to) {
+      rows.push("{i + 1},{if i < 2 { "ANN" } else { "BOB" }},{to.code}")
+    }
+  }
+
+  write_cart(rows.map(row => row[..]))
+  reroute(airport: turn.place.code)
+}
+
+// Does as the handlers are told. `tags` has the flights on each bag's tag.
+fn follow(run: CommandResult, edit tags: Map<Text, List<Text>>) {
+  for notice in gist(run).split_text(", ") {
+    match notice.words().list() {
+      ["VOID", bag] => expect tags.swap_remove(bag) is not none
+      ["TAG", bag, ..] => {
+        legs: List<Text> = notice.words().list()[2..].map(word => "{word}")
+        expect tags.get_or_insert(bag, legs) == legs  // No bag gets a second tag beside its first.
+      }
+      else => {}
+    }
+  }
+}
+
+fn held_for(bag: Str) -> List<Text> {
+  Peers.claims.values().filter(sent => sent.is_held and sent.bag == bag).map(sent => sent.flight)
+}
+
+fn not_canceled(legs: [Text]) -> List<Text> { legs.filter(leg => Peers.room.get(leg) != 0) }
+
+test "over many runs, tags keep their space, loaded bags get none, and none is lost" (
+  turns: Turns,
+) {
+  set_time_limit(120s)
+  with_cart([], () => {
+    Peers.set_room("B2", 1)
+    var tags = Map<Text, List<Text>>()
+    for turn in turns {
+      bring_about(turn.mishap)
+      earlier_claims = Peers.claims.size
+      run = run_turn(turn)
+      expect run.stderr == ""
+      follow(run, edit tags)
+      for bag, legs in tags { expect held_for(bag) == not_canceled(legs) }
+      for bag, _ in Peers.loaded {
+        expect not run.stdout.contains("TAG {bag}")
+        expect Peers.claims.values()[earlier_claims..].all(sent => sent.bag != bag)
+      }
+    }
+
+    Peers.accept_releases()
+    write_cart([])
+    expect reroute() == CommandResult {}
+    for bag in ["1", "2", "3"] { expect held_for(bag) == not_canceled(tags.get(bag) else []) }
   })
 }
