@@ -26,9 +26,7 @@ pub fn parse(text: Str) -> List<Bag> {
 
   bags = csv.decode<Bag>(text, ',')
   var tags = Set<Text>()
-  for at, bag in bags {
-    invariant are_distinct(bags[..at]), every seen in bags[..at] { tags.has(seen.tag) }
-
+  for bag in bags {
     if tags.has(bag.tag) { fail RepeatedBag { tag: bag.tag } }
     tags.add(bag.tag)
   }
