@@ -87,6 +87,8 @@ pub fn Desk.reroute(edit self, bags: [Bag]) {
 
   // No call gets past the airlines' record, and the record isn't started again.
   claim never uses network except [Airlines.scans, Airlines.secure, Airlines.release]
+  claim never uses Airlines.claim_leg except [Airlines.secure]
+  claim never uses Airlines.release_leg except [Airlines.release]
   claim never uses Airlines.from_settings
   claim never uses Airlines.resume
 
@@ -382,6 +384,7 @@ spec fn Desk.is_ready(self, booking: Booking) -> Bool {
     and @airlines.have_confirmed(booking.bag, booking.route)
 }
 
+// Whether the bag has no booking that a tag stands for, and none but this one.
 spec fn Desk.may_release(self, booking: Booking) -> Bool {
   if @ledger.bookings.get(booking.bag.tag) is some(saved) {
     saved.is_same_as(booking) and saved.stage == :tentative
@@ -394,6 +397,7 @@ spec fn Desk.are_waiting(self, bags: [Bag]) -> Bool {
   cart.are_distinct(bags) and every bag in bags { @is_waiting(bag) }
 }
 
+// Whether all that's known of every other bag is as it was.
 spec fn Desk.only_changed_for(self, bags: [Bag], earlier: Desk) -> Bool {
   every tag: Text {
     cart.has_tag(bags, tag)
