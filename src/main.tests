@@ -223,6 +223,29 @@ test "a route is given up if there's too little time left once it's confirmed" {
   })
 }
 
+fn delay_scans(delay: Duration) {
+  for airline in ["A", "B"] {
+    set_peer_behavior(airline, Behavior { path: "/bags", delay })
+  }
+}
+
+// A bag has to be tagged for A1 by 09:00:10. Its scans come at 09:00:06, and again at 09:00:12.
+test "a route is given up if the second check of the scans uses up the time" {
+  with_cart(["1,ANN,SIN"], () => {
+    delay_scans(3s)
+    expect gist(reroute("--transfer 3590s")) == "TAG 1 A3 B4" and Peers.held() == "1 A3 B4"
+  })
+}
+
+// The bags have until 09:00:27, and their second checks end at 09:00:24, :30 and :36.
+test "if the time runs out among a party's tags, the rest of it takes a later route" {
+  with_cart(["1,ANN,SIN", "2,ANN,SIN", "3,ANN,SIN"], () => {
+    delay_scans(3s)
+    expect gist(reroute("--transfer 3573s")) == "TAG 1 A1 B2, TAG 2 A3 B4, TAG 3 A3 B4"
+    expect Peers.held() == "1 A1 B2, 2 A3 B4, 3 A3 B4"
+  })
+}
+
 test "after a refusal, the earlier legs are released and the next route is tried" {
   with_cart(["1,ANN,SIN"], () => {
     Peers.set_room("B2", 0)
@@ -331,6 +354,18 @@ test "a bag that misses its new flight too gives up that route for another" {
     run = reroute()
     expect run.stdout.starts_with("VOID 1 and take off its earlier tag, because A1 has left\n")
     expect gist(run) == "VOID 1, TAG 1 A3 B4" and run.exit_code == 0 and Peers.held() == "1 A3 B4"
+  })
+}
+
+test "a tag whose flight leaves while it's being checked is void, and isn't printed again" {
+  with_cart(["1,ANN,SIN"], () => {
+    _ = reroute()
+    wait(at("10:00") - 3s - Clock.now())
+    set_peer_behavior("A", Behavior { path: each("/claims", "/bags"), delay: 2s })
+    set_peer_behavior("B", Behavior { path: "/claims", delay: 2s })
+    run = reroute()
+    expect run.stdout.starts_with("VOID 1 and take off its earlier tag, because A1 has left\n")
+    expect gist(run) == "VOID 1, TAG 1 A3 B4" and Peers.held() == "1 A3 B4"
   })
 }
 
