@@ -64,6 +64,11 @@ pub fn Desk.reroute(edit self, bags: [Bag]) {
     if outcome is :tagged(_) { last Desk.find_loading(_, bag) returned none }
   }
 
+  // Its first flight hasn't left. `attempt` claims more of a new tag.
+  claim before report.describe(_, outcome) {
+    if outcome is :tagged(route) { is_in_time(route, 0s) }
+  }
+
   // Nothing is claimed for a bag unless its latest scans came, and don't show it as loaded.
   claim before Airlines.secure(servers, booking) {
     servers.saw_no_loading(booking.bag, old @airport)
@@ -142,7 +147,13 @@ fn Desk.outdated(self, booking: Booking, bag: Bag) -> VoidReason? {
 
   first = booking.route.first()
   if booking.bag != bag or first.from != @airport { return :changed }
-  if first.departs <= Clock.now() { :missed(first) } else { none }
+  if time_until(first) <= 0s { :missed(first) } else { none }
+}
+
+fn time_until(flight: Flight) -> Duration {
+  claim last Clock.now() returned now and result == flight.departs - now
+
+  flight.departs - Clock.now()
 }
 
 // Takes back a tag and releases its route. Returns whether the bag is free to take another. The
@@ -238,6 +249,11 @@ fn Desk.attempt(edit self, bags: [Bag], route: Route) -> List<Bag> {
 
   claim @only_changed_for(bags, old self)
 
+  // A new tag leaves the time to get its bag to the first flight.
+  claim before Desk.tell(_, _, outcome) {
+    if outcome is :tagged(printed) { is_in_time(printed, old @transfer) }
+  }
+
   var bookings = List<Booking>()
   for at, bag in bags {
     invariant bookings.size == at, @only_changed_for(bags, old self)
@@ -258,7 +274,7 @@ fn Desk.attempt(edit self, bags: [Bag], route: Route) -> List<Bag> {
   }
 
   // Slow answers can use up the time that the bags needed.
-  if Clock.now() + @transfer > route.first().departs { return @back_out(bookings) }
+  if time_until(route.first()) < @transfer { return @back_out(bookings) }
 
   for at, booking in bookings {
     invariant @only_changed_for(bags, old self)
@@ -371,6 +387,15 @@ fn Desk.tell_each(edit self, bags: [Bag], outcome: Outcome) {
 }
 
 // ## Terms for the proofs
+
+// Whether this long is left before the route begins, by a clock that was read after the latest wait
+// for an airline.
+spec fn is_in_time(route: Route, margin: Duration) -> Bool {
+  (last time_until(flight) returned left and flight == route.legs[0] and left >= margin)
+    and (after Airlines.scans returned _ { time_until called })
+    and (after Airlines.secure returned _ { time_until called })
+    and (after Airlines.release returned _ { time_until called })
+}
 
 // Whether a bag may be given a new route.
 spec fn Desk.is_waiting(self, bag: Bag) -> Bool {
