@@ -32,12 +32,12 @@
   bag may get a later route. After three such claims, the whole airline is avoided.
 - A bag is held unless both airlines give its scans. After they time out for three bags in a row,
   the rest of the cart is held without asking. Any other answer, even an error, ends the row.
-- A route is given up if less than the transfer time is left once its legs are confirmed.
+- A new route is given up if less than the transfer time is left when its tag is about to be printed.
+  If that happens partway through a party's tags, the rest of the party takes a later route.
 - An earlier tag stands, and is printed again, until its first flight leaves, even with less than
   the transfer time to go. It's void if that flight has left without the bag, if an airline has
   dropped a leg, or if the bag's party, destination or airport has changed. Only the tags of bags on
-  the cart are looked at. The time is read before its legs are confirmed again, so with slow airlines
-  a tag can be printed just after its flight has left. The next run voids it.
+  the cart are looked at.
 - A tagged bag that's scanned as loaded keeps its space, whichever flight it's on.
 - A bag is held until every leg of its collapsed route is released.
 - A booking is forgotten 48 hours after its last flight was due to land.

@@ -14,9 +14,11 @@ import ./timetable { Flight }
 // rest are put on hold at once, and the handlers aren't kept waiting for each.
 const max_scan_timeouts = 3
 
+pub type Transfer = Duration where it >= 0s, "can't be negative"
+
 pub type Desk {
   airport: Airport,
-  transfer: Duration,
+  transfer: Transfer,
   flights: List<Flight>,
   airlines: Airlines,
   ledger: Ledger,
@@ -31,7 +33,7 @@ pub type Desk {
 
 pub fn Desk.new(
   take airport: Airport,
-  transfer: Duration,
+  transfer: Transfer,
   take flights: List<Flight>,
   take airlines: Airlines,
   take ledger: Ledger,
@@ -130,7 +132,9 @@ fn Desk.needs_route(edit self, bag: Bag) -> Bool {
 
   if @outdated(earlier, bag) is some(reason) { return @withdraw(earlier, reason) }
   match @airlines.secure(earlier) {
-    :confirmed => _ = @issue(earlier)
+    :confirmed => if @issue(earlier) is :too_late {
+      return @withdraw(earlier, :missed(earlier.route.first()))
+    }
     :refused(flight) => return @withdraw(earlier, :dropped(flight))
     :unknown(_, trouble) => @tell(bag, :on_hold(trouble))
   }
@@ -273,35 +277,44 @@ fn Desk.attempt(edit self, bags: [Bag], route: Route) -> List<Bag> {
     return @back_out(bookings) + bags[at + 1..]
   }
 
-  // Slow answers can use up the time that the bags needed.
-  if time_until(route.first()) < @transfer { return @back_out(bookings) }
-
   for at, booking in bookings {
     invariant @only_changed_for(bags, old self)
     invariant every i in at..bookings.size { @is_ready(bookings[i]) }
+    invariant every i in at..bags.size { @airlines.saw_no_loading(bags[i], @airport) }
 
-    if @issue(booking) {
-      for leg in route.legs { @space.note_booked(leg) }
-    } else {
-      _ = @back_out([booking])
+    match @issue(booking) {
+      :printed => for leg in route.legs { @space.note_booked(leg) }
+      :withheld => _ = @back_out([booking])
+      :too_late => return @back_out(bookings[at..])
     }
   }
 
   []
 }
 
+type Issued =
+  | printed
+  | withheld  // because of the bag's scans, which the handlers have been told about
+  | too_late  // the bag is still here, and the handlers have been told nothing
+
 // Prints the tag for a booking whose legs are all confirmed, unless the bag has left in the
-// meantime. Returns whether it did.
-fn Desk.issue(edit self, booking: Booking) -> Bool {
+// meantime, or slow answers have used up its time.
+fn Desk.issue(edit self, booking: Booking) -> Issued {
   proved require booking.route.goes(@airport, booking.bag.destination), @ledger.has(booking)
   proved require @airlines.have_confirmed(booking.bag, booking.route)
-  claim if succeeds and not result { identical(@ledger.bookings, old @ledger.bookings) }
+  claim if succeeds and result is not :printed { identical(@ledger.bookings, old @ledger.bookings) }
+  claim if succeeds and result is :too_late { @airlines.saw_no_loading(booking.bag, @airport) }
   claim @only_changed_for([booking.bag], old self)
 
-  if not @is_still_here(booking.bag) { return false }
+  if not @is_still_here(booking.bag) { return :withheld }
+
+  // A bag that has its tag already may be on its way to the flight.
+  needed = if booking.stage == :tagged { 0s } else { @transfer }
+  if time_until(booking.route.first()) < needed { return :too_late }
+
   @ledger.set_stage(booking, :tagged)
   @tell(booking.bag, :tagged(booking.route))
-  true
+  :printed
 }
 
 // Releases tentative bookings, and returns the bags that are now free to take another route. The

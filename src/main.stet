@@ -8,7 +8,7 @@ import settings
 import ./airlines { Airlines }
 import ./cart
 import ./codes { Airport }
-import ./desk { Desk }
+import ./desk { Desk, Transfer }
 import ./ledger { Ledger }
 import ./report
 import ./timetable
@@ -27,8 +27,6 @@ Options is cli.Cli {
   cart as "CART",
   timetable as "TIMETABLE"
 }
-
-type Transfer = Duration where it >= 0s, "can't be negative"
 
 // The ways that a whole run can fail. Each one holds the message for the user.
 type Failure = cannot_start(LogLine) | stopped(LogLine)
