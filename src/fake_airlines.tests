@@ -24,11 +24,14 @@ pub shared type FakeAirlines {
   pub release_status: Map<Text, Int> = Map(),  // what an airline says when it ignores a release
   pub leaving: Set<Text> = Set(),  // bags that are loaded as soon as they're claimed for
   pub scan_replies: Map<Text, FakeResponse> = Map(),  // what's sent in place of a bag's scans
+  // What an airline says to every call with some method, without acting on it.
+  pub outages: Map<(Text, Text), FakeResponse> = Map(),
 }
 
 pub FakeAirlines is Peers {
   fn respond(edit self, request: PeerRequest) -> FakeResponse {
     expect request.header("authorization") == "Bearer token-{request.peer}"
+    if @outages.get((request.peer, request.route[0])) is some(reply) { return reply }
     match request.route {
       ["GET", "bags", tag, "scans"] => @scans(request, tag)
       ["PUT", "claims", id] => @take_claim(request, id)
@@ -116,6 +119,12 @@ pub fn FakeAirlines.garble(edit self, flight: Str, reply: FakeResponse) { @garbl
 pub fn FakeAirlines.garble_scans(edit self, tag: Str, reply: FakeResponse) {
   @scan_replies[tag] = reply
 }
+
+pub fn FakeAirlines.break_down(edit self, airline: Text, method: Text, reply: FakeResponse) {
+  @outages[(airline, method)] = reply
+}
+
+pub fn FakeAirlines.recover(edit self) { @outages.clear() }
 
 pub fn FakeAirlines.ignore_releases(edit self, airline: Str, status: Int) {
   @release_status[airline] = status

@@ -3,7 +3,7 @@
 import tasks
 import server/scenarios {
   Behavior, CommandResult, FakeResponse, Peers, peer_address, run_command, set_peer,
-  set_peer_behavior, read_file, wait, start_command, write_file,
+  set_peer_behavior, host, partition, read_file, wait, start_command, write_file,
 }
 import ./fake_airlines { FakeAirlines }
 import ./helpers { at, flight }
@@ -23,10 +23,12 @@ const departures: List<Text> = [
 ]
 
 // Each bag is a row of the cart, such as "1,ANN,SIN".
-fn with_cart(bags: [Str], scene: fn()) {
+fn with_cart(bags: [Str], scene: fn()) { with_airline_b_at(peer_address("B"), bags, scene) }
+
+fn with_airline_b_at(url: Str, bags: [Str], scene: fn()) {
   variables: [Str] = [
     "AIRLINE_A_URL={peer_address("A")}",
-    "AIRLINE_B_URL={peer_address("B")}",
+    "AIRLINE_B_URL={url}",
     "AIRLINE_A_TOKEN=token-A",
     "AIRLINE_B_TOKEN=token-B",
     "LEDGER_DIR=ledger",
@@ -554,6 +556,65 @@ test "a bag whose scans can't be understood is held" {
     unknown = `{"scans":[{"event":"LOADED","airport":"AMS","at":"2027-03-01T08:00:00Z"}]}`
     set_peer_behavior("B", Behavior { body: each("<html>", `{}`, `{"scans":null}`, unknown) })
     expect gist(reroute()) == "HOLD 1"
+  })
+}
+
+// ## Airlines that keep the run waiting
+
+const eight_bags: List<Str> = [
+  "1,A,SIN", "2,B,SIN", "3,C,SIN", "4,D,SIN", "5,E,SIN", "6,F,SIN", "7,G,SIN", "8,H,SIN",
+]
+
+fn hang() -> FakeResponse { FakeResponse { status: 500, delay_ms: 60_000 } }
+
+fn busy() -> FakeResponse {
+  FakeResponse { status: 503, headers: [("retry-after", "9")] }
+}
+
+fn reroute_within(limit: Duration) -> CommandResult {
+  began = Clock.now()
+  run = reroute()
+  expect Clock.now() - began < limit
+  run
+}
+
+test "an airline that can't be reached isn't waited for with every bag" {
+  with_airline_b_at("https://far:8090", eight_bags, () => {
+    partition([host("far")])
+    expect reroute_within(1m).stdout.count("HOLD") == 8
+  })
+}
+
+test "an airline that says to come back later isn't waited for with every bag" {
+  with_cart(eight_bags, () => {
+    Peers.break_down("B", "GET", busy())
+    expect reroute_within(1m).stdout.count("HOLD") == 8
+  })
+}
+
+test "earlier tags that can't be confirmed again don't make a new bag miss its flight" {
+  with_cart(eight_bags, () => {
+    _ = reroute()
+    wait(14m)
+    Peers.break_down("B", "PUT", hang())
+    write_cart(eight_bags + ["9,I,DXB"])
+    run = reroute()
+    expect run.stdout.count("HOLD") == 8 and gist(run).ends_with("TAG 9 A1")
+  })
+}
+
+test "releases that hang aren't waited for with every bag, and the other airline's go on" {
+  with_cart(eight_bags, () => {
+    _ = reroute()
+    wait(61m)
+    Peers.break_down("B", "DELETE", hang())
+    for _ in 0..2 {
+      expect reroute_within(1m).stdout.count("HOLD") == 8
+      expect Peers.held().count("B2") == 8 and not Peers.held().contains("A1")
+    }
+
+    Peers.recover()
+    expect_recovery(8)
   })
 }
 
