@@ -618,6 +618,67 @@ test "releases that hang aren't waited for with every bag, and the other airline
   })
 }
 
+table Service | method: Str {
+  scans       | "GET"
+  claims      | "PUT"
+  releases    | "DELETE"
+}
+
+type Symptom = hangs | busy | slow_error
+data Outage { airline: Airline, service: Service, symptom: Symptom }
+type Outages = List<Outage> where it.size <= 3
+
+// What an earlier run has left of the cart's bookings.
+type Earlier = nothing | tags | missed_tags | unreleased_space
+
+fn Symptom.reply(self) -> FakeResponse {
+  match self {
+    :hangs => hang()
+    :busy => busy()
+    :slow_error => FakeResponse { status: 504, delay_ms: 4_000 }
+  }
+}
+
+test "whatever is out of order, it costs a minute and not a wait for each bag" (
+  first: Outage,
+  others: Outages,
+  earlier: Earlier,
+  is_one_party: Bool,
+  do_bags_share_flights: Bool,
+) {
+  set_time_limit(120s)
+  rows = List.filled_by(8, i => "{i},P{if is_one_party { 0 } else { i }},SIN")
+  with_cart(rows.map(row => row[..]), () => {
+    var lines = List<Text>()
+    for i in 0..8 {
+      lines.extend(["A{i} AMS 10:00 DXB 13:00", "A1{i} AMS 12:00 DXB 15:00"])
+      lines.push("B{i} DXB 16:00 SIN 21:00")
+      if not do_bags_share_flights { Peers.set_room("B{i}", 1) }
+    }
+
+    write_timetable(lines)
+    if earlier != :nothing { _ = reroute() }
+    if earlier is :missed_tags | :unreleased_space { wait(61m) }
+    if earlier == :unreleased_space {
+      Peers.ignore_releases("B", 404)
+      _ = reroute()
+      Peers.accept_releases()
+    }
+
+    outages = others + [first]
+    for outage in outages {
+      Peers.break_down(outage.airline.letter(), outage.service.method, outage.symptom.reply())
+    }
+
+    // Giving up leaves no bag without an answer, and loses no space.
+    run = reroute_within(1m * outages.size)
+    expect run.stdout.count("TAG") + run.stdout.count("HOLD") == 8
+    expect_tags_stand(run)
+    Peers.recover()
+    expect_recovery(8)
+  })
+}
+
 // ## Mistakes
 
 test "a mistake in a file is reported with its line" {
