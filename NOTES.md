@@ -30,8 +30,15 @@
 - A flight that refuses a bag is taken to be full for the rest of the run.
 - A claim with no clear answer is released, and its flight is avoided for the rest of the run, so the
   bag may get a later route. After three such claims, the whole airline is avoided.
-- A bag is held unless both airlines give its scans. After they time out for three bags in a row,
-  the rest of the cart is held without asking. Any other answer, even an error, ends the row.
+- A call stalls if it fails after 5 s or more, counting its retries, whatever the cause. A row of
+  stalls is ended by a call that succeeds or fails sooner.
+- A bag is held unless both airlines give its scans. After they stall for three bags in a row, the
+  rest of the cart is held without asking.
+- If confirming an earlier tag again stalls, the bag is held and keeps its space. That counts as a
+  claim with no clear answer, so the flight is avoided. An earlier tag with a flight that's being
+  avoided is held without asking.
+- After three releases in a row stall at an airline, the rest of its releases are left for the next
+  run, and their bags are held.
 - A new route is given up if less than the transfer time is left when its tag is about to be printed.
   If that happens partway through a party's tags, the rest of the party takes a later route.
 - An earlier tag stands, and is printed again, until its first flight leaves, even with less than

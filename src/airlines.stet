@@ -1,18 +1,21 @@
 // The two airlines' servers. README.md describes their API.
-import error
 import json { Json }
 import web
 import ./cart { Bag }
 import ./ledger { Booking }
 import ./routes { Route }
 import ./scans { Scan }
+import ./stalls { Stalls }
 import ./timetable { Airline, Flight }
+
+const timeout = 5s
 
 // It keeps a record of its calls for proofs, by each bag's tag. It can't be copied, since the calls
 // of a copy would be missing from that record.
 pub unique type Airlines {
   a: web.Client,
   b: web.Client,
+  release_stalls: Map<Airline, Stalls> = Map(),
   // There's no entry if the latest try to get the bag's scans failed.
   pub readonly latest_scans: ProofOnly<SpecMap<Text, List<Scan>>> = proof_only(SpecMap()),
   // The booking that may have space, from its first claim until all of its legs are released.
@@ -64,7 +67,7 @@ spec fn Airlines.only_changed_for(self, tag: Text, earlier: Airlines) -> Bool {
 fn patient(api: web.Client) -> web.Client {
   statuses: List<u16> = [429, 500, 502, 503, 504]
   retry = web.Retry { max_attempts: 3, statuses, time_limit: 20s, keep_last_response: true }
-  web.Client { ..api, timeout: 5s, retry }
+  web.Client { ..api, timeout, retry }
 }
 
 fn Airlines.server(self, airline: Airline) -> read web.Client {
@@ -75,14 +78,11 @@ fn Airlines.server(self, airline: Airline) -> read web.Client {
 }
 
 // An airline gave no answer that can be relied on. If the call was a change, it may have been made.
-pub data Trouble { airline: Airline, detail: Text, is_timeout: Bool = false }
+// It's a stall if finding that out took as long as a timeout, whatever the cause.
+pub data Trouble { airline: Airline, detail: Text, is_stall: Bool }
 
-fn trouble(airline: Airline, problem: error.Error) -> Trouble {
-  Trouble {
-    airline,
-    detail: problem.operator_message(),
-    is_timeout: problem.cause is :timed_out | :slow,
-  }
+fn trouble(airline: Airline, take detail: Text, began: MonotonicTime) -> Trouble {
+  Trouble { airline, detail, is_stall: Clock.monotonic() - began >= timeout }
 }
 
 // ## Scans
@@ -112,8 +112,9 @@ pub fn Airlines.scans(edit self, tag: Text) -> List<Scan> {
 }
 
 fn Airlines.scans_from(self, airline: Airline, tag: Str) -> List<Scan> {
+  began = Clock.monotonic()
   list = @server(airline).get_json<ScanList>("/bags/{tag}/scans") catch e {
-    fail trouble(airline, e)
+    fail trouble(airline, e.operator_message(), began)
   }
 
   list.scans
@@ -197,53 +198,70 @@ fn Airlines.claim_leg(self, booking: Booking, leg: Size) -> Answer {
   })
 
   call = web.Request { method: "PUT", body: :json(body) }
+  began = Clock.monotonic()
   reply = @server(flight.airline)
       .request("/claims/{claim_id(booking, leg)}", call).parse_json<ClaimReply>() catch e {
     return if e.code == "409" {
       :refused(flight)
     } else {
-      :unknown(flight, trouble(flight.airline, e))
+      :unknown(flight, trouble(flight.airline, e.operator_message(), began))
     }
   }
 
   if reply.status == "confirmed" { return :confirmed }
-  :unknown(flight, Trouble {
-    airline: flight.airline,
-    detail: "a claim wasn't confirmed or refused",
-  })
+  :unknown(flight, trouble(flight.airline, "a claim wasn't confirmed or refused", began))
 }
 
 // Releases every leg, whether or not it was claimed. If one fails, the others are still released.
+// An airline whose releases keep stalling is left for the next run.
 pub fn Airlines.release(edit self, booking: Booking) {
   proved require @holds_no_other(booking)
   claim if succeeds { not @held.has(booking.bag.tag) } else { identical(@held, old @held) }
   claim not @confirmed.has(booking.bag.tag), @only_changed_for(booking.bag.tag, old self)
-  claim every leg in 0..booking.route.legs.size { Airlines.release_leg(_, booking, leg) called }
+  claim every leg in 0..booking.route.legs.size {
+    Airlines.release_leg(_, booking, leg) called
+      or @release_outage(booking.route.legs[leg].airline) is not none
+  }
+
   claim if succeeds {
     every leg in 0..booking.route.legs.size { Airlines.release_leg(_, booking, leg) returned _ }
   }
 
   @confirmed = proof_only(@confirmed.without(booking.bag.tag))
   var problem: Trouble? = none
-  for leg in 0..booking.route.legs.size {
-    @release_leg(booking, leg) catch e { problem = e }
+  for leg, flight in booking.route.legs {
+    if @release_outage(flight.airline) is some(e) {
+      problem = e
+      continue
+    }
+
+    @release_leg(booking, leg) catch e {
+      @release_stalls.get_or_insert(flight.airline, Stalls.new()).note_failure(e)
+      problem = e
+      continue
+    }
+
+    @release_stalls.get_or_insert(flight.airline, Stalls.new()).note_success()
   }
 
   if problem is some(e) { fail e }
   @held = proof_only(@held.without(booking.bag.tag))
 }
 
+fn Airlines.release_outage(self, airline: Airline) -> Trouble? {
+  (try @release_stalls.get(airline)).outage()
+}
+
 fn Airlines.release_leg(self, booking: Booking, leg: Size) {
   airline = booking.route.legs[leg].airline
   call = web.Request { method: "DELETE" }
+  began = Clock.monotonic()
   response = @server(airline).request("/claims/{claim_id(booking, leg)}", call) catch e {
-    fail trouble(airline, e)
+    fail trouble(airline, e.operator_message(), began)
   }
 
   // A 202 would only mean that the airline means to release it.
-  if response.status is not 200 | 204 {
-    fail Trouble { airline, detail: "a release wasn't confirmed" }
-  }
+  if response.status is not 200 | 204 { fail trouble(airline, "a release wasn't confirmed", began) }
 }
 
 // It's the same in every run, so that a later one can repeat or release the claim.

@@ -1,6 +1,6 @@
 // Works through a cart: this is where scans, routes, the airlines and the ledger come together.
 import io
-import ./airlines { Airlines, Trouble }
+import ./airlines { Airlines }
 import ./cart { Bag }
 import ./codes { Airport }
 import ./ledger { Booking, Ledger }
@@ -8,11 +8,8 @@ import ./report { Outcome, VoidReason }
 import ./routes { Route, Trip }
 import ./scans { Scan }
 import ./space { Space }
+import ./stalls { Stalls }
 import ./timetable { Flight }
-
-// No bag can be rerouted without its scans. So after they time out for this many bags in a row, the
-// rest are put on hold at once, and the handlers aren't kept waiting for each.
-const max_scan_timeouts = 3
 
 pub type Transfer = Duration where it >= 0s, "can't be negative"
 
@@ -23,7 +20,7 @@ pub type Desk {
   airlines: Airlines,
   ledger: Ledger,
   space: Space = Space.new(),
-  scan_timeouts: List<Trouble> = [],
+  scan_stalls: Stalls = Stalls.new(),  // of either airline, since a bag needs the scans of both
   pub readonly exit_code: u8 = 0,
 }
   // The ledger has every booking that may have space.
@@ -131,12 +128,21 @@ fn Desk.needs_route(edit self, bag: Bag) -> Bool {
   if earlier.stage == :tentative or not @is_still_here(bag) { return false }
 
   if @outdated(earlier, bag) is some(reason) { return @withdraw(earlier, reason) }
+  if @space.trouble_on(earlier.route) is some(trouble) {
+    @tell(bag, :on_hold(trouble))
+    return false
+  }
+
   match @airlines.secure(earlier) {
     :confirmed => if @issue(earlier) is :too_late {
       return @withdraw(earlier, :missed(earlier.route.first()))
     }
     :refused(flight) => return @withdraw(earlier, :dropped(flight))
-    :unknown(_, trouble) => @tell(bag, :on_hold(trouble))
+    :unknown(flight, trouble) => {
+      // A quick failure costs the other tags on that flight nothing, so they get their own try.
+      if trouble.is_stall { @space.note_trouble(flight, trouble) }
+      @tell(bag, :on_hold(trouble))
+    }
   }
 
   false
@@ -182,7 +188,7 @@ fn Desk.place(edit self, party: [Bag]) {
   claim @only_changed_for(party, old self)
 
   if party[0].destination == @airport { return @tell_each(party, :no_route) }
-  if @scan_outage() is some(trouble) { return @tell_each(party, :on_hold(trouble)) }
+  if @scan_stalls.outage() is some(trouble) { return @tell_each(party, :on_hold(trouble)) }
 
   var waiting = copy party, size = party.size
   while not waiting.is_empty() {
@@ -237,8 +243,7 @@ fn Desk.dead_end(self, bag: Bag) -> Outcome {
 
   route = routes.earliest(@trip(bag), @flights.filter(flight => @space.may_fit(flight, 1)))
     else return :no_route
-  troubles = route.legs.filter_map(leg => @space.trouble_with(leg))
-  :on_hold(troubles.first() else return :no_route)
+  :on_hold(@space.trouble_on(route) else return :no_route)
 }
 
 // Books the route for all of these bags or for none, and returns those that still need one.
@@ -368,17 +373,15 @@ fn Desk.find_loading(edit self, bag: Bag) -> Scan? {
     last Airlines.scans(_, bag.tag) returned found and result == scans.loading(found, @airport)
   }
 
-  if @scan_outage() is some(trouble) { fail trouble }
+  if @scan_stalls.outage() is some(trouble) { fail trouble }
   found = @airlines.scans(bag.tag) catch trouble {
-    if trouble.is_timeout { @scan_timeouts.push(trouble) } else { @scan_timeouts.clear() }
+    @scan_stalls.note_failure(trouble)
     fail trouble
   }
 
-  @scan_timeouts.clear()
+  @scan_stalls.note_success()
   scans.loading(found, @airport)
 }
-
-fn Desk.scan_outage(self) -> Trouble? { @scan_timeouts.get(max_scan_timeouts - 1) }
 
 fn Desk.tell(edit self, bag: Bag, outcome: Outcome) {
   // A tag's route goes from this airport to that bag's destination.

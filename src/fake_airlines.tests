@@ -24,6 +24,7 @@ pub shared type FakeAirlines {
   pub release_status: Map<Text, Int> = Map(),  // what an airline says when it ignores a release
   pub leaving: Set<Text> = Set(),  // bags that are loaded as soon as they're claimed for
   pub scan_replies: Map<Text, FakeResponse> = Map(),  // what's sent in place of a bag's scans
+  pub stuck: Set<Text> = Set(),  // bags whose releases hang
   // What an airline says to every call with some method, without acting on it.
   pub outages: Map<(Text, Text), FakeResponse> = Map(),
 }
@@ -82,6 +83,10 @@ fn stop_of(request: PeerRequest, airport_field: Str, time_field: Str) -> Text {
 
 fn FakeAirlines.release(edit self, request: PeerRequest, id: Str) -> FakeResponse {
   if @release_status.get(request.peer) is some(status) { return FakeResponse { status } }
+  if @claims.get(id) is some(sent) and @stuck.has(sent.bag) {
+    return FakeResponse { status: 500, delay_ms: 60_000 }
+  }
+
   @released.add("{request.peer} {id}")
   if edit @claims.get(id) is some(held) and held.flight.starts_with(request.peer) {
     held.is_held = false
@@ -130,4 +135,5 @@ pub fn FakeAirlines.ignore_releases(edit self, airline: Str, status: Int) {
   @release_status[airline] = status
 }
 
+pub fn FakeAirlines.hang_on_release(edit self, tag: Str) { @stuck.add(tag) }
 pub fn FakeAirlines.accept_releases(edit self) { @release_status.clear() }

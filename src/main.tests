@@ -618,6 +618,27 @@ test "releases that hang aren't waited for with every bag, and the other airline
   })
 }
 
+test "releases that hang for four bags, but not three in a row, hold only those bags" {
+  with_cart(eight_bags, () => {
+    write_timetable(["B5 AMS 10:00 SIN 23:00"])
+    _ = reroute()
+    wait(61m)
+    for tag in ["1", "2", "4", "5"] { Peers.hang_on_release(tag) }
+    expect reroute().stdout.count("HOLD") == 4 and Peers.held() == "1 B5, 2 B5, 4 B5, 5 B5"
+  })
+}
+
+test "an airline that fails quickly is still asked about every earlier tag" {
+  (method, pause) = each(("PUT", 0s), ("DELETE", 61m))
+  with_cart(eight_bags, () => {
+    _ = reroute()
+    wait(pause)
+    Peers.break_down("B", method, FakeResponse { status: 404 })
+    expect reroute().stdout.count("HOLD") == 8
+    expect Peers.respond.calls.count(call => call.result?.status == 404) == 8
+  })
+}
+
 table Service | method: Str {
   scans       | "GET"
   claims      | "PUT"

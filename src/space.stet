@@ -1,5 +1,6 @@
 // What this run has learned about which flights are worth asking for.
 import ./airlines { Trouble }
+import ./routes { Route }
 import ./timetable { Flight }
 
 // After this many claims with no usable answer, an airline is left alone for the rest of the run.
@@ -19,7 +20,7 @@ pub fn Space.may_fit(self, flight: Flight, bags: Int) -> Bool {
 }
 
 // Returns why this flight is being avoided, if it is.
-pub fn Space.trouble_with(self, flight: Flight) -> Trouble? {
+fn Space.trouble_with(self, flight: Flight) -> Trouble? {
   var count = 0
   for (other, trouble) in @troubles {
     if other.airline != flight.airline { continue }
@@ -28,6 +29,11 @@ pub fn Space.trouble_with(self, flight: Flight) -> Trouble? {
   }
 
   none
+}
+
+// Returns why one of this route's flights is being avoided, if any is.
+pub fn Space.trouble_on(self, route: Route) -> Trouble? {
+  route.legs.filter_map(leg => @trouble_with(leg)).first()
 }
 
 pub fn Space.is_worth_asking(self, flight: Flight, bags: Int) -> Bool {
