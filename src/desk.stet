@@ -392,6 +392,11 @@ fn Desk.tell(edit self, bag: Bag, outcome: Outcome) {
     @airlines.have_confirmed(bag, route) and @ledger.bookings.get(bag.tag)?.stage == :tagged
   }
 
+  // The rules that wait for a line, such as VOID, rely on its having been written.
+  claim if succeeds {
+    last report.describe(bag, outcome) returned text and io.write_stdout(text) returned _
+  }
+
   @exit_code = max(@exit_code, outcome.exit_code())
   io.write_stdout(report.describe(bag, outcome))
 }
