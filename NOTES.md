@@ -5,10 +5,26 @@
   rules below rely on two of its promises: a claim that's sent twice takes space once, and a claim
   that arrives after its own release is refused.
 - **Which wins, early arrival or keeping a party together?** Together. A party is split only when
-  no route in the timetable has room for all of it, however much later that route arrives.
+  no route in the timetable has room for all of it, however much later that route arrives. The API
+  can't say how much room a flight has, so for a party that fits nowhere, finding that out takes
+  thousands of claims and releases on a large timetable. A limit on the delay would cut that down.
+- **Should a party wait for an airline's trouble to pass?** It doesn't. The rest of a party goes
+  without a bag that's held, and a party is split if the only route with room for all of it is being
+  avoided. Holding the whole party would keep it together, but it might miss its flights.
 - **Which "loaded" scans count?** Every bag on the cart was once loaded onto the flight that brought
   it here. So a loading at another airport is ignored if the bag has been scanned here since. Every
-  other loading counts, even if the bag was taken off again, because the spec says "never".
+  other loading counts, even if the bag was taken off again, because the spec says "never". So a
+  bag that's on the cart gets `LOADED` and exit code 0 if it was taken off a flight here, or wasn't
+  scanned when it came. An `unloaded` scan could end a loading instead.
+- **Should a loaded bag's space be released?** A tagged bag that's scanned as loaded keeps its space,
+  even if it left on another flight, since a scan doesn't name the flight.
+- **Should scans be fetched again just before claiming?** They aren't, as that's two more calls for
+  each bag. A bag that's loaded while it waits its turn may have space claimed and then released, or
+  get `NO ROUTE`.
+- **Should a likely typing mistake be refused?** Codes are taken as they're written. A wrong
+  `--airport` voids the cart's earlier tags and releases their space, unless the scans then count as
+  a loading. A tag number that has lost its leading zeros is another bag, with no scans and a route
+  of its own. The spec gives no form for a tag number, and no list of airports.
 
 ## Rules that must always hold
 1. A bag never has space on two routes at once.
@@ -23,8 +39,9 @@
 ## Other rules
 - Parties are served in the order of the cart. A party is the bags with the same booking reference
   and destination.
-- A party that has to be split goes in the largest groups that fit. A bag whose party already has a
-  tag takes that route if it can, even if another arrives sooner.
+- A party that has to be split goes in the largest groups that fit. Bags whose party already has a
+  tag take that route if they all fit, even if another arrives sooner. If only some fit, they stay
+  together on another route if one has the room.
 - A bag whose destination is this airport gets no route.
 - Of routes that arrive at the same time, the one with the fewest legs wins.
 - A flight that refuses a bag is taken to be full for the rest of the run.
@@ -45,7 +62,6 @@
   the transfer time to go. It's void if that flight has left without the bag, if an airline has
   dropped a leg, or if the bag's party, destination or airport has changed. Only the tags of bags on
   the cart are looked at.
-- A tagged bag that's scanned as loaded keeps its space, whichever flight it's on.
 - A bag is held until every leg of its collapsed route is released.
 - A booking is forgotten 48 hours after its last flight was due to land.
 - A mistake in either file, a bag or a flight that's listed twice, or a damaged file in the ledger
