@@ -1,26 +1,15 @@
 # Notes
 
 ## Open questions about the spec
-- **What do the airlines' servers look like?** The spec gives no API, so README.md defines one. The
-  rules below rely on two of its promises: a claim that's sent twice takes space once, and a claim
-  that arrives after its own release is refused.
 - **Which wins, early arrival or keeping a party together?** Together. A party is split only when
   no route in the timetable has room for all of it, however much later that route arrives. The API
   can't say how much room a flight has, so for a party that fits nowhere, finding that out takes
   thousands of claims and releases on a large timetable. A limit on the delay would cut that down.
-- **Should a party wait for an airline's trouble to pass?** It doesn't. The rest of a party goes
-  without a bag that's held, and a party is split if the only route with room for all of it is being
-  avoided. Holding the whole party would keep it together, but it might miss its flights.
 - **Which "loaded" scans count?** Every bag on the cart was once loaded onto the flight that brought
   it here. So a loading at another airport is ignored if the bag has been scanned here since. Every
   other loading counts, even if the bag was taken off again, because the spec says "never". So a
   bag that's on the cart gets `LOADED` and exit code 0 if it was taken off a flight here, or wasn't
   scanned when it came. An `unloaded` scan could end a loading instead.
-- **Should a loaded bag's space be released?** A tagged bag that's scanned as loaded keeps its space,
-  even if it left on another flight, since a scan doesn't name the flight.
-- **Should scans be fetched again just before claiming?** They aren't, as that's two more calls for
-  each bag. A bag that's loaded while it waits its turn may have space claimed and then released, or
-  get `NO ROUTE`.
 - **Should a likely typing mistake be refused?** Codes are taken as they're written. A wrong
   `--airport` voids the cart's earlier tags and releases their space, unless the scans then count as
   a loading. A tag number that has lost its leading zeros is another bag, with no scans and a route
@@ -37,11 +26,18 @@
    has to be.
 
 ## Other rules
+- The airlines' API is the one in README.md. These rules rely on two of its promises: a claim that's
+  sent twice takes space once, and a claim that arrives after its own release is refused.
 - Parties are served in the order of the cart. A party is the bags with the same booking reference
   and destination.
 - A party that has to be split goes in the largest groups that fit. Bags whose party already has a
   tag take that route if they all fit, even if another arrives sooner. If only some fit, they stay
   together on another route if one has the room.
+- A party doesn't wait for an airline's trouble to pass. The rest of it goes without a bag that's
+  held, and it's split if the only route with room for all of it is being avoided.
+- A tagged bag that's scanned as loaded keeps its space, even if it left on another flight.
+- Scans aren't fetched again just before claiming. A bag that's loaded while it waits its turn may
+  have space claimed and then released, or get `NO ROUTE`.
 - A bag whose destination is this airport gets no route.
 - Of routes that arrive at the same time, the one with the fewest legs wins.
 - A flight that refuses a bag is taken to be full for the rest of the run.
