@@ -1,7 +1,9 @@
-// Both airlines, as README.md describes them. The peers are named "A" and "B".
+// Both airlines, as README.md describes them. The peers are named "A" and "B", and bags go by their
+// short names.
 import json
 import time
 import server/scenarios { FakeResponse, PeerRequest, Peers }
+import ./helpers { short_name }
 import ./scans { Scan }
 
 pub data Claim {
@@ -15,9 +17,9 @@ pub data Claim {
 pub shared type FakeAirlines {
   pub claims: Map<Text, Claim> = Map(),  // all that were ever asked for, by id
   pub released: Set<Text> = Set(),
-  pub room: Map<Text, Int> = Map(),      // a flight that isn't listed has room for everything
-  pub loaded: Map<Text, Text> = Map(),   // the airline that has loaded each of these bags
-  pub history: List<(Text, Scan)> = [],  // other scans, of every bag, with the airline of each
+  pub room: Map<Text, Int> = Map(),  // a flight that isn't listed has room for everything
+  pub loaded: Map<Text, Text> = Map(),  // the airline that has loaded each of these bags
+  pub history: Map<(Text, Text), List<Scan>> = Map(),  // other scans, by bag and airline
 
   // Ways to misbehave.
   pub garbled: Map<Text, FakeResponse> = Map(),  // what's sent in place of a flight's confirmation
@@ -34,7 +36,7 @@ pub FakeAirlines is Peers {
     expect request.header("authorization") == "Bearer token-{request.peer}"
     if @outages.get((request.peer, request.route[0])) is some(reply) { return reply }
     match request.route {
-      ["GET", "bags", tag, "scans"] => @scans(request, tag)
+      ["GET", "bags", tag, "scans"] => @scans(request, short_name(tag))
       ["PUT", "claims", id] => @take_claim(request, id)
       ["DELETE", "claims", id] => @release(request, id)
       else => FakeResponse { status: 404 }
@@ -42,9 +44,9 @@ pub FakeAirlines is Peers {
   }
 }
 
-fn FakeAirlines.scans(self, request: PeerRequest, tag: Str) -> FakeResponse {
+fn FakeAirlines.scans(self, request: PeerRequest, tag: Text) -> FakeResponse {
   if @scan_replies.get(tag) is some(reply) { return reply }
-  var found = @history.filter(((airline, _)) => airline == request.peer).map(((_, scan)) => scan)
+  var found = copy (@history.get((tag, request.peer)) else [])
   if @loaded.get(tag) == request.peer {
     found.push(Scan { event: :loaded, airport: "AMS", at: request.at })
   }
@@ -53,7 +55,8 @@ fn FakeAirlines.scans(self, request: PeerRequest, tag: Str) -> FakeResponse {
 }
 
 fn FakeAirlines.take_claim(edit self, request: PeerRequest, id: Str) -> FakeResponse {
-  (bag, flight, booking) = (request.text_at("bag"), request.text_at("flight"), id.cut('.').0)
+  bag = short_name(request.text_at("bag"))
+  (flight, booking) = (request.text_at("flight"), id.cut('.').0)
   expect flight.starts_with(request.peer)
   if @released.has("{request.peer} {id}") { return FakeResponse { status: 409 } }
 
@@ -117,7 +120,11 @@ pub fn FakeAirlines.cancel(edit self, flight: Str) {
 }
 
 pub fn FakeAirlines.load(edit self, tag: Str, airline: Str) { @loaded[tag] = airline }
-pub fn FakeAirlines.add_scan(edit self, airline: Str, scan: Scan) { @history.push((airline, scan)) }
+
+pub fn FakeAirlines.add_scan(edit self, tag: Text, airline: Text, scan: Scan) {
+  @history.get_or_insert((tag, airline), []).push(scan)
+}
+
 pub fn FakeAirlines.load_during_claim(edit self, tag: Str) { @leaving.add(tag) }
 pub fn FakeAirlines.garble(edit self, flight: Str, reply: FakeResponse) { @garbled[flight] = reply }
 

@@ -20,3 +20,11 @@ pub fn flight(line: Str) -> Flight {
     arrives: at(arrives),
   }
 }
+
+// The tests call bags by short names. Bag "1" has the tag number 0074100001.
+pub fn tag_number(bag: Str) -> Text { "00741{bag.pad_start(5, '0')}" }
+
+pub fn short_name(tag: Str) -> Text {
+  number = tag.strip_prefix("00741")?.to_int() else return tag
+  "{number}"
+}

@@ -6,7 +6,7 @@ import server/scenarios {
   set_peer_behavior, host, partition, read_file, wait, start_command, write_file,
 }
 import ./fake_airlines { FakeAirlines }
-import ./helpers { at, flight }
+import ./helpers { at, flight, short_name, tag_number }
 import ./scans { Scan }
 import ./timetable { Airline }
 
@@ -22,7 +22,7 @@ const departures: List<Text> = [
   "B4 DOH 15:00 SIN 21:00",
 ]
 
-// Each bag is a row of the cart, such as "1,ANN,SIN".
+// Each bag is a row of the cart with a short name for its tag, such as "1,ANN,SIN".
 fn with_cart(bags: [Str], scene: fn()) { with_airline_b_at(peer_address("B"), bags, scene) }
 
 fn with_airline_b_at(url: Str, bags: [Str], scene: fn()) {
@@ -41,7 +41,13 @@ fn with_airline_b_at(url: Str, bags: [Str], scene: fn()) {
 }
 
 fn write_cart(bags: [Str]) {
-  write_file("cart", "tag,party,destination\n{bags.join("\n")}\n")
+  var text = "tag,party,destination\n"
+  for row in bags {
+    (bag, some(rest)) = row.cut(',') else panic("that's a row")
+    text.add("{tag_number(bag)},{rest}\n")
+  }
+
+  write_file("cart", text)
 }
 
 fn write_timetable(lines: [Text]) {
@@ -65,7 +71,7 @@ fn reroute(options: Str = "", airport: Str = "AMS") -> CommandResult {
 fn expect_legs_were_claimed(run: CommandResult) {
   var bag = ""
   for line in run.stdout.lines() {
-    if line.strip_prefix("TAG ") is some(rest) { bag = rest.cut(' ').0 }
+    if line.strip_prefix("TAG ") is some(rest) { bag = short_name(rest.cut(' ').0) }
     if line.strip_prefix("  ") is some(leg) {
       expect Peers.claims.any((_, sent) => sent.bag == bag and sent.leg == leg)
     }
@@ -80,7 +86,9 @@ fn gist(run: CommandResult) -> Text {
     if line.starts_with(" ") {
       notices[notices.size - 1].add(" {words[0]}")
     } else {
-      notices.push(words[..if words[0] == "NO" { 3 } else { 2 }].join(" "))
+      notices.push(
+        words[..if words[0] == "NO" { 3 } else { 2 }].map(word => short_name(word)).join(" ")
+      )
     }
   }
 
@@ -92,7 +100,7 @@ fn gist(run: CommandResult) -> Text {
 test "a bag gets the route that arrives first" {
   with_cart(["1,ANN,SIN"], () => {
     expected = """
-      TAG 1 to SIN, party ANN
+      TAG 0074100001 to SIN, party ANN
         A1 AMS 2027-03-01 10:00Z -> DXB 2027-03-01 13:00Z
         B2 DXB 2027-03-01 14:00Z -> SIN 2027-03-01 19:00Z
 
@@ -354,7 +362,9 @@ test "a bag that misses its new flight too gives up that route for another" {
     _ = reroute()
     wait(each(at("10:00") - Clock.now(), 61m))
     run = reroute()
-    expect run.stdout.starts_with("VOID 1 and take off its earlier tag, because A1 has left\n")
+    expect run.stdout.starts_with(
+      "VOID 0074100001 and take off its earlier tag, because A1 has left\n"
+    )
     expect gist(run) == "VOID 1, TAG 1 A3 B4" and run.exit_code == 0 and Peers.held() == "1 A3 B4"
   })
 }
@@ -366,7 +376,9 @@ test "a tag whose flight leaves while it's being checked is void, and isn't prin
     set_peer_behavior("A", Behavior { path: each("/claims", "/bags"), delay: 2s })
     set_peer_behavior("B", Behavior { path: "/claims", delay: 2s })
     run = reroute()
-    expect run.stdout.starts_with("VOID 1 and take off its earlier tag, because A1 has left\n")
+    expect run.stdout.starts_with(
+      "VOID 0074100001 and take off its earlier tag, because A1 has left\n"
+    )
     expect gist(run) == "VOID 1, TAG 1 A3 B4" and Peers.held() == "1 A3 B4"
   })
 }
@@ -458,9 +470,9 @@ test "a booking is forgotten two days after it lands" {
     _ = reroute()
     write_cart([])
     wait(57h)
-    expect reroute() == CommandResult {} and read_file("ledger/1.json") is not none
+    expect reroute() == CommandResult {} and read_file("ledger/0074100001.json") is not none
     wait(2h)
-    expect reroute() == CommandResult {} and read_file("ledger/1.json") is none
+    expect reroute() == CommandResult {} and read_file("ledger/0074100001.json") is none
   })
 }
 
@@ -476,8 +488,10 @@ test "a bag that's loaded while its route is being claimed gets no tag, and keep
 test "a bag that either airline has loaded is left alone" {
   with_cart(["1,ANN,SIN"], () => {
     Peers.load("1", each("A", "B"))
-    expect reroute()
-      == CommandResult { stdout: "LOADED 1 at AMS 2027-03-01 09:00Z, so it isn't rerouted\n" }
+    expect reroute() == CommandResult {
+      stdout: "LOADED 0074100001 at AMS 2027-03-01 09:00Z, so it isn't rerouted\n",
+    }
+
     expect Peers.claims.is_empty()
   })
 }
@@ -485,8 +499,8 @@ test "a bag that either airline has loaded is left alone" {
 test "one airline's harmless scans don't hide the other's loading" {
   (loader, other) = each(("A", "B"), ("B", "A"))
   with_cart(["1,ANN,SIN"], () => {
-    Peers.add_scan(loader, Scan { event: :loaded, airport: "AMS", at: at("08:40") })
-    Peers.add_scan(other, Scan { event: :seen, airport: "AMS", at: at("08:50") })
+    Peers.add_scan("1", loader, Scan { event: :loaded, airport: "AMS", at: at("08:40") })
+    Peers.add_scan("1", other, Scan { event: :seen, airport: "AMS", at: at("08:50") })
     expect gist(reroute()) == "LOADED 1" and Peers.claims.is_empty()
   })
 }
@@ -494,10 +508,10 @@ test "one airline's harmless scans don't hide the other's loading" {
 test "a bag that one airline flew in is rerouted once the other has seen it here" {
   (loader, other) = each(("A", "B"), ("B", "A"))
   with_cart(["1,ANN,SIN"], () => {
-    Peers.add_scan(loader, Scan { event: :loaded, airport: "LHR", at: at("07:00") })
+    Peers.add_scan("1", loader, Scan { event: :loaded, airport: "LHR", at: at("07:00") })
     expect gist(reroute()) == "LOADED 1"
 
-    Peers.add_scan(other, Scan { event: :seen, airport: "AMS", at: at("08:50") })
+    Peers.add_scan("1", other, Scan { event: :seen, airport: "AMS", at: at("08:50") })
     expect gist(reroute()) == "TAG 1 A1 B2"
   })
 }
@@ -516,7 +530,7 @@ test "a bag whose scans can't be had is held" {
     set_peer("B", each(:down, :stall, :status(404), :status(401), :status(500)))
     run = reroute()
     expect gist(run) == "HOLD 1" and run.exit_code == 3
-    expect run.stdout.starts_with("HOLD 1 and run again. Airline B: ")
+    expect run.stdout.starts_with("HOLD 0074100001 and run again. Airline B: ")
   })
 }
 
@@ -714,7 +728,7 @@ test "a repeat or a damaged booking stops the run before it calls an airline" {
     message = match each(0..3) {
       0 => {
         write_cart(["1,ANN,SIN", "1,BOB,DXB"])
-        "can't read the cart: bag 1 is listed twice"
+        "can't read the cart: bag 0074100001 is listed twice"
       }
       1 => {
         write_timetable(departures + departures)
@@ -955,7 +969,7 @@ test "over many runs, tags keep their space, loaded bags get none, and none is l
       follow(run, edit tags)
       for bag, legs in tags { expect held_for(bag) == not_canceled(legs) }
       for bag, _ in Peers.loaded {
-        expect not run.stdout.contains("TAG {bag}")
+        expect not run.stdout.contains("TAG {tag_number(bag)}")
         expect Peers.claims.values()[earlier_claims..].all(sent => sent.bag != bag)
       }
     }
