@@ -5,9 +5,10 @@ import server/scenarios {
   Behavior, CommandResult, FakeResponse, Peers, peer_address, run_command, set_peer,
   set_peer_behavior, host, partition, read_file, wait, start_command, write_file,
 }
+import ./codes { Airport }
 import ./fake_airlines { FakeAirlines }
 import ./helpers { at, flight, short_name, tag_number }
-import ./scans { Scan }
+import ./scans { Event, Scan }
 import ./timetable { Airline }
 
 with scenarios
@@ -478,6 +479,53 @@ test "a booking is forgotten two days after it lands" {
 
 // ## Scans
 
+fn scan(bag: Text, airline: Text, event: Event, airport: Airport, time: Str) {
+  Peers.add_scan(bag, airline, Scan { event, airport, at: at(time) })
+}
+
+test "a bag that was taken off a flight here is rerouted, until it's loaded again" {
+  with_cart(["1,P,SIN"], () => {
+    write_timetable(["A1 AMS 10:00 SIN 20:00"])
+    scan("1", "A", :loaded, "AMS", "08:00")
+    scan("1", each("B", "A"), :unloaded, "AMS", "08:10")
+    if each(true, false) {
+      run = reroute()
+      expect gist(run) == "TAG 1 A1" and run.exit_code == 0
+    }
+
+    scan("1", "A", :loaded, "AMS", "08:20")
+    line = "LOADED 0074100001 at AMS 2027-03-01 08:20Z, so it isn't rerouted\n"
+    expect reroute() == CommandResult { stdout: line }
+  })
+}
+
+test "only a later unloading here ends a loading here" {
+  with_cart(["1,P,SIN"], () => {
+    write_timetable(["A1 AMS 10:00 SIN 20:00"])
+    scan("1", "A", :loaded, "AMS", "08:00")
+    match each(0..3) {
+      0 => scan("1", "B", :unloaded, "AMS", "08:00")
+      1 => scan("1", "B", :seen, "AMS", "08:10")
+      else => scan("1", "B", :unloaded, "DXB", "14:00")
+    }
+
+    line = "LOADED 0074100001 at AMS 2027-03-01 08:00Z, so it isn't rerouted\n"
+    expect reroute() == CommandResult { stdout: line } and Peers.claims.is_empty()
+  })
+}
+
+test "a tagged bag that was taken off its flight keeps its tag until that flight leaves" {
+  with_cart(["1,ANN,SIN"], () => {
+    first = reroute()
+    scan("1", "A", :loaded, "AMS", "09:10")
+    scan("1", "A", :unloaded, "AMS", "09:20")
+    wait(30m)
+    expect reroute() == first
+    wait(31m)
+    expect gist(reroute()) == "VOID 1, TAG 1 A3 B4" and Peers.held() == "1 A3 B4"
+  })
+}
+
 test "a bag that's loaded while its route is being claimed gets no tag, and keeps no space" {
   with_cart(["1,ANN,SIN"], () => {
     Peers.load_during_claim("1")
@@ -499,8 +547,8 @@ test "a bag that either airline has loaded is left alone" {
 test "one airline's harmless scans don't hide the other's loading" {
   (loader, other) = each(("A", "B"), ("B", "A"))
   with_cart(["1,ANN,SIN"], () => {
-    Peers.add_scan("1", loader, Scan { event: :loaded, airport: "AMS", at: at("08:40") })
-    Peers.add_scan("1", other, Scan { event: :seen, airport: "AMS", at: at("08:50") })
+    scan("1", loader, :loaded, "AMS", "08:40")
+    scan("1", other, :seen, "AMS", "08:50")
     expect gist(reroute()) == "LOADED 1" and Peers.claims.is_empty()
   })
 }
@@ -508,10 +556,10 @@ test "one airline's harmless scans don't hide the other's loading" {
 test "a bag that one airline flew in is rerouted once the other has seen it here" {
   (loader, other) = each(("A", "B"), ("B", "A"))
   with_cart(["1,ANN,SIN"], () => {
-    Peers.add_scan("1", loader, Scan { event: :loaded, airport: "LHR", at: at("07:00") })
+    scan("1", loader, :loaded, "LHR", "07:00")
     expect gist(reroute()) == "LOADED 1"
 
-    Peers.add_scan("1", other, Scan { event: :seen, airport: "AMS", at: at("08:50") })
+    scan("1", other, :seen, "AMS", "08:50")
     expect gist(reroute()) == "TAG 1 A1 B2"
   })
 }
