@@ -8,10 +8,15 @@ pub type Event = loaded | unloaded | seen
 pub data Scan { event: Event, airport: Airport, at: Moment }
 pub Scan is Json
 
+// Whether this scan shows that the loading is over.
+spec fn Scan.ends(self, loading: Scan, here: Str) -> Bool {
+  @airport == here and @at > loading.at and (loading.airport != here or @event == :unloaded)
+}
+
 pub spec fn show_no_loading(scans: [Scan], here: Str) -> Bool {
   every scan in scans {
     if scan.event == :loaded {
-      scan.airport != here and any later in scans { later.airport == here and later.at > scan.at }
+      any later in scans { later.ends(scan, here) }
     }
   }
 }
@@ -19,11 +24,29 @@ pub spec fn show_no_loading(scans: [Scan], here: Str) -> Bool {
 // Returns a scan that shows that the bag is loaded. A loading somewhere else is over once the bag
 // has been scanned here, since that's how it came. The scans may be in any order.
 pub fn loading(scans: [Scan], here: Str) -> Scan? {
-  claim if result is some(scan) { scans.has(scan) and scan.event == :loaded }
+  claim if result is some(scan) {
+    scans.has(scan)
+      and scan.event == :loaded
+      and every other in scans { not other.ends(scan, here) }
+  }
+
   claim (result is none) == show_no_loading(scans, here)
 
-  // No later scan makes up for a loading here, and a bag whose last scan is a loading has gone.
-  claim if scans.any(scan => scan.event == :loaded and scan.airport == here) { result is not none }
+  // A bag that was last taken off a flight here isn't left behind.
+  claim every scan in scans {
+    if scan.event == :unloaded
+        and scan.airport == here
+        and scans.all(other => other == scan or other.at < scan.at) {
+      result is none
+    }
+  }
+
+  // A bag that was loaded here and never taken off has gone, as has one whose last scan is a
+  // loading.
+  claim if scans.any(scan => scan.event == :loaded and scan.airport == here) {
+    result is not none or scans.any(scan => scan.event == :unloaded and scan.airport == here)
+  }
+
   claim every scan in scans {
     if scan.event == :loaded and scans.all(other => other.at <= scan.at) { result is not none }
   }
