@@ -5,11 +5,6 @@
   no route in the timetable has room for all of it, however much later that route arrives. The API
   can't say how much room a flight has, so for a party that fits nowhere, finding that out takes
   thousands of claims and releases on a large timetable. A limit on the delay would cut that down.
-- **Which "loaded" scans count?** Every bag on the cart was once loaded onto the flight that brought
-  it here. So a loading at another airport is ignored if the bag has been scanned here since. Every
-  other loading counts, even if the bag was taken off again, because the spec says "never". So a
-  bag that's on the cart gets `LOADED` and exit code 0 if it was taken off a flight here, or wasn't
-  scanned when it came. An `unloaded` scan could end a loading instead.
 - **Should a likely typing mistake be refused?** Codes are taken as they're written. A wrong
   `--airport` voids the cart's earlier tags and releases their space, unless the scans then count as
   a loading. A tag number that has lost its leading zeros is another bag, with no scans and a route
@@ -20,7 +15,7 @@
 2. A tag is printed only when the airlines have confirmed every leg on it.
 3. A route takes the bag from here to its destination. Each leg starts where the previous one ends,
    with enough time to transfer.
-4. A bag that's scanned as loaded is never rerouted.
+4. A bag with a loading that isn't over is never rerouted. That's what "scanned as loaded" means.
 5. Space on a route that collapsed is given back, by the next run if this one can't.
 6. A bag gets the earliest arrival that has room for its party, and a party is split only when it
    has to be.
@@ -35,6 +30,8 @@
   together on another route if one has the room.
 - A party doesn't wait for an airline's trouble to pass. The rest of it goes without a bag that's
   held, and it's split if the only route with room for all of it is being avoided.
+- A loading here is over once either airline has an `unloaded` scan here with a later time. A loading
+  elsewhere is over once the bag has any scan here with a later time, since that's how it came.
 - A tagged bag that's scanned as loaded keeps its space, even if it left on another flight.
 - Scans aren't fetched again just before claiming. A bag that's loaded while it waits its turn may
   have space claimed and then released, or get `NO ROUTE`.

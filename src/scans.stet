@@ -21,8 +21,7 @@ pub spec fn show_no_loading(scans: [Scan], here: Str) -> Bool {
   }
 }
 
-// Returns a scan that shows that the bag is loaded. A loading somewhere else is over once the bag
-// has been scanned here, since that's how it came. The scans may be in any order.
+// Returns a loading that isn't over. The scans may be in any order.
 pub fn loading(scans: [Scan], here: Str) -> Scan? {
   claim if result is some(scan) {
     scans.has(scan)
@@ -51,12 +50,12 @@ pub fn loading(scans: [Scan], here: Str) -> Scan? {
     if scan.event == :loaded and scans.all(other => other.at <= scan.at) { result is not none }
   }
 
-  scans.first_where(
-    scan => scan.event == :loaded
-      and (scan.airport == here or not is_here_after(scans, here, scan.at))
-  )
+  scans.first_where(scan => scan.event == :loaded and not is_over(scan, scans, here))
 }
 
-fn is_here_after(scans: [Scan], here: Str, moment: Moment) -> Bool {
-  scans.any(scan => scan.airport == here and scan.at > moment)
+// A loading here is over once the bag has been unloaded here. One somewhere else is over after any
+// scan here, since that's how the bag came.
+fn is_over(loaded: Scan, scans: [Scan], here: Str) -> Bool {
+  since = scans.filter(scan => scan.airport == here and scan.at > loaded.at)
+  if loaded.airport == here { since.any(scan => scan.event == :unloaded) } else { since.size > 0 }
 }

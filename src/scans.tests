@@ -11,9 +11,11 @@ test "the flight that brought the bag doesn't count, once the bag is scanned her
   expect loading([inbound, scan(:seen, "AMS", "07:00")], "AMS") == inbound
 }
 
-test "a loading here counts, whatever follows it" {
+test "a loading here counts until the bag is unloaded here" {
   outbound = scan(:loaded, "AMS", "08:40")
-  expect loading([outbound, scan(:unloaded, each("AMS", "DXB"), "15:00")], "AMS") == outbound
+  expect loading([outbound, scan(:unloaded, "DXB", "15:00")], "AMS") == outbound
+  expect loading([outbound, scan(:unloaded, "AMS", each("08:30", "08:40"))], "AMS") == outbound
+  expect loading([scan(:unloaded, "AMS", "15:00"), outbound], "AMS") is none
 }
 
 test "a loading further on counts, even if the one here wasn't scanned" {
