@@ -25,6 +25,7 @@ pub shared type FakeAirlines {
   pub garbled: Map<Text, FakeResponse> = Map(),  // what's sent in place of a flight's confirmation
   pub release_status: Map<Text, Int> = Map(),  // what an airline says when it ignores a release
   pub leaving: Set<Text> = Set(),  // bags that are loaded as soon as they're claimed for
+  pub late_scans: Map<Text, Scan> = Map(),  // each turns up as soon as its bag is claimed for
   pub scan_replies: Map<Text, FakeResponse> = Map(),  // what's sent in place of a bag's scans
   pub stuck: Set<Text> = Set(),  // bags whose releases hang
   // What an airline says to every call with some method, without acting on it.
@@ -70,6 +71,7 @@ fn FakeAirlines.take_claim(edit self, request: PeerRequest, id: Str) -> FakeResp
   is_held = not (@room.get(flight) is some(room) and taken >= room)
   @claims[id] = Claim { booking, bag, flight, leg: leg_of(request), is_held }
   if @leaving.has(bag) { @loaded[bag] = request.peer }
+  if @late_scans.swap_remove(bag) is some(scan) { @add_scan(bag, request.peer, scan) }
   if not is_held { return FakeResponse { status: 409 } }
   @garbled.get(flight) else FakeResponse { status: 201, body: `{"status":"confirmed"}` }
 }
@@ -125,6 +127,7 @@ pub fn FakeAirlines.add_scan(edit self, tag: Text, airline: Text, scan: Scan) {
   @history.get_or_insert((tag, airline), []).push(scan)
 }
 
+pub fn FakeAirlines.scan_during_claim(edit self, tag: Str, scan: Scan) { @late_scans[tag] = scan }
 pub fn FakeAirlines.load_during_claim(edit self, tag: Str) { @leaving.add(tag) }
 pub fn FakeAirlines.garble(edit self, flight: Str, reply: FakeResponse) { @garbled[flight] = reply }
 

@@ -573,6 +573,52 @@ test "a loaded bag isn't given a new route, even if its earlier tag is out of da
   })
 }
 
+test "a bag with only its inbound loading has to be scanned, and the others go on" {
+  with_cart(["1,P,SIN", "2,P,SIN"], () => {
+    scan("1", each("A", "B"), :loaded, "LHR", "06:00")
+    first = reroute()
+    expect first.stdout.starts_with("SCAN 0074100001 at AMS and run again\n")
+    expect gist(first) == "SCAN 1, TAG 2 A1 B2" and first.exit_code == 3
+    expect Peers.claims.all((_, sent) => sent.bag == "2")
+
+    scan("1", "A", :seen, "AMS", "08:00")
+    second = reroute()
+    expect gist(second) == "TAG 2 A1 B2, TAG 1 A1 B2" and second.exit_code == 0
+  })
+}
+
+test "a tag from another airport keeps its space until its bag is scanned here" {
+  with_cart(["1,P,SIN"], () => {
+    if each(true, false) { scan("1", "A", :seen, "AMS", "08:00") }
+    expect gist(reroute()) == "TAG 1 A1 B2"
+    for airport in ["ASM", "DXB"] {
+      line = "SCAN 0074100001 at {airport} and run again\n"
+      expect reroute(airport: airport) == CommandResult { exit_code: 3, stdout: line }
+      expect Peers.released.is_empty() and Peers.held() == "1 A1 B2"
+    }
+
+    scan("1", "B", :seen, "DXB", "13:10")
+    expect gist(reroute(airport: "DXB")) == "VOID 1, TAG 1 B2" and Peers.held() == "1 B2"
+  })
+}
+
+test "a tag from here keeps its space while its bag waits for a scan, even if it's out of date" {
+  with_cart(["1,P,SIN"], () => {
+    _ = reroute()
+    scan("1", "A", :loaded, "LHR", "06:00")
+    wait(each(0s, 61m))
+    expect gist(reroute()) == "SCAN 1" and Peers.held() == "1 A1 B2"
+  })
+}
+
+test "an inbound loading that only the second check finds gives SCAN, and frees the new route" {
+  with_cart(["1,P,SIN", "2,P,SIN"], () => {
+    Peers.scan_during_claim("1", Scan { event: :loaded, airport: "LHR", at: at("06:00") })
+    run = reroute()
+    expect gist(run) == "SCAN 1, TAG 2 A1 B2" and run.exit_code == 3 and Peers.held() == "2 A1 B2"
+  })
+}
+
 test "a bag whose scans can't be had is held" {
   with_cart(["1,ANN,DXB"], () => {
     set_peer("B", each(:down, :stall, :status(404), :status(401), :status(500)))
