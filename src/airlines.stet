@@ -125,6 +125,11 @@ pub spec fn Airlines.saw_no_loading(self, bag: Bag, here: Str) -> Bool {
   @latest_scans.get(bag.tag) is some(found) and scans.show_no_loading(found, here)
 }
 
+// Whether the bag's latest scans came, and one of them was made here.
+pub spec fn Airlines.saw_at(self, bag: Bag, here: Str) -> Bool {
+  @latest_scans.get(bag.tag) is some(found) and any scan in found { scan.airport == here }
+}
+
 // ## Claims
 
 data ClaimRequest is Json {

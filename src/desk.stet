@@ -169,7 +169,7 @@ fn time_until(flight: Flight) -> Duration {
 // Takes back a tag and releases its route. Returns whether the bag is free to take another. The
 // handlers are told first, so that a crash can't leave them trusting a tag that has no space.
 fn Desk.withdraw(edit self, booking: Booking, reason: VoidReason) -> Bool {
-  proved require @ledger.bookings.get(booking.bag.tag) == booking
+  proved require @ledger.bookings.get(booking.bag.tag) == booking, @may_void(booking.bag)
   claim if succeeds and result { not @ledger.bookings.has(booking.bag.tag) }
   claim @only_changed_for([booking.bag], old self)
 
@@ -392,6 +392,12 @@ fn Desk.tell(edit self, bag: Bag, outcome: Outcome) {
     @airlines.have_confirmed(bag, route) and @ledger.bookings.get(bag.tag)?.stage == :tagged
   }
 
+  // A bag isn't said to have left unless it's been scanned here.
+  proved require if outcome is :loaded(_) { @airlines.saw_at(bag, @airport) }
+
+  // Nor is its tag from another airport taken back, so that tag keeps its space.
+  proved require if outcome is :void(_) { @may_void(bag) }
+
   // The rules that wait for a line, such as VOID, rely on its having been written.
   claim if succeeds {
     last report.describe(bag, outcome) returned text and io.write_stdout(text) returned _
@@ -402,7 +408,7 @@ fn Desk.tell(edit self, bag: Bag, outcome: Outcome) {
 }
 
 fn Desk.tell_each(edit self, bags: [Bag], outcome: Outcome) {
-  proved require outcome is not :tagged(_)
+  proved require outcome is :no_route | :on_hold(_)
 
   for bag in bags { @tell(bag, outcome) }
 }
@@ -437,6 +443,11 @@ spec fn Desk.may_release(self, booking: Booking) -> Bool {
   } else {
     true
   }
+}
+
+spec fn Desk.may_void(self, bag: Bag) -> Bool {
+  @ledger.bookings.get(bag.tag) is some(booking)
+    and (booking.route.legs[0].from == @airport or @airlines.saw_at(bag, @airport))
 }
 
 spec fn Desk.are_waiting(self, bags: [Bag]) -> Bool {
