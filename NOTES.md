@@ -5,10 +5,8 @@
   no route in the timetable has room for all of it, however much later that route arrives. The API
   can't say how much room a flight has, so for a party that fits nowhere, finding that out takes
   thousands of claims and releases on a large timetable. A limit on the delay would cut that down.
-- **Should a likely typing mistake be refused?** Codes are taken as they're written. A wrong
-  `--airport` voids the cart's earlier tags and releases their space, unless the scans then count as
-  a loading. A tag number that has lost its leading zeros is another bag, with no scans and a route
-  of its own. The spec gives no form for a tag number, and no list of airports.
+- **Should a likely typing mistake be refused?** A tag number that has lost its leading zeros is
+  another bag, with no scans and a route of its own. The spec gives no form for a tag number.
 
 ## Rules that must always hold
 1. A bag never has space on two routes at once.
@@ -19,6 +17,7 @@
 5. Space on a route that collapsed is given back, by the next run if this one can't.
 6. A bag gets the earliest arrival that has room for its party, and a party is split only when it
    has to be.
+7. A tag that starts at another airport keeps its space until its bag is scanned here.
 
 ## Other rules
 - The airlines' API is the one in README.md. These rules rely on two of its promises: a claim that's
@@ -32,6 +31,9 @@
   held, and it's split if the only route with room for all of it is being avoided.
 - A loading here is over once either airline has an `unloaded` scan here with a later time. A loading
   elsewhere is over once the bag has any scan here with a later time, since that's how it came.
+- A bag that gets `SCAN` has nothing claimed for it, and its earlier tag keeps its space. If only the
+  check before printing finds it, its new route is released. A bag with no scans and no earlier tag
+  is routed, and one that was scanned here and then loaded elsewhere gets `LOADED`.
 - A tagged bag that's scanned as loaded keeps its space, even if it left on another flight.
 - Scans aren't fetched again just before claiming. A bag that's loaded while it waits its turn may
   have space claimed and then released, or get `NO ROUTE`.
@@ -55,7 +57,7 @@
   the transfer time to go. It's void if that flight has left without the bag, if an airline has
   dropped a leg, or if the bag's party, destination or airport has changed. Only the tags of bags on
   the cart are looked at.
-- A bag is held until every leg of its collapsed route is released.
+- A bag is held until every leg of its collapsed route is released, whatever its scans say.
 - A booking is forgotten 48 hours after its last flight was due to land.
 - A mistake in either file, a bag or a flight that's listed twice, or a damaged file in the ledger
   stops the run before it calls an airline. A saved route that doesn't end at its bag's destination

@@ -60,7 +60,9 @@ pub fn Desk.reroute(edit self, bags: [Bag]) {
 
   // It's printed only if the bag's latest scans don't show it as loaded.
   claim before report.describe(bag, outcome) {
-    if outcome is :tagged(_) { last Desk.find_loading(_, bag) returned none }
+    if outcome is :tagged(_) {
+      last Desk.fetch_scans(_, bag) returned found and scans.show_no_loading(found, old @airport)
+    }
   }
 
   // Its first flight hasn't left. `attempt` claims more of a new tag.
@@ -357,21 +359,42 @@ fn Desk.back_out(edit self, bookings: [Booking]) -> List<Bag> {
 // If it returns false, the handlers have been told why.
 fn Desk.is_still_here(edit self, bag: Bag) -> Bool {
   claim if succeeds and result { @airlines.saw_no_loading(bag, @airport) }
+  claim if succeeds and result and @ledger.bookings.has(bag.tag) { @may_void(bag) }
   claim @only_changed_for([bag], old self)
 
-  loading = @find_loading(bag) catch trouble {
+  found = @fetch_scans(bag) catch trouble {
     @tell(bag, :on_hold(trouble))
     return false
   }
 
-  @tell(bag, :loaded(loading else return true))
+  @tell(bag, @absence(bag, found) else return true)
   false
 }
 
-fn Desk.find_loading(edit self, bag: Bag) -> Scan? {
-  claim if succeeds {
-    last Airlines.scans(_, bag.tag) returned found and result == scans.loading(found, @airport)
+// Returns what to tell the handlers if the bag has left, or may never have come.
+fn Desk.absence(self, bag: Bag, found: [Scan]) -> Outcome? {
+  claim if result is some(outcome) {
+    if found.any(scan => scan.airport == @airport) {
+      outcome is :loaded(_)
+    } else {
+      outcome is :unscanned(_)
+    }
   }
+
+  loading = scans.loading(found, @airport)
+  if scans.any_at(found, @airport) { return :loaded(try loading) }
+
+  is_tagged_elsewhere =
+    @ledger.bookings.get(bag.tag) is some(booking) and booking.route.first().from != @airport
+  if loading is not none or is_tagged_elsewhere { :unscanned(@airport) } else { none }
+}
+
+fn Desk.fetch_scans(edit self, bag: Bag) -> List<Scan> {
+  claim if succeeds {
+    last Airlines.scans(_, bag.tag) returned found and result == found
+  }
+
+  claim if succeeds { @airlines.latest_scans.get(bag.tag) == result }
 
   if @scan_stalls.outage() is some(trouble) { fail trouble }
   found = @airlines.scans(bag.tag) catch trouble {
@@ -380,7 +403,7 @@ fn Desk.find_loading(edit self, bag: Bag) -> Scan? {
   }
 
   @scan_stalls.note_success()
-  scans.loading(found, @airport)
+  found
 }
 
 fn Desk.tell(edit self, bag: Bag, outcome: Outcome) {

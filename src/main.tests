@@ -442,6 +442,7 @@ test "a bag that turns up at another airport is booked again from there" {
   with_cart(["1,ANN,SIN"], () => {
     _ = reroute()
     (airport, legs) = each(("DOH", "B4"), ("DXB", "B2"))
+    scan("1", "A", :seen, Airport(airport), "08:50")
     run = reroute(airport: airport)
     expect run.stdout.contains("because its party, destination or airport has changed\n")
     expect gist(run) == "VOID 1, TAG 1 {legs}" and Peers.held() == "1 {legs}"
@@ -557,7 +558,7 @@ test "a bag that one airline flew in is rerouted once the other has seen it here
   (loader, other) = each(("A", "B"), ("B", "A"))
   with_cart(["1,ANN,SIN"], () => {
     scan("1", loader, :loaded, "LHR", "07:00")
-    expect gist(reroute()) == "LOADED 1"
+    expect gist(reroute()) == "SCAN 1"
 
     scan("1", other, :seen, "AMS", "08:50")
     expect gist(reroute()) == "TAG 1 A1 B2"
@@ -608,6 +609,14 @@ test "a tag from here keeps its space while its bag waits for a scan, even if it
     scan("1", "A", :loaded, "LHR", "06:00")
     wait(each(0s, 61m))
     expect gist(reroute()) == "SCAN 1" and Peers.held() == "1 A1 B2"
+  })
+}
+
+test "a bag that was scanned here and then loaded elsewhere has left" {
+  with_cart(["1,P,SIN"], () => {
+    scan("1", "A", :seen, "AMS", "05:00")
+    scan("1", "B", :loaded, "DXB", each("05:00", "08:30"))
+    expect gist(reroute()) == "LOADED 1" and Peers.claims.is_empty()
   })
 }
 
@@ -994,6 +1003,7 @@ table Destination | code: Str {
 type Mishap =
   | nothing
   | load(Tag)
+  | see(Tag, Place)
   | cancel(Row)
   | garble(Row)
   | stop_releasing(Airline)
@@ -1008,6 +1018,7 @@ fn bring_about(mishap: Mishap) {
   match mishap {
     :nothing => {}
     :load(tag) => Peers.load("{tag}", "B")
+    :see(tag, place) => scan("{tag}", "A", :seen, Airport(place.code), "08:00")
     :cancel(row) => Peers.cancel(flight(departures[row]).number)
     :garble(row) => Peers.garble(flight(departures[row]).number, FakeResponse { status: 500 })
     :stop_releasing(airline) => Peers.ignore_releases(airline.letter(), 500)

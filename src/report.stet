@@ -3,6 +3,7 @@ import printf
 import time
 import ./airlines { Trouble }
 import ./cart { Bag }
+import ./codes { Airport }
 import ./routes { Route }
 import ./scans { Scan }
 import ./timetable { Flight }
@@ -10,6 +11,7 @@ import ./timetable { Flight }
 pub type Outcome =
   | tagged(Route)
   | loaded(Scan)
+  | unscanned(Airport)  // the bag may be somewhere else, and a scan at this airport would settle it
   | no_route
   | void(VoidReason)  // an earlier tag no longer stands, and another outcome follows
   | on_hold(Trouble)  // running the command again may settle it
@@ -20,13 +22,14 @@ pub type VoidReason = missed(Flight) | dropped(Flight) | changed
 pub table Outcome.exit_code(self) -> u8 {
   :tagged(_) or :loaded(_) or :void(_) => 0
   :no_route                            => 1
-  :on_hold(_)                          => 3
+  :unscanned(_) or :on_hold(_)         => 3
 }
 
 pub fn describe(bag: Bag, outcome: Outcome) -> Text {
   match outcome {
     :tagged(route) => "TAG {bag.tag} to {bag.destination}, party {bag.party}\n{itinerary(route)}"
     :loaded(scan) => "LOADED {bag.tag} at {scan.airport} {minute(scan.at)}, so it isn't rerouted\n"
+    :unscanned(airport) => "SCAN {bag.tag} at {airport} and run again\n"
     :no_route => "NO ROUTE {bag.tag} to {bag.destination}\n"
     :void(reason) => "VOID {bag.tag} and take off its earlier tag, because {explain(reason)}\n"
     :on_hold(trouble) => {

@@ -59,3 +59,5 @@ fn is_over(loaded: Scan, scans: [Scan], here: Str) -> Bool {
   since = scans.filter(scan => scan.airport == here and scan.at > loaded.at)
   if loaded.airport == here { since.any(scan => scan.event == :unloaded) } else { since.size > 0 }
 }
+
+pub fn any_at(scans: [Scan], airport: Str) -> Bool { scans.any(scan => scan.airport == airport) }
