@@ -1,6 +1,6 @@
 // Works through a cart: this is where scans, routes, the airlines and the ledger come together.
 import io
-import ./airlines { Airlines }
+import ./airlines { Airlines, Answer }
 import ./cart { Bag }
 import ./codes { Airport }
 import ./ledger { Booking, Ledger }
@@ -49,47 +49,16 @@ pub fn Desk.reroute(edit self, bags: [Bag]) {
     @airlines.held.get(tag) == @ledger.bookings.get(tag) and not @airlines.confirmed.has(tag)
   }
 
-  // A tag is printed only for a route that the airlines confirmed for that bag.
-  claim before report.describe(bag, outcome) {
-    if outcome is :tagged(route) {
-      any Airlines.secure(_, booking) returned answer {
-        answer is :confirmed and booking.bag == bag and booking.route == route
-      }
-    }
-  }
-
-  // It's printed only if the bag's latest scans don't show it as loaded.
-  claim before report.describe(bag, outcome) {
-    if outcome is :tagged(_) {
-      last Desk.fetch_scans(_, bag) returned found and scans.show_no_loading(found, old @airport)
-    }
-  }
-
-  // Its first flight hasn't left. `attempt` claims more of a new tag.
-  claim before report.describe(_, outcome) {
-    if outcome is :tagged(route) { is_in_time(route, 0s) }
-  }
-
-  // Nothing is claimed for a bag unless its latest scans came, and don't show it as loaded.
-  claim before Airlines.secure(servers, booking) {
-    servers.saw_no_loading(booking.bag, old @airport)
-  }
-
-  // Space is only claimed for a booking that's been saved, by this run or with an earlier tag.
-  claim before Airlines.secure(_, booking) {
-    booking.stage == :tagged or any Ledger.begin(_, _, _) returned saved { saved == booking }
-  }
-
-  // A booking is kept until all of its space is released.
-  claim before Ledger.remove(_, booking) { Airlines.release(_, booking) returned _ }
+  // Each of these calls is only made by the function that has the rules for it.
+  claim never uses Airlines.secure except [Desk.secure]
+  claim never uses Ledger.remove except [Desk.back_out]
+  claim never uses Stdout except [Desk.tell, Desk.print_tag]
+  claim never uses Desk.print_tag except [Desk.issue]
 
   // A tag keeps its space until the handlers are told that it's void: only `back_out` releases
-  // space, and it only takes bookings that are tentative.
+  // space, it only takes bookings that are tentative, and only `withdraw` makes a tagged one so.
   claim never uses Airlines.release except [Desk.back_out]
-  claim before Ledger.set_stage(_, booking, stage) {
-    stage == :tagged
-      or (last Desk.tell(_, bag, outcome) returned _ and bag == booking.bag and outcome is :void(_))
-  }
+  claim never uses Ledger.set_stage except [Desk.issue, Desk.withdraw]
 
   // No call gets past the airlines' record, and the record isn't started again.
   claim never uses network except [Airlines.scans, Airlines.secure, Airlines.release]
@@ -97,9 +66,6 @@ pub fn Desk.reroute(edit self, bags: [Bag]) {
   claim never uses Airlines.release_leg except [Airlines.release]
   claim never uses Airlines.from_settings
   claim never uses Airlines.resume
-
-  // All that's printed goes through `tell`, which has more conditions for a tag.
-  claim never uses Stdout except [Desk.tell]
 
   leftovers = @ledger.bookings.values().filter(booking => booking.stage == :tentative)
   _ = @back_out(leftovers)
@@ -135,7 +101,7 @@ fn Desk.needs_route(edit self, bag: Bag) -> Bool {
     return false
   }
 
-  match @airlines.secure(earlier) {
+  match @secure(earlier) {
     :confirmed => if @issue(earlier) is :too_late {
       return @withdraw(earlier, :missed(earlier.route.first()))
     }
@@ -174,6 +140,11 @@ fn Desk.withdraw(edit self, booking: Booking, reason: VoidReason) -> Bool {
   proved require @ledger.bookings.get(booking.bag.tag) == booking, @may_void(booking.bag)
   claim if succeeds and result { not @ledger.bookings.has(booking.bag.tag) }
   claim @only_changed_for([booking.bag], old self)
+  claim before Ledger.set_stage(_, changed, stage) {
+    stage == :tentative
+      and last Desk.tell(_, changed.bag, outcome) returned _
+      and outcome is :void(_)
+  }
 
   @tell(booking.bag, :void(reason))
   @ledger.set_stage(booking, :tentative)
@@ -271,11 +242,10 @@ fn Desk.attempt(edit self, bags: [Bag], route: Route) -> List<Bag> {
     invariant every booking in bookings { @is_ready(booking) }
     invariant every i in at..bags.size { @is_waiting(bags[i]) }
     invariant every i, booking in bookings { booking.bag == bags[i] and booking.route == route }
-    invariant every booking in bookings { Airlines.secure(_, booking) returned :confirmed }
 
     booking = @ledger.begin(bag, route)
     bookings.push(booking)
-    match @airlines.secure(booking) {
+    match @secure(booking) {
       :confirmed => continue
       :refused(flight) => @space.note_refusal(flight, at)
       :unknown(flight, trouble) => @space.note_trouble(flight, trouble)
@@ -299,6 +269,16 @@ fn Desk.attempt(edit self, bags: [Bag], route: Route) -> List<Bag> {
   []
 }
 
+fn Desk.secure(edit self, booking: Booking) -> Answer {
+  // Nothing is claimed for a bag unless its latest scans came, and don't show it as loaded.
+  proved require @airlines.saw_no_loading(booking.bag, @airport)
+
+  // Space is only claimed for a booking that's been saved, by this run or an earlier one.
+  proved require @ledger.has(booking)
+
+  @airlines.secure(booking)
+}
+
 type Issued =
   | printed
   | withheld  // because of the bag's scans, which the handlers have been told about
@@ -307,11 +287,21 @@ type Issued =
 // Prints the tag for a booking whose legs are all confirmed, unless the bag has left in the
 // meantime, or slow answers have used up its time.
 fn Desk.issue(edit self, booking: Booking) -> Issued {
-  proved require booking.route.goes(@airport, booking.bag.destination), @ledger.has(booking)
+  proved require booking.route.goes(@airport, booking.bag.destination)
+  proved require @ledger.bookings.get(booking.bag.tag) == booking
   proved require @airlines.have_confirmed(booking.bag, booking.route)
   claim if succeeds and result is not :printed { identical(@ledger.bookings, old @ledger.bookings) }
   claim if succeeds and result is :too_late { @airlines.saw_no_loading(booking.bag, @airport) }
   claim @only_changed_for([booking.bag], old self)
+  claim before Ledger.set_stage(_, _, stage) { stage == :tagged }
+
+  // The scans are fetched again, now that the legs are confirmed.
+  claim before Desk.print_tag(_, bag, _) { last Airlines.scans(_, bag.tag) returned _ }
+
+  // The tag's first flight hasn't left, and a new tag leaves the time to get its bag there.
+  claim before Desk.print_tag(_, _, route) {
+    is_in_time(route, if booking.stage == :tagged { 0s } else { old @transfer })
+  }
 
   if not @is_still_here(booking.bag) { return :withheld }
 
@@ -320,7 +310,7 @@ fn Desk.issue(edit self, booking: Booking) -> Issued {
   if time_until(booking.route.first()) < needed { return :too_late }
 
   @ledger.set_stage(booking, :tagged)
-  @tell(booking.bag, :tagged(booking.route))
+  @print_tag(booking.bag, booking.route)
   :printed
 }
 
@@ -335,6 +325,9 @@ fn Desk.back_out(edit self, bookings: [Booking]) -> List<Bag> {
   }
 
   claim if succeeds and cart.are_distinct(bags) { cart.are_distinct(result) }
+
+  // A booking is kept until all of its space is released.
+  claim before Ledger.remove(_, booking) { Airlines.release(_, booking) returned _ }
 
   var freed = List<Bag>()
   for at, booking in bookings {
@@ -390,10 +383,6 @@ fn Desk.absence(self, bag: Bag, found: [Scan]) -> Outcome? {
 }
 
 fn Desk.fetch_scans(edit self, bag: Bag) -> List<Scan> {
-  claim if succeeds {
-    last Airlines.scans(_, bag.tag) returned found and result == found
-  }
-
   claim if succeeds { @airlines.latest_scans.get(bag.tag) == result }
 
   if @scan_stalls.outage() is some(trouble) { fail trouble }
@@ -406,14 +395,22 @@ fn Desk.fetch_scans(edit self, bag: Bag) -> List<Scan> {
   found
 }
 
-fn Desk.tell(edit self, bag: Bag, outcome: Outcome) {
+fn Desk.print_tag(self, bag: Bag, route: Route) {
   // A tag's route goes from this airport to that bag's destination.
-  proved require if outcome is :tagged(route) { route.goes(@airport, bag.destination) }
+  proved require route.goes(@airport, bag.destination)
 
   // Its legs are confirmed, with no release since, and the ledger has it as tagged.
-  proved require if outcome is :tagged(route) {
-    @airlines.have_confirmed(bag, route) and @ledger.bookings.get(bag.tag)?.stage == :tagged
-  }
+  proved require @airlines.have_confirmed(bag, route),
+    @ledger.bookings.get(bag.tag)?.stage == :tagged
+
+  // The bag's latest scans don't show it as loaded.
+  proved require @airlines.saw_no_loading(bag, @airport)
+
+  io.write_stdout(report.describe(bag, :tagged(route)))
+}
+
+fn Desk.tell(edit self, bag: Bag, outcome: Outcome) {
+  proved require outcome is not :tagged(_)
 
   // A bag isn't said to have left unless it's been scanned here.
   proved require if outcome is :loaded(_) { @airlines.saw_at(bag, @airport) }
@@ -443,8 +440,8 @@ fn Desk.tell_each(edit self, bags: [Bag], outcome: Outcome) {
 spec fn is_in_time(route: Route, margin: Duration) -> Bool {
   (last time_until(flight) returned left and flight == route.legs[0] and left >= margin)
     and (after Airlines.scans returned _ { time_until called })
-    and (after Airlines.secure returned _ { time_until called })
-    and (after Airlines.release returned _ { time_until called })
+    and Airlines.secure never called
+    and Airlines.release never called
 }
 
 // Whether a bag may be given a new route.
