@@ -112,6 +112,10 @@ pub fn FakeAirlines.held(self) -> Text {
   by_bag.values().sorted().join(", ")
 }
 
+pub fn FakeAirlines.hold(edit self, booking: Text, bag: Text, flight: Text) {
+  @claims["{booking}.1"] = Claim { booking, bag, flight, leg: flight, is_held: true }
+}
+
 pub fn FakeAirlines.set_room(edit self, flight: Str, bags: Int) { @room[flight] = bags }
 
 pub fn FakeAirlines.cancel(edit self, flight: Str) {

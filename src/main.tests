@@ -826,6 +826,45 @@ test "a mistake in a file is reported with its line" {
   })
 }
 
+test "a tag number that isn't 10 digits stops the run before it calls an airline" {
+  (rows, line) = each(
+    ("74100001,P,SIN", 2),
+    ("0074100001,P,SIN\n074100002,P,SIN", 3),
+    ("00741000011,P,SIN", 2),
+    ("0074100001,P,SIN\n0O74100002,Q,SIN\n0074100003,R,SIN", 3),
+  )
+  with_cart([], () => {
+    write_file("cart", "tag,party,destination\n{rows}\n")
+    message = "reroute: can't read the cart: \"tag: must be 10 digits, on line {line}\"\n"
+    expect reroute() == CommandResult { exit_code: 2, stderr: message }
+    expect Peers.respond never called
+  })
+}
+
+// A booking of A1 and its space, as the first version of the program left them.
+fn leave_old_booking(tag: Str, stage: Str) {
+  leg = `{"airline":"a","number":"A1","from":"AMS","departs":"2027-03-01T10:00:00.000Z",`
+    + `"to":"DXB","arrives":"2027-03-01T13:00:00.000Z"}`
+  saved = `{"id":"old","bag":{"tag":"TAG","party":"P","destination":"DXB"},`
+    + `"route":{"legs":[LEG]},"stage":"STAGE"}`
+  write_file(
+    "ledger/{tag}.json",
+    saved.replace("STAGE", stage).replace("TAG", tag).replace("LEG", leg),
+  )
+  Peers.hold("old", tag, "A1")
+}
+
+test "an old booking under another kind of number is still released or forgotten" {
+  (tag, stage) = (each("74100001", "KL123"), each("tentative", "tagged"))
+  with_cart([], () => {
+    leave_old_booking(tag, stage)
+    expect reroute() == CommandResult {}
+    expect Peers.held() == if stage == "tagged" { "{tag} A1" } else { "" }
+    wait(53h)
+    expect reroute() == CommandResult {} and read_file("ledger/{tag}.json") is none
+  })
+}
+
 test "a repeat or a damaged booking stops the run before it calls an airline" {
   with_cart(["1,ANN,SIN"], () => {
     message = match each(0..3) {
