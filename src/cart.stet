@@ -24,6 +24,11 @@ pub spec fn has_tag(bags: [Bag], tag: Text) -> Bool {
 pub fn parse(text: Str) -> List<Bag> {
   claim if succeeds { are_distinct(result) }
 
+  // A tag number has just one spelling, so that a bag can't pass for two bags.
+  claim if succeeds {
+    every bag in result { bag.tag.size == 10 and bag.tag.bytes.all(byte => byte is '0'..='9') }
+  }
+
   bags = csv.decode<Bag>(text, ',')
   var tags = Set<Text>()
   for bag in bags {
