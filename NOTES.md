@@ -5,8 +5,6 @@
   no route in the timetable has room for all of it, however much later that route arrives. The API
   can't say how much room a flight has, so for a party that fits nowhere, finding that out takes
   thousands of claims and releases on a large timetable. A limit on the delay would cut that down.
-- **Should a likely typing mistake be refused?** A tag number that has lost its leading zeros is
-  another bag, with no scans and a route of its own. The spec gives no form for a tag number.
 
 ## Rules that must always hold
 1. A bag never has space on two routes at once.
@@ -58,6 +56,8 @@
   dropped a leg, or if the bag's party, destination or airport has changed. Only the tags of bags on
   the cart are looked at.
 - A bag is held until every leg of its collapsed route is released, whatever its scans say.
+- Only the cart's tag numbers have to be 10 digits. A booking in the ledger under another number is
+  released or forgotten like any other.
 - A booking is forgotten 48 hours after its last flight was due to land.
 - A mistake in either file, a bag or a flight that's listed twice, or a damaged file in the ledger
   stops the run before it calls an airline. A saved route that doesn't end at its bag's destination

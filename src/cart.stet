@@ -1,9 +1,12 @@
 // The cart of bags that missed their flights.
 import csv
-import ./codes { Airport, Code }
+import ./codes { Airport, Code, TagNumber }
 
 pub data Bag { tag: Code, party: Code, destination: Airport }
-Bag is csv.Csv
+
+// It's stricter than a Bag, since the ledger may have older bookings under other tag numbers.
+data Row { tag: TagNumber, party: Code, destination: Airport }
+Row is csv.Csv
 
 pub data RepeatedBag { tag: Code }
 
@@ -26,10 +29,13 @@ pub fn parse(text: Str) -> List<Bag> {
 
   // A tag number has just one spelling, so that a bag can't pass for two bags.
   claim if succeeds {
-    every bag in result { bag.tag.size == 10 and bag.tag.bytes.all(byte => byte is '0'..='9') }
+    every bag in result {
+      bag.tag.size == 10 and bag.tag.bytes.all(byte => byte is '0'..='9')
+    }
   }
 
-  bags = csv.decode<Bag>(text, ',')
+  bags = csv.decode<Row>(text, ',')
+    .map(row => Bag { tag: Code(row.tag), party: row.party, destination: row.destination })
   var tags = Set<Text>()
   for bag in bags {
     if tags.has(bag.tag) { fail RepeatedBag { tag: bag.tag } }

@@ -20,7 +20,7 @@ with open("cart", "w") as cart:
     print("tag,party,destination", file=cart)
     for tag in range(1_000):
         party = random.randrange(400)
-        print(tag, f"P{party}", airports[1 + party % 99], sep=",", file=cart)
+        print(f"{tag:010}", f"P{party}", airports[1 + party % 99], sep=",", file=cart)
 END
 
 start_airlines $(cat room)
