@@ -224,6 +224,71 @@ test "the rest of a party keeps its route when one bag is loaded meanwhile" {
   })
 }
 
+// ## Together or early
+
+// A1 and B2 have room for one bag each.
+fn offer_two_small_flights(late_arrival: Str) {
+  write_timetable([
+    "A1 AMS 10:00 SIN 16:00",
+    "B2 AMS 10:30 SIN 16:30",
+    "A3 AMS 12:00 SIN {late_arrival}",
+  ])
+  for number in ["A1", "B2"] { Peers.set_room(number, 1) }
+}
+
+test "a party waits 6 hours to stay together, and not a minute more" {
+  (arrival, first, second) = each(("22:00", "A3", "A3"), ("22:01", "A1", "B2"))
+  with_cart(["1,P,SIN", "2,P,SIN"], () => {
+    offer_two_small_flights(arrival)
+    expect gist(reroute()) == "TAG 1 {first}, TAG 2 {second}"
+    expect Peers.held() == "1 {first}, 2 {second}"
+  })
+}
+
+test "the limit is worked out afresh for the bags that are left" {
+  with_cart(["1,P,SIN", "2,P,SIN", "3,P,SIN"], () => {
+    offer_two_small_flights("22:01")
+    expect gist(reroute()) == "TAG 1 A1, TAG 2 A3, TAG 3 A3" and Peers.held() == "1 A1, 2 A3, 3 A3"
+  })
+}
+
+test "a bag joins its party only within the limit, which voids no earlier tag" {
+  (room, taken) = each((1, "A1"), (0, "A3"))
+  with_cart(["1,P,SIN"], () => {
+    write_timetable(["A3 AMS 12:00 SIN 22:01"])
+    expect gist(reroute()) == "TAG 1 A3"
+
+    offer_two_small_flights("22:01")
+    Peers.set_room("A1", room)
+    write_cart(["1,P,SIN", "2,P,SIN"])
+    expect gist(reroute()) == "TAG 1 A3, TAG 2 {taken}" and Peers.held() == "1 A3, 2 {taken}"
+  })
+}
+
+test "a flight that's being avoided doesn't set the limit" {
+  with_cart(["1,P,SIN", "2,P,SIN"], () => {
+    offer_two_small_flights("22:01")
+    Peers.garble("A1", FakeResponse { status: 500 })
+    expect gist(reroute()) == "TAG 1 A3, TAG 2 A3"
+  })
+}
+
+// Party Q shows that A1 has room for just one bag, so P has no reason of its own to ask for B2.
+test "a route that's too small for the party sets the limit only if all of it has room" {
+  (room, expected) = each((0, "3 A6, 4 A6, 5 A6"), (1, "3 B5, 4 B5, 5 A1 B2"))
+  with_cart(["1,Q,DXB", "2,Q,DXB", "3,P,SIN", "4,P,SIN", "5,P,SIN"], () => {
+    write_timetable([
+      "A1 AMS 10:00 DXB 11:00",
+      "B2 DXB 12:00 SIN 16:00",
+      "A4 AMS 12:00 DXB 13:00",
+      "B5 AMS 12:00 SIN 18:00",
+      "A6 AMS 12:00 SIN 23:00",
+    ])
+    for (number, bags) in [("A1", 1), ("B2", room), ("B5", 2)] { Peers.set_room(number, bags) }
+    expect reroute().exit_code == 0 and Peers.held() == "1 A4, 2 A4, {expected}"
+  })
+}
+
 // ## Backing out
 
 test "a route is given up if there's too little time left once it's confirmed" {
