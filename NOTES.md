@@ -1,10 +1,9 @@
 # Notes
 
 ## Open questions about the spec
-- **Which wins, early arrival or keeping a party together?** Together. A party is split only when
-  no route in the timetable has room for all of it, however much later that route arrives. The API
-  can't say how much room a flight has, so for a party that fits nowhere, finding that out takes
-  thousands of claims and releases on a large timetable. A limit on the delay would cut that down.
+- **Should an old scan here be enough to void a tag from another airport?** Any scan here counts,
+  whatever its time. So if a bag was seen at AMS, then seen and tagged at DXB with no loading
+  scanned, a run that says `--airport AMS` by mistake still voids that tag.
 
 ## Rules that must always hold
 1. A bag never has space on two routes at once.
@@ -13,8 +12,8 @@
    with enough time to transfer.
 4. A bag with a loading that isn't over is never rerouted. That's what "scanned as loaded" means.
 5. Space on a route that collapsed is given back, by the next run if this one can't.
-6. A bag gets the earliest arrival that has room for its party, and a party is split only when it
-   has to be.
+6. Keeping a party together never costs a bag more than 6 hours. Within that limit, a bag gets the
+   earliest arrival that has room for its party, and a party is split only when it has to be.
 7. A tag that starts at another airport keeps its space until its bag is scanned here.
 
 ## Other rules
@@ -22,9 +21,14 @@
   sent twice takes space once, and a claim that arrives after its own release is refused.
 - Parties are served in the order of the cart. A party is the bags with the same booking reference
   and destination.
-- A party that has to be split goes in the largest groups that fit. Bags whose party already has a
-  tag take that route if they all fit, even if another arrives sooner. If only some fit, they stay
-  together on another route if one has the room.
+- A new route arrives at most 6 hours after the earliest one that then has room for one bag, and
+  exactly 6 hours is allowed. The limit is worked out afresh for the bags left after each group.
+  Flights that are being avoided don't count, and the limit voids no earlier tag.
+- Among the routes within that limit, a party that has to be split goes in the largest groups that
+  fit. Bags whose party already has a tag take that route if they all fit, even if another arrives
+  sooner. If only some fit, they stay together on another route if one has the room.
+- Before the limit keeps any bags apart, the route that sets it has to have confirmed a claim in this
+  run. That may take a claim that's released at once, and its bag is held if the release fails.
 - A party doesn't wait for an airline's trouble to pass. The rest of it goes without a bag that's
   held, and it's split if the only route with room for all of it is being avoided.
 - A loading here is over once either airline has an `unloaded` scan here with a later time. A loading

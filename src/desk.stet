@@ -4,6 +4,7 @@ import ./airlines { Airlines, Answer }
 import ./cart { Bag }
 import ./codes { Airport }
 import ./ledger { Booking, Ledger }
+import ./plans
 import ./report { Outcome, VoidReason }
 import ./routes { Route, Trip }
 import ./scans { Scan }
@@ -51,6 +52,7 @@ pub fn Desk.reroute(edit self, bags: [Bag]) {
 
   // Each of these calls is only made by the function that has the rules for it.
   claim never uses Airlines.secure except [Desk.secure]
+  claim never uses Desk.attempt except [Desk.place]
   claim never uses Ledger.remove except [Desk.back_out]
   claim never uses Stdout except [Desk.tell, Desk.print_tag]
   claim never uses Desk.print_tag except [Desk.issue]
@@ -154,56 +156,53 @@ fn Desk.withdraw(edit self, booking: Booking, reason: VoidReason) -> Bool {
 // ## Booking
 
 // Books as many of the party as possible on one route, and then does the same for the rest. Each
-// attempt that fails rules out a flight for a group of that size, so this comes to an end.
+// attempt that fails rules out a flight for a group of that size, and each probe rules one out or
+// needn't be made again, so this comes to an end.
 fn Desk.place(edit self, party: [Bag]) {
   proved require party.size > 0, every bag in party { bag.destination == party[0].destination }
   proved require @are_waiting(party)
   claim @only_changed_for(party, old self)
 
+  // Only a route that's planned from the whole timetable is booked, so it's within the 6 hours.
+  claim before plans.next(trip, flights, _, _, _) {
+    flights == old @flights and trip.transfer == old @transfer
+  }
+
+  claim before Desk.attempt(_, _, route) {
+    last plans.next returned some(plan) and plan.route == route
+  }
+
   if party[0].destination == @airport { return @tell_each(party, :no_route) }
   if @scan_stalls.outage() is some(trouble) { return @tell_each(party, :on_hold(trouble)) }
 
-  var waiting = copy party, size = party.size
+  var waiting = copy party
   while not waiting.is_empty() {
     invariant every bag in waiting { party.has(bag) }
     invariant @are_waiting(waiting), @only_changed_for(party, old self)
 
-    // Flights only fill up and leave, so a size that had no route needn't be tried again.
-    size = min(size, waiting.size)
-    if @choose(waiting[0], size) is some(route) {
-      waiting = @attempt(waiting[..size], route) + waiting[size..]
-    } else if size > 1 {
-      size -= 1
+    first = waiting[0]
+    plan = plans.next(@trip(first), @flights, @space, @party_routes(first), waiting.size)
+      else return @tell_each(waiting, @dead_end(first))
+    if plan.bags is some(size) {
+      waiting = @attempt(waiting[..size], plan.route) + waiting[size..]
     } else {
-      return @tell_each(waiting, @dead_end(waiting[0]))
+      waiting = @probe(first, plan.route) + waiting[1..]
     }
   }
 }
 
-// Returns the route to try for this many bags of this bag's party. One that another of its bags
-// already has comes before any other.
-fn Desk.choose(self, bag: Bag, size: Int) -> Route? {
-  claim if result is some(route) {
-    route.goes(@airport, bag.destination) and route.connects(@flights, @transfer)
-  }
-
-  trip = @trip(bag)
-  open_flights = @flights.filter(flight => @space.is_worth_asking(flight, size))
-  var shared_routes = List<Route>()
+// Returns the routes that other bags of this bag's party have tags for.
+fn Desk.party_routes(self, bag: Bag) -> List<Route> {
+  var found = List<Route>()
   for _, booking in @ledger.bookings {
-    invariant every route in shared_routes {
-      route.goes(@airport, bag.destination) and route.connects(@flights, @transfer)
-    }
-
-    if booking.stage != :tagged or booking.bag.party != bag.party { continue }
-    open_legs = booking.route.legs.filter(leg => open_flights.has(leg))
-    if booking.bag.destination == bag.destination
-        and routes.earliest(trip, open_legs) is some(route) {
-      shared_routes.push(route)
+    if booking.stage == :tagged
+        and booking.bag.party == bag.party
+        and booking.bag.destination == bag.destination {
+      found.push_unique(booking.route)
     }
   }
 
-  shared_routes.min_by(route => route.last().arrives) else routes.earliest(trip, open_flights)
+  found
 }
 
 fn Desk.trip(self, bag: Bag) -> Trip {
@@ -231,11 +230,6 @@ fn Desk.attempt(edit self, bags: [Bag], route: Route) -> List<Bag> {
 
   claim @only_changed_for(bags, old self)
 
-  // A new tag leaves the time to get its bag to the first flight.
-  claim before Desk.tell(_, _, outcome) {
-    if outcome is :tagged(printed) { is_in_time(printed, old @transfer) }
-  }
-
   var bookings = List<Booking>()
   for at, bag in bags {
     invariant bookings.size == at, @only_changed_for(bags, old self)
@@ -245,13 +239,7 @@ fn Desk.attempt(edit self, bags: [Bag], route: Route) -> List<Bag> {
 
     booking = @ledger.begin(bag, route)
     bookings.push(booking)
-    match @secure(booking) {
-      :confirmed => continue
-      :refused(flight) => @space.note_refusal(flight, at)
-      :unknown(flight, trouble) => @space.note_trouble(flight, trouble)
-    }
-
-    return @back_out(bookings) + bags[at + 1..]
+    if not @ask_for_room(booking, at) { return @back_out(bookings) + bags[at + 1..] }
   }
 
   for at, booking in bookings {
@@ -267,6 +255,36 @@ fn Desk.attempt(edit self, bags: [Bag], route: Route) -> List<Bag> {
   }
 
   []
+}
+
+// Finds out whether a route has room for a bag, which the airlines only say in answer to a claim.
+// Returns the bag, unless it's on hold because that claim couldn't be released.
+fn Desk.probe(edit self, bag: Bag, route: Route) -> List<Bag> {
+  proved require route.goes(@airport, bag.destination), @is_waiting(bag)
+  claim if succeeds {
+    @are_waiting(result) and every freed in result { freed == bag }
+  }
+
+  claim @only_changed_for([bag], old self)
+
+  booking = @ledger.begin(bag, route)
+  _ = @ask_for_room(booking, 0)
+  @back_out([booking])
+}
+
+// Claims a new route that has just accepted this many other bags, and notes what that shows of its
+// flights. Returns whether every leg is confirmed.
+fn Desk.ask_for_room(edit self, booking: Booking, accepted: Size) -> Bool {
+  proved require @airlines.saw_no_loading(booking.bag, @airport), @ledger.has(booking)
+
+  answer = @secure(booking)
+  match answer {
+    :confirmed => @space.note_confirmed(booking.route)
+    :refused(flight) => @space.note_refusal(flight, accepted)
+    :unknown(flight, trouble) => @space.note_trouble(flight, trouble)
+  }
+
+  answer is :confirmed
 }
 
 fn Desk.secure(edit self, booking: Booking) -> Answer {

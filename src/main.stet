@@ -46,7 +46,7 @@ claim never uses files except [
 
 claim never uses Ledger.remove except [Ledger.open, Desk.reroute]
 claim never uses Ledger.set_stage except [Desk.reroute]
-claim never uses Ledger.begin except [Desk.attempt]
+claim never uses Ledger.begin except [Desk.attempt, Desk.probe]
 
 fn ledger_folder() -> Path {
   settings.path("LEDGER_DIR") else fail error.other("LEDGER_DIR isn't set")

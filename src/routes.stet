@@ -32,7 +32,7 @@ pub data Trip {
 }
 
 // Whether these are flights of the timetable that a bag can take one after another, from the cart.
-spec fn can_take(trip: Trip, flights: [Flight], legs: [Flight]) -> Bool {
+pub spec fn can_take(trip: Trip, flights: [Flight], legs: [Flight]) -> Bool {
   legs.size > 0
     and (every leg in legs { flights.has(leg) })
     and legs[0].from == trip.from
