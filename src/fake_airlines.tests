@@ -28,6 +28,7 @@ pub shared type FakeAirlines {
   pub late_scans: Map<Text, Scan> = Map(),  // each turns up as soon as its bag is claimed for
   pub scan_replies: Map<Text, FakeResponse> = Map(),  // what's sent in place of a bag's scans
   pub stuck: Set<Text> = Set(),  // bags whose releases hang
+  pub stuck_flights: Set<Text> = Set(),  // flights whose releases hang
   // What an airline says to every call with some method, without acting on it.
   pub outages: Map<(Text, Text), FakeResponse> = Map(),
 }
@@ -88,7 +89,7 @@ fn stop_of(request: PeerRequest, airport_field: Str, time_field: Str) -> Text {
 
 fn FakeAirlines.release(edit self, request: PeerRequest, id: Str) -> FakeResponse {
   if @release_status.get(request.peer) is some(status) { return FakeResponse { status } }
-  if @claims.get(id) is some(sent) and @stuck.has(sent.bag) {
+  if @claims.get(id) is some(sent) and (@stuck.has(sent.bag) or @stuck_flights.has(sent.flight)) {
     return FakeResponse { status: 500, delay_ms: 60_000 }
   }
 
@@ -150,4 +151,5 @@ pub fn FakeAirlines.ignore_releases(edit self, airline: Str, status: Int) {
 }
 
 pub fn FakeAirlines.hang_on_release(edit self, tag: Str) { @stuck.add(tag) }
+pub fn FakeAirlines.hang_on_flight(edit self, flight: Str) { @stuck_flights.add(flight) }
 pub fn FakeAirlines.accept_releases(edit self) { @release_status.clear() }

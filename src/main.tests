@@ -882,6 +882,79 @@ test "whatever is out of order, it costs a minute and not a wait for each bag" (
   })
 }
 
+// ## Releases that keep stalling
+
+// Bags 1, 2 and so on are each tagged for one of these routes to Singapore, and then those tags are
+// voided. The airlines release nothing, so the routes are left in the ledger.
+fn leave_collapsed(routes: [List<Text>]) {
+  var rows = List<Text>()
+  for i, lines in routes {
+    write_timetable(lines)
+    write_cart(["{i + 1},OLD,SIN"])
+    expect reroute().exit_code == 0
+    rows.push("{i + 1},P,SIN")
+  }
+
+  for airline in ["A", "B"] { Peers.ignore_releases(airline, 404) }
+  write_cart(rows.map(row => row[..]))
+  expect reroute().stdout.count("HOLD") == routes.size
+  Peers.accept_releases()
+}
+
+const by_dubai: List<Text> = ["A1 AMS 10:00 DXB 13:00", "B2 DXB 14:00 SIN 19:00"]
+
+const to_new_york: List<Text> = [
+  "A7 AMS 10:00 FRA 11:00",
+  "B8 FRA 12:00 JFK 19:00",
+  "B9 AMS 12:00 JFK 21:00",
+]
+
+fn direct(number: Int) -> List<Text> { ["A{number} AMS 10:00 SIN 20:00"] }
+
+test "stalls in releasing one flight don't hold up the airline's others" {
+  with_cart([], () => {
+    leave_collapsed(List.filled(3, by_dubai))
+    Peers.hang_on_flight("A1")
+    Peers.set_room("B8", 0)
+    write_timetable(by_dubai + to_new_york)
+    write_cart(["1,P,SIN", "2,P,SIN", "3,P,SIN", "4,Q,JFK"])
+    run = reroute_within(1m)
+    expect gist(run) == "HOLD 1, HOLD 2, HOLD 3, TAG 4 B9" and run.exit_code == 3
+    expect Peers.held() == "1 A1, 2 A1, 3 A1, 4 B9"
+  })
+}
+
+test "a release that was skipped comes before the stalled ones in the next run" {
+  flight_count = each(1, 4)
+  with_cart([], () => {
+    leave_collapsed(List.filled_by(4, i => direct(i % flight_count)))
+    for bag in ["1", "2", "3"] { Peers.hang_on_release(bag) }
+    write_cart([])
+    expect gist(reroute()) == "HOLD 1, HOLD 2, HOLD 3, HOLD 4"
+    expect gist(reroute()) == "HOLD 1, HOLD 2, HOLD 3" and held_for("4").is_empty()
+  })
+}
+
+test "old stalls don't hold a bag in every run for a route that it has only just tried" {
+  with_cart([], () => {
+    leave_collapsed(List.filled_by(3, i => direct(i)))
+    for bag in ["1", "2", "3"] { Peers.hang_on_release(bag) }
+    Peers.set_room("B8", 0)
+    write_timetable(to_new_york)
+    write_cart(["4,Q,JFK"])
+    expect gist(reroute_within(1m)) == "HOLD 1, HOLD 2, HOLD 3, TAG 4 B9"
+    expect held_for("4") == ["B9"]
+  })
+}
+
+test "a flight that hangs isn't waited for with every bag, though its airline releases others" {
+  with_cart([], () => {
+    leave_collapsed(List.filled(8, ["A1 AMS 10:00 DXB 13:00", "A2 DXB 14:00 SIN 19:00"]))
+    Peers.hang_on_flight("A1")
+    expect reroute_within(1m).stdout.count("HOLD") == 8 and not Peers.held().contains("A2")
+  })
+}
+
 // ## Mistakes
 
 test "a mistake in a file is reported with its line" {
