@@ -152,4 +152,5 @@ pub fn FakeAirlines.ignore_releases(edit self, airline: Str, status: Int) {
 
 pub fn FakeAirlines.hang_on_release(edit self, tag: Str) { @stuck.add(tag) }
 pub fn FakeAirlines.hang_on_flight(edit self, flight: Str) { @stuck_flights.add(flight) }
+pub fn FakeAirlines.stop_hanging(edit self, tag: Str) { _ = @stuck.swap_remove(tag) }
 pub fn FakeAirlines.accept_releases(edit self) { @release_status.clear() }

@@ -955,6 +955,71 @@ test "a flight that hangs isn't waited for with every bag, though its airline re
   })
 }
 
+// Each airline has two flights for each stage of a journey, so routes often share one.
+data Hop { airline: Airline, is_second: Bool }
+type Hops = List<Hop> where 1 <= it.size <= 5
+type Luck = good | hangs_at_first | always_hangs
+data Leftover { hops: Hops, luck: Luck }
+
+fn legs_of(hops: [Hop]) -> List<Text> {
+  List.filled_by(hops.size, i => {
+    from = if i == 0 { "AMS" } else { "XX{i}" }
+    to = if i == hops.size - 1 { "SIN" } else { "XX{i + 1}" }
+    number = "{hops[i].airline.letter()}{i}{if hops[i].is_second { 2 } else { 1 }}"
+    "{number} {from} {10 + 2 * i}:00 {to} {11 + 2 * i}:00"
+  })
+}
+
+test "whatever keeps stalling, every other leg is released within a run for each booking" (
+  leftovers: [Leftover; 7],
+  stuck: Hops,
+) {
+  set_time_limit(120s)
+  with_cart([], () => {
+    leave_collapsed(leftovers.map(leftover => legs_of(leftover.hops)))
+    write_cart([])
+    for line in legs_of(stuck) { Peers.hang_on_flight(flight(line).number) }
+    for i, leftover in leftovers {
+      if leftover.luck != :good { Peers.hang_on_release("{i + 1}") }
+    }
+
+    var latest = reroute()
+    for i, leftover in leftovers {
+      if leftover.luck == :hangs_at_first { Peers.stop_hanging("{i + 1}") }
+    }
+
+    for _ in leftovers { latest = reroute() }
+    for i, leftover in leftovers {
+      hanging: List<Text> = legs_of(leftover.hops)
+        .map(line => "{flight(line).number}")
+        .filter(number => leftover.luck == :always_hangs or Peers.stuck_flights.has(number))
+      expect held_for("{i + 1}") == hanging
+      expect gist(latest).contains("HOLD {i + 1}") == (hanging.size > 0)
+    }
+  })
+}
+
+test "a release gets its turn even if every run adds more that stall" {
+  with_cart([], () => {
+    for i in 10..28 {
+      write_timetable(direct(i))
+      write_cart(["{i},OLD,SIN"])
+      _ = reroute()
+      Peers.hang_on_release("{i}")
+    }
+
+    // Each run voids three more tags. Bag 27 is among the first, and only stalls in two runs.
+    for run in 0..6 {
+      first = 25 - 3 * run
+      write_cart(["{first},P,SIN", "{first + 1},P,SIN", "{first + 2},P,SIN"])
+      expect reroute_within(90s).stdout.count("VOID") == 3
+      if run == 1 { Peers.stop_hanging("27") }
+    }
+
+    expect held_for("27").is_empty()
+  })
+}
+
 // ## Mistakes
 
 test "a mistake in a file is reported with its line" {
