@@ -4,6 +4,9 @@
 - **Should an old scan here be enough to void a tag from another airport?** Any scan here counts,
   whatever its time. So if a bag was seen at AMS, then seen and tagged at DXB with no loading
   scanned, a run that says `--airport AMS` by mistake still voids that tag.
+- **Should stalls that aren't in a row be limited too?** A release that's answered still ends its
+  airline's row. So if many flights hang, with good releases between them, each costs up to three
+  waits.
 
 ## Rules that must always hold
 1. A bag never has space on two routes at once.
@@ -11,7 +14,8 @@
 3. A route takes the bag from here to its destination. Each leg starts where the previous one ends,
    with enough time to transfer.
 4. A bag with a loading that isn't over is never rerouted. That's what "scanned as loaded" means.
-5. Space on a route that collapsed is given back, by the next run if this one can't.
+5. Space on a route that collapsed is given back, by a later run if this one can't. A leg that a run
+   skips gets its turn in a later one, however many others keep stalling.
 6. Keeping a party together never costs a bag more than 6 hours. Within that limit, a bag gets the
    earliest arrival that has room for its party, and a party is split only when it has to be.
 7. A tag that starts at another airport keeps its space until its bag is scanned here.
@@ -51,8 +55,12 @@
 - If confirming an earlier tag again stalls, the bag is held and keeps its space. That counts as a
   claim with no clear answer, so the flight is avoided. An earlier tag with a flight that's being
   avoided is held without asking.
-- After three releases in a row stall at an airline, the rest of its releases are left for the next
-  run, and their bags are held.
+- After three of a flight's releases stall in a row, the rest of them are skipped. After three or more
+  in a row stall at an airline, on more than one flight, all of that airline's are. Their bags are
+  held. A booking's stalls are counted once all of its legs have been dealt with.
+- A run begins with the collapsed routes that have waited longest, and tries every leg of the first.
+  One goes to the back of that queue when all of its legs have been tried, and not before.
+- When a run turns to booking new routes, it skips no release until one more has stalled.
 - A new route is given up if less than the transfer time is left when its tag is about to be printed.
   If that happens partway through a party's tags, the rest of the party takes a later route.
 - An earlier tag stands, and is printed again, until its first flight leaves, even with less than

@@ -5,7 +5,7 @@ import ./cart { Bag }
 import ./ledger { Booking }
 import ./routes { Route }
 import ./scans { Scan }
-import ./stalls { Stalls }
+import ./stalls { ReleaseStalls }
 import ./timetable { Airline, Flight }
 
 const timeout = 5s
@@ -15,7 +15,7 @@ const timeout = 5s
 pub unique type Airlines {
   a: web.Client,
   b: web.Client,
-  release_stalls: Map<Airline, Stalls> = Map(),
+  release_stalls: ReleaseStalls = ReleaseStalls.new(),
   // There's no entry if the latest try to get the bag's scans failed.
   pub readonly latest_scans: ProofOnly<SpecMap<Text, List<Scan>>> = proof_only(SpecMap()),
   // The booking that may have space, from its first claim until all of its legs are released.
@@ -217,15 +217,22 @@ fn Airlines.claim_leg(self, booking: Booking, leg: Size) -> Answer {
   :unknown(flight, trouble(flight.airline, "a claim wasn't confirmed or refused", began))
 }
 
+// Some of a booking's space may still be held.
+pub data Unreleased { trouble: Trouble, has_tried_every_leg: Bool }
+
 // Releases every leg, whether or not it was claimed. If one fails, the others are still released.
-// An airline whose releases keep stalling is left for the next run.
+// A leg is only skipped for the stalls of earlier bookings, so a run's first release skips none.
 pub fn Airlines.release(edit self, booking: Booking) {
   proved require @holds_no_other(booking)
   claim if succeeds { not @held.has(booking.bag.tag) } else { identical(@held, old @held) }
   claim not @confirmed.has(booking.bag.tag), @only_changed_for(booking.bag.tag, old self)
   claim every leg in 0..booking.route.legs.size {
     Airlines.release_leg(_, booking, leg) called
-      or @release_outage(booking.route.legs[leg].airline) is not none
+      or (old @release_stalls).outage(booking.route.legs[leg]) is not none
+  }
+
+  claim if fails Unreleased { has_tried_every_leg: true, .. } {
+    every leg in 0..booking.route.legs.size { Airlines.release_leg(_, booking, leg) called }
   }
 
   claim if succeeds {
@@ -233,29 +240,36 @@ pub fn Airlines.release(edit self, booking: Booking) {
   }
 
   @confirmed = proof_only(@confirmed.without(booking.bag.tag))
-  var problem: Trouble? = none
+  outages = booking.route.legs.map(flight => @release_stalls.outage(flight))
+  var problem: Trouble? = none, stalled = List<(Flight, Trouble)>()
   for leg, flight in booking.route.legs {
-    if @release_outage(flight.airline) is some(e) {
+    if outages[leg] is some(e) {
       problem = e
       continue
     }
 
     @release_leg(booking, leg) catch e {
-      @release_stalls.get_or_insert(flight.airline, Stalls.new()).note_failure(e)
       problem = e
-      continue
+      if e.is_stall {
+        stalled.push((flight, e))
+        continue
+      }
     }
 
-    @release_stalls.get_or_insert(flight.airline, Stalls.new()).note_success()
+    @release_stalls.note_answer(flight)
   }
 
-  if problem is some(e) { fail e }
+  // These come last, or one good leg on each route would hide that every bag costs a wait.
+  for (flight, e) in stalled { @release_stalls.note_stall(flight, e) }
+
+  if problem is some(e) {
+    fail Unreleased { trouble: e, has_tried_every_leg: outages.all(outage => outage is none) }
+  }
+
   @held = proof_only(@held.without(booking.bag.tag))
 }
 
-fn Airlines.release_outage(self, airline: Airline) -> Trouble? {
-  (try @release_stalls.get(airline)).outage()
-}
+pub fn Airlines.give_releases_another_chance(edit self) { @release_stalls.give_another_chance() }
 
 fn Airlines.release_leg(self, booking: Booking, leg: Size) {
   airline = booking.route.legs[leg].airline

@@ -54,6 +54,7 @@ pub fn Desk.reroute(edit self, bags: [Bag]) {
   claim never uses Airlines.secure except [Desk.secure]
   claim never uses Desk.attempt except [Desk.place]
   claim never uses Ledger.remove except [Desk.back_out]
+  claim never uses Ledger.postpone except [Desk.back_out]
   claim never uses Stdout except [Desk.tell, Desk.print_tag]
   claim never uses Desk.print_tag except [Desk.issue]
 
@@ -69,8 +70,7 @@ pub fn Desk.reroute(edit self, bags: [Bag]) {
   claim never uses Airlines.from_settings
   claim never uses Airlines.resume
 
-  leftovers = @ledger.bookings.values().filter(booking => booking.stage == :tentative)
-  _ = @back_out(leftovers)
+  _ = @back_out(@ledger.leftovers())
 
   var waiting = List<Bag>()
   for at, bag in bags {
@@ -78,6 +78,10 @@ pub fn Desk.reroute(edit self, bags: [Bag]) {
 
     if @needs_route(bag) { waiting.push(bag) }
   }
+
+  // Otherwise the same old stalls could hold a bag in every run, each time for a newly refused
+  // route.
+  @airlines.give_releases_another_chance()
 
   parties = cart.parties(waiting)
   for at, party in parties {
@@ -347,14 +351,20 @@ fn Desk.back_out(edit self, bookings: [Booking]) -> List<Bag> {
   // A booking is kept until all of its space is released.
   claim before Ledger.remove(_, booking) { Airlines.release(_, booking) returned _ }
 
+  // It keeps its place in the queue for as long as any of its legs is skipped.
+  claim before Ledger.postpone(_, tag) {
+    any Airlines.release(_, booking) failed e { booking.bag.tag == tag and e.has_tried_every_leg }
+  }
+
   var freed = List<Bag>()
   for at, booking in bookings {
     invariant every bag in freed { bags[..at].has(bag) and not @ledger.bookings.has(bag.tag) }
     invariant @only_changed_for(bags, old self), every each in bookings { @may_release(each) }
     invariant if cart.are_distinct(bags) { cart.are_distinct(freed) }
 
-    @airlines.release(booking) catch trouble {
-      @tell(booking.bag, :on_hold(trouble))
+    @airlines.release(booking) catch e {
+      if e.has_tried_every_leg { @ledger.postpone(booking.bag.tag) }
+      @tell(booking.bag, :on_hold(e.trouble))
       continue
     }
 

@@ -12,7 +12,15 @@ import ./routes { Route }
 // A booking is tentative while its space is being claimed or released, and no tag stands for it.
 pub type Stage = tentative | tagged
 
-pub data Booking { id: Text, bag: Bag, route: Route, stage: Stage }
+pub data Booking {
+  id: Text,
+  bag: Bag,
+  route: Route,
+  stage: Stage,
+  // Its place in the queue of tentative bookings, where the lowest is released first.
+  turn: Int = 0,
+}
+
 Booking is Json { is_saved = true }
 
 // Whether these are one booking, at any stage.
@@ -21,7 +29,15 @@ pub spec fn Booking.is_same_as(self, other: Booking) -> Bool {
 }
 
 // Each change is on the disk when its method returns. If one fails, the run has to stop.
-pub type Ledger { folder: Path, lock: io.Lock, pub readonly bookings: Map<Text, Booking> }
+pub type Ledger {
+  folder: Path,
+  lock: io.Lock,
+  pub readonly bookings: Map<Text, Booking>,
+  // The bookings that this run makes tentative go behind those of earlier runs, and the ones that
+  // it postpones go behind them. So nothing overtakes a booking that's waiting for its turn.
+  new_turn: Int,
+  postponed_turn: Int,
+}
   claim every tag, booking in @bookings { booking.bag.tag == tag }
   claim every _, booking in @bookings { booking.route.last().to == booking.bag.destination }
 
@@ -42,7 +58,7 @@ pub fn Ledger.open(folder: Path) -> Ledger {
   lock = io.lock("{folder}/")
   io.sync(folder)  // The last run may have stopped between a change and its sync.
 
-  var bookings = Map<Text, Booking>()
+  var bookings = Map<Text, Booking>(), last_turn = 0
   for name in io.list_names(folder) {
     tag = name.strip_suffix(".json") else continue
     booking = json.decode_saved<Booking>(io.read("{folder}/{name}")) catch json.Error(e) {
@@ -57,10 +73,22 @@ pub fn Ledger.open(folder: Path) -> Ledger {
       fail Damaged { file: name, detail: "its route doesn't end at the bag's destination" }
     }
 
+    if booking.turn > Int.max_value() - 2 {
+      fail Damaged { file: name, detail: "its turn is too large" }
+    }
+
     bookings[tag] = booking
+    last_turn = max(last_turn, booking.turn)
   }
 
-  var ledger = Ledger { folder, lock, bookings }
+  var ledger = Ledger {
+    folder,
+    lock,
+    bookings,
+    new_turn: last_turn + 1,
+    postponed_turn: last_turn + 2,
+  }
+
   ledger.forget_finished(Clock.now())
   ledger
 }
@@ -76,7 +104,14 @@ pub fn Ledger.begin(edit self, bag: Bag, route: Route) -> Booking {
   claim @only_changed_for(bag.tag, old self)
   claim if succeeds { result.bag == bag and result.route == route }
 
-  booking = Booking { id: "{uuid.v4(Random.bytes(16))}", bag, route, stage: :tentative }
+  booking = Booking {
+    id: "{uuid.v4(Random.bytes(16))}",
+    bag,
+    route,
+    stage: :tentative,
+    turn: @new_turn,
+  }
+
   @save(booking)
   booking
 }
@@ -87,7 +122,24 @@ pub fn Ledger.set_stage(edit self, booking: Booking, stage: Stage) {
   claim @has(booking), @only_changed_for(booking.bag.tag, old self)
   claim if succeeds { @bookings.get(booking.bag.tag)?.stage == stage }
 
-  @save(Booking { ..booking, stage })
+  @save(Booking {
+    ..booking,
+    stage,
+    turn: if stage == :tentative { @new_turn } else { booking.turn },
+  })
+}
+
+// Returns the tentative bookings, beginning with those that have waited longest for a release.
+pub fn Ledger.leftovers(self) -> List<Booking> {
+  @bookings.values()
+    .filter(booking => booking.stage == :tentative)
+    .sorted_by(booking => booking.turn)
+}
+
+// Sends a booking to the back of the queue, once it's had its turn.
+pub fn Ledger.postpone(edit self, tag: Text) {
+  booking = @bookings.get(tag) else panic("only a booking in the ledger is released")
+  @save(Booking { ..booking, turn: @postponed_turn })
 }
 
 pub fn Ledger.remove(edit self, booking: Booking) {

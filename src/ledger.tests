@@ -55,6 +55,7 @@ test "a booking that's cut off, misfiled or has a gap or the wrong end in its ro
       saved.replace(`"tag":"1"`, `"tag":"2"`),
       saved.replace(`"from":"DXB"`, `"from":"DOH"`),
       saved.replace(`"to":"SIN"`, `"to":"JFK"`),
+      saved.replace(`"turn":1`, `"turn":9223372036854775807`),
     ),
   )
   expect Ledger.open("ledger") fails Damaged { file: "1.json", .. }

@@ -41,11 +41,13 @@ claim never uses files except [
   Ledger.open,
   Ledger.begin,
   Ledger.set_stage,
+  Ledger.postpone,
   Ledger.remove,
 ]
 
 claim never uses Ledger.remove except [Ledger.open, Desk.reroute]
 claim never uses Ledger.set_stage except [Desk.reroute]
+claim never uses Ledger.postpone except [Desk.reroute]
 claim never uses Ledger.begin except [Desk.attempt, Desk.probe]
 
 fn ledger_folder() -> Path {

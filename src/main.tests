@@ -955,6 +955,25 @@ test "a flight that hangs isn't waited for with every bag, though its airline re
   })
 }
 
+test "three stalls in a row on two flights are enough to give up on their airline" {
+  with_cart([], () => {
+    leave_collapsed(List.filled_by(8, i => direct(i / 2)))
+    Peers.break_down("A", "DELETE", hang())
+    expect reroute_within(1m).stdout.count("HOLD") == 8
+  })
+}
+
+test "the new routes' extra chance costs one more stall, and not one for each bag" {
+  with_cart([], () => {
+    leave_collapsed(List.filled_by(3, i => direct(i)))
+    Peers.break_down("A", "DELETE", hang())
+    write_timetable(List.filled_by(8, i => direct(10 + i)[0]))
+    for i in 10..18 { Peers.set_room("A{i}", 0) }
+    write_cart(eight_bags)
+    expect reroute_within(70s).stdout.count("HOLD") == 8
+  })
+}
+
 // Each airline has two flights for each stage of a journey, so routes often share one.
 data Hop { airline: Airline, is_second: Bool }
 type Hops = List<Hop> where 1 <= it.size <= 5
