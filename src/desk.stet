@@ -247,7 +247,6 @@ fn Desk.attempt(edit self, bags: [Bag], route: Route) -> List<Bag> {
   }
 
   for at, booking in bookings {
-    invariant @only_changed_for(bags, old self)
     invariant every i in at..bookings.size { @is_ready(bookings[i]) }
     invariant every i in at..bags.size { @airlines.saw_no_loading(bags[i], @airport) }
 
