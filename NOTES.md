@@ -31,15 +31,16 @@
 - Among the routes within that limit, a party that has to be split goes in the largest groups that
   fit. Bags whose party already has a tag take that route if they all fit, even if another arrives
   sooner. If only some fit, they stay together on another route if one has the room.
-- Before the limit keeps any bags apart, the route that sets it has to have confirmed a claim in this
-  run. That may take a claim that's released at once, and its bag is held if the release fails.
+- Before the limit keeps any bags apart, the route that sets it has to have confirmed a claim in
+  this run. That may take a claim that's released at once, and its bag is held if the release fails.
 - A party doesn't wait for an airline's trouble to pass. The rest of it goes without a bag that's
   held, and it's split if the only route with room for all of it is being avoided.
-- A loading here is over once either airline has an `unloaded` scan here with a later time. A loading
-  elsewhere is over once the bag has any scan here with a later time, since that's how it came.
-- A bag that gets `SCAN` has nothing claimed for it, and its earlier tag keeps its space. If only the
-  check before printing finds it, its new route is released. A bag with no scans and no earlier tag
-  is routed, and one that was scanned here and then loaded elsewhere gets `LOADED`.
+- A loading here is over once either airline has an `unloaded` scan here with a later time. A
+  loading elsewhere is over once the bag has any scan here with a later time, since that's how it
+  came.
+- A bag that gets `SCAN` has nothing claimed for it, and its earlier tag keeps its space. If only
+  the check before printing finds it, its new route is released. A bag with no scans and no earlier
+  tag is routed, and one that was scanned here and then loaded elsewhere gets `LOADED`.
 - A tagged bag that's scanned as loaded keeps its space, even if it left on another flight.
 - Scans aren't fetched again just before claiming. A bag that's loaded while it waits its turn may
   have space claimed and then released, or get `NO ROUTE`.
@@ -55,9 +56,9 @@
 - If confirming an earlier tag again stalls, the bag is held and keeps its space. That counts as a
   claim with no clear answer, so the flight is avoided. An earlier tag with a flight that's being
   avoided is held without asking.
-- After three of a flight's releases stall in a row, the rest of them are skipped. After three or more
-  in a row stall at an airline, on more than one flight, all of that airline's are. Their bags are
-  held. A booking's stalls are counted once all of its legs have been dealt with.
+- After three of a flight's releases stall in a row, the rest of them are skipped. After three or
+  more in a row stall at an airline, on more than one flight, all of that airline's are. Their bags
+  are held. A booking's stalls are counted once all of its legs have been dealt with.
 - A run begins with the collapsed routes that have waited longest, and tries every leg of the first.
   One goes to the back of that queue when all of its legs have been tried, and not before.
 - When a run turns to booking new routes, it skips no release until one more has stalled.
