@@ -1,24 +1,24 @@
 # Notes
 
 ## Open questions about the spec
-- **Should an old scan here be enough to void a tag from another airport?** Any scan here counts,
-  whatever its time. So if a bag was seen at AMS, then seen and tagged at DXB with no loading
-  scanned, a run that says `--airport AMS` by mistake still voids that tag.
-- **Should stalls that aren't in a row be limited too?** A release that's answered still ends its
-  airline's row. So if many flights hang, with good releases between them, each costs up to three
-  waits.
+- **Should a check print a tag that may never have been printed?** A tag is saved just before it's
+  printed. If a run stops between the two, a check says `OK` for it, and only a run with the bag on
+  the cart prints it. So a bag that got `VOID` and no `TAG` belongs on the cart, even after an `OK`.
 
 ## Rules that must always hold
 1. A bag never has space on two routes at once.
 2. A tag is printed only when the airlines have confirmed every leg on it.
 3. A route takes the bag from here to its destination. Each leg starts where the previous one ends,
-   with enough time to transfer.
+   with enough time to transfer. No `OK` or `TAG` has a connection that has shrunk to less than that.
 4. A bag with a loading that isn't over is never rerouted. That's what "scanned as loaded" means.
+   A check may ask whether its claims stand, and a run with a cart never does.
 5. Space on a route that collapsed is given back, by a later run if this one can't. A leg that a run
    skips gets its turn in a later one, however many others keep stalling.
 6. Keeping a party together never costs a bag more than 6 hours. Within that limit, a bag gets the
    earliest arrival that has room for its party, and a party is split only when it has to be.
 7. A tag that starts at another airport keeps its space until its bag is scanned here.
+8. A check never voids the tag of a bag that has gone, or whose first flight has left.
+9. `OK` means that this run had every leg that's yet to leave confirmed.
 
 ## Other rules
 - The airlines' API is the one in README.md. These rules rely on two of its promises: a claim that's
@@ -38,6 +38,8 @@
 - A loading here is over once either airline has an `unloaded` scan here with a later time. A
   loading elsewhere is over once the bag has any scan here with a later time, since that's how it
   came.
+- Any scan here shows that a bag has been here, whatever its time. So it's enough for a run with a
+  cart to void the bag's tag from another airport.
 - A bag that gets `SCAN` has nothing claimed for it, and its earlier tag keeps its space. If only
   the check before printing finds it, its new route is released. A bag with no scans and no earlier
   tag is routed, and one that was scanned here and then loaded elsewhere gets `LOADED`.
@@ -54,23 +56,42 @@
 - A bag is held unless both airlines give its scans. After they stall for three bags in a row, the
   rest of the cart is held without asking.
 - If confirming an earlier tag again stalls, the bag is held and keeps its space. That counts as a
-  claim with no clear answer, so the flight is avoided. An earlier tag with a flight that's being
-  avoided is held without asking.
+  claim with no clear answer, so the flight is avoided. An earlier tag is held without asking if
+  a leg that would be asked about is on a flight that's being avoided.
 - After three of a flight's releases stall in a row, the rest of them are skipped. After three or
   more in a row stall at an airline, on more than one flight, all of that airline's are. Their bags
   are held. A booking's stalls are counted once all of its legs have been dealt with.
+- Only stalls in a row are limited. A release that's answered ends its airline's row, so if many
+  flights hang, with good releases between them, each costs up to three waits.
 - A run begins with the collapsed routes that have waited longest, and tries every leg of the first.
   One goes to the back of that queue when all of its legs have been tried, and not before.
 - When a run turns to booking new routes, it skips no release until one more has stalled.
 - A new route is given up if less than the transfer time is left when its tag is about to be printed.
   If that happens partway through a party's tags, the rest of the party takes a later route.
 - An earlier tag stands, and is printed again, until its first flight leaves, even with less than
-  the transfer time to go. It's void if that flight has left without the bag, if an airline has
-  dropped a leg, or if the bag's party, destination or airport has changed. Only the tags of bags on
-  the cart are looked at.
+  the transfer time to go. It's void if that flight has left without the bag, if its route is
+  broken, or if the bag's party, destination or airport has changed. A run with a cart only looks
+  at the tags of the bags on it.
+- A leg's current times are those of the timetable's flight with the same airline, number and
+  airports that departs nearest to its booked time, and less than 12 hours from it. The earlier wins
+  a tie, and if there's none, the booked times stand.
+- Current times decide whether a flight has left or landed, which it has from that very moment.
+  They're used in joining a party's route and in avoiding a flight, and appear on a tag that's
+  printed again. Asking about an earlier claim, and forgetting a booking, use the booked times.
+- A route is broken at its first leg whose wait has shrunk since booking to less than the transfer
+  time, or that hasn't left and is refused. No later leg is asked about. No usable answer before
+  that gives `HOLD`, and the bag keeps its space.
+- A check goes through the standing tags that start here, in order of tag number. A bag has gone if
+  it has a loading that isn't over, anywhere, or a scan at another airport later than its first
+  flight's departure. That includes a bag whose inbound loading has no scan here after it.
+- Just before `VOID`, a check reads the scans and the clock again, and chooses the line afresh. It
+  doesn't ask about the route again, so the reason stays. Any other line goes by the first reading.
+- After its last tag, a check routes the bags that it voided and released as a cart, in order of tag
+  number, with their saved parties and destinations. One that gets no new tag belongs on the cart,
+  and later checks don't route it.
 - A bag is held until every leg of its collapsed route is released, whatever its scans say.
 - Only the cart's tag numbers have to be 10 digits. A booking in the ledger under another number is
-  released or forgotten like any other.
+  checked, released or forgotten like any other.
 - A booking is forgotten 48 hours after its last flight was due to land.
 - A mistake in either file, a bag or a flight that's listed twice, or a damaged file in the ledger
   stops the run before it calls an airline. A saved route that doesn't end at its bag's destination
