@@ -101,20 +101,24 @@ fn Desk.needs_route(edit self, bag: Bag) -> Bool {
   // A booking that's still tentative couldn't be released, so its bag is already on hold.
   if earlier.stage == :tentative or not @is_still_here(bag) { return false }
 
-  if @outdated(earlier, bag) is some(reason) { return @withdraw(earlier, reason) }
-  if @space.trouble_on(earlier.route) is some(trouble) {
+  route = earlier.route.retimed(@flights)
+  if @outdated(earlier, route, bag) is some(reason) { return @withdraw(earlier, reason) }
+  if @space.trouble_on(route) is some(trouble) {
     @tell(bag, :on_hold(trouble))
     return false
   }
 
   match @secure(earlier) {
-    :confirmed => if @issue(earlier) is :too_late {
-      return @withdraw(earlier, :missed(earlier.route.first()))
+    :confirmed => if @issue(earlier, route) is :too_late {
+      return @withdraw(earlier, :missed(route.first()))
     }
     :refused(flight) => return @withdraw(earlier, :dropped(flight))
     :unknown(flight, trouble) => {
       // A quick failure costs the other tags on that flight nothing, so they get their own try.
-      if trouble.is_stall { @space.note_trouble(flight, trouble) }
+      if trouble.is_stall {
+        @space.note_trouble(timetable.current(flight, @flights), trouble)
+      }
+
       @tell(bag, :on_hold(trouble))
     }
   }
@@ -123,13 +127,11 @@ fn Desk.needs_route(edit self, bag: Bag) -> Bool {
 }
 
 // A tag stands until its first flight leaves, even with less than the transfer time to go, since
-// the bag may well be on its way there.
-fn Desk.outdated(self, booking: Booking, bag: Bag) -> VoidReason? {
-  claim if result is none {
-    booking.bag == bag and booking.route.legs[0].from == @airport
-  }
+// the bag may well be on its way there. `route` has the current times.
+fn Desk.outdated(self, booking: Booking, route: Route, bag: Bag) -> VoidReason? {
+  claim if result is none { booking.bag == bag and route.legs[0].from == @airport }
 
-  first = booking.route.first()
+  first = route.first()
   if booking.bag != bag or first.from != @airport { return :changed }
   if time_until(first) <= 0s { :missed(first) } else { none }
 }
@@ -195,7 +197,7 @@ fn Desk.place(edit self, party: [Bag]) {
   }
 }
 
-// Returns the routes that other bags of this bag's party have tags for.
+// Returns the routes that other bags of this bag's party have tags for, at their current times.
 fn Desk.party_routes(self, bag: Bag) -> List<Route> {
   var found = List<Route>()
   for _, booking in @ledger.bookings {
@@ -206,7 +208,7 @@ fn Desk.party_routes(self, bag: Bag) -> List<Route> {
     }
   }
 
-  found
+  found.map(route => route.retimed(@flights))
 }
 
 fn Desk.trip(self, bag: Bag) -> Trip {
@@ -250,7 +252,7 @@ fn Desk.attempt(edit self, bags: [Bag], route: Route) -> List<Bag> {
     invariant every i in at..bookings.size { @is_ready(bookings[i]) }
     invariant every i in at..bags.size { @airlines.saw_no_loading(bags[i], @airport) }
 
-    match @issue(booking) {
+    match @issue(booking, route) {
       :printed => for leg in route.legs { @space.note_booked(leg) }
       :withheld => _ = @back_out([booking])
       :too_late => return @back_out(bookings[at..])
@@ -306,8 +308,9 @@ type Issued =
   | too_late  // the bag is still here, and the handlers have been told nothing
 
 // Prints the tag for a booking whose legs are all confirmed, unless the bag has left in the
-// meantime, or slow answers have used up its time.
-fn Desk.issue(edit self, booking: Booking) -> Issued {
+// meantime, or slow answers have used up its time. `route` has the times to print.
+fn Desk.issue(edit self, booking: Booking, route: Route) -> Issued {
+  proved require @may_show(booking, route)
   proved require booking.route.goes(@airport, booking.bag.destination)
   proved require @ledger.bookings.get(booking.bag.tag) == booking
   proved require @airlines.have_confirmed(booking.bag, booking.route)
@@ -317,21 +320,21 @@ fn Desk.issue(edit self, booking: Booking) -> Issued {
   claim before Ledger.set_stage(_, _, stage) { stage == :tagged }
 
   // The scans are fetched again, now that the legs are confirmed.
-  claim before Desk.print_tag(_, bag, _) { last Airlines.scans(_, bag.tag) returned _ }
+  claim before Desk.print_tag(_, tagged, _) { last Airlines.scans(_, tagged.bag.tag) returned _ }
 
   // The tag's first flight hasn't left, and a new tag leaves the time to get its bag there.
-  claim before Desk.print_tag(_, _, route) {
-    is_in_time(route, if booking.stage == :tagged { 0s } else { old @transfer })
+  claim before Desk.print_tag(_, _, shown) {
+    is_in_time(shown, if booking.stage == :tagged { 0s } else { old @transfer })
   }
 
   if not @is_still_here(booking.bag) { return :withheld }
 
   // A bag that has its tag already may be on its way to the flight.
   needed = if booking.stage == :tagged { 0s } else { @transfer }
-  if time_until(booking.route.first()) < needed { return :too_late }
+  if time_until(route.first()) < needed { return :too_late }
 
   @ledger.set_stage(booking, :tagged)
-  @print_tag(booking.bag, booking.route)
+  @print_tag(booking, route)
   :printed
 }
 
@@ -422,18 +425,20 @@ fn Desk.fetch_scans(edit self, bag: Bag) -> List<Scan> {
   found
 }
 
-fn Desk.print_tag(self, bag: Bag, route: Route) {
-  // A tag's route goes from this airport to that bag's destination.
-  proved require route.goes(@airport, bag.destination)
+fn Desk.print_tag(self, booking: Booking, route: Route) {
+  spec bag = booking.bag
+
+  // A tag shows its booking's flights, which go from this airport to that bag's destination.
+  proved require @may_show(booking, route), route.goes(@airport, bag.destination)
 
   // Its legs are confirmed, with no release since, and the ledger has it as tagged.
-  proved require @airlines.have_confirmed(bag, route),
+  proved require @airlines.have_confirmed(bag, booking.route),
     @ledger.bookings.get(bag.tag)?.stage == :tagged
 
   // The bag's latest scans don't show it as loaded.
   proved require @airlines.saw_no_loading(bag, @airport)
 
-  io.write_stdout(report.describe(bag, :tagged(route)))
+  io.write_stdout(report.describe(booking.bag, :tagged(route)))
 }
 
 fn Desk.tell(edit self, bag: Bag, outcome: Outcome) {
@@ -469,6 +474,11 @@ spec fn is_in_time(route: Route, margin: Duration) -> Bool {
     and (after Airlines.scans returned _ { time_until called })
     and Airlines.secure never called
     and Airlines.release never called
+}
+
+// A tag that's printed again has the current times, and a new one has those that were just claimed.
+spec fn Desk.may_show(self, booking: Booking, route: Route) -> Bool {
+  route == if booking.stage == :tagged { booking.route.retimed(@flights) } else { booking.route }
 }
 
 // Whether a bag may be given a new route.

@@ -543,6 +543,81 @@ test "a booking is forgotten two days after it lands" {
   })
 }
 
+// ## Delays
+
+const onward: List<Text> = ["B2 DXB 14:00 SIN 19:00", "B5 AMS 12:00 SIN 23:00"]
+
+// Bags 1, 2 and so on are in parties P1, P2 and so on. Each was seen here, and has a tag for A1 and
+// B2. The only other flight is B5.
+fn with_tags(count: Size, scene: fn()) {
+  rows = List.filled_by(count, i => "{i + 1},P{i + 1},SIN")
+  with_cart(rows.map(row => row[..]), () => {
+    retime_a1("10:00", "13:00")
+    for i in 0..count { scan("{i + 1}", "A", :seen, "AMS", "07:00") }
+    expect reroute().stdout.count("B2") == count
+    scene()
+  })
+}
+
+fn retime_a1(departs: Str, arrives: Str) {
+  write_timetable(onward + ["A1 AMS {departs} DXB {arrives}"])
+}
+
+fn wait_until(time: Str) { wait(at(time) - Clock.now()) }
+
+test "a delayed flight's tag is printed again with its new times, and confirmed with the old" {
+  with_tags(1, () => {
+    claims = Peers.claims
+    retime_a1("10:15", "13:15")
+    wait_until("10:05")
+    expected = """
+      TAG 0074100001 to SIN, party P1
+        A1 AMS 2027-03-01 10:15Z -> DXB 2027-03-01 13:15Z
+        B2 DXB 2027-03-01 14:00Z -> SIN 2027-03-01 19:00Z
+
+      """
+    expect run_command("--airport AMS cart timetable") == CommandResult { stdout: expected }
+    expect Peers.claims == claims and Peers.released.is_empty()
+  })
+}
+
+test "a tag is void once its flight has left, by the current times" {
+  (departs, now) = each(("09:30", "09:30"), ("10:15", "10:15"))
+  with_tags(1, () => {
+    retime_a1(departs, "13:00")
+    wait_until(now)
+    run = reroute()
+    expect gist(run) == "VOID 1, TAG 1 B5" and run.stdout.contains("because A1 has left\n")
+  })
+}
+
+test "a bag joins its party on a flight that's delayed" {
+  with_tags(1, () => {
+    write_timetable(onward + ["A1 AMS 10:15 DXB 13:15", "A6 AMS 11:00 SIN 18:00"])
+    write_cart(["2,P1,SIN"])
+    run = reroute()
+    expect gist(run) == "TAG 2 A1 B2" and run.stdout.contains("A1 AMS 2027-03-01 10:15Z")
+  })
+}
+
+test "a delayed flight that stalls is avoided by earlier tags and new routes alike" {
+  with_tags(2, () => {
+    retime_a1("10:15", "13:15")
+    Peers.garble("A1", hang())
+    write_cart(["1,P1,SIN", "2,P2,SIN", "3,P3,SIN"])
+    expect gist(reroute_within(20s)) == "HOLD 1, HOLD 2, TAG 3 B5"
+  })
+}
+
+test "a booking is forgotten by its booked times" {
+  with_tags(1, () => {
+    write_timetable(["B2 DXB 18:00 SIN 23:00"])
+    write_cart([])
+    wait(59h)
+    expect reroute() == CommandResult {} and read_file("ledger/0074100001.json") is none
+  })
+}
+
 // ## Scans
 
 fn scan(bag: Text, airline: Text, event: Event, airport: Airport, time: Str) {

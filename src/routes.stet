@@ -13,6 +13,14 @@ pub Route is Json
 pub fn Route.first(self) -> read Flight { @legs[0] }
 pub fn Route.last(self) -> read Flight { @legs[@legs.size - 1] }
 
+// Returns the same flights, at the times that the timetable now has for them.
+pub fn Route.retimed(self, flights: [Flight]) -> Route {
+  claim result.legs.size == @legs.size
+  claim every i, leg in @legs { result.legs[i] == timetable.current(leg, flights) }
+
+  Route { legs: @legs.map(leg => timetable.current(leg, flights)) }
+}
+
 pub spec fn Route.goes(self, from: Airport, to: Airport) -> Bool {
   @legs[0].from == from and @legs[@legs.size - 1].to == to
 }

@@ -1,3 +1,5 @@
+import ./helpers
+
 const header = "airline,flight,from,departs,to,arrives\n"
 const monday = "B,XB1,AMS,2027-03-01T11:00:00+01:00,DXB,2027-03-01T20:30:00+04:00\n"
 
@@ -24,4 +26,35 @@ test "an impossible flight is refused" {
     monday.replace("+01:00", ""),
   )
   expect parse("{header}{row}") fails csv.RecordError { line: 2, .. }
+}
+
+const booked_line = "A1 AMS 12:00 DXB 15:00"
+
+fn current_of(lines: [Str]) -> Flight {
+  current(helpers.flight(booked_line), lines.map(line => helpers.flight(line)))
+}
+
+test "the nearest departure gives the current times, and the earlier wins a tie" {
+  (nearest, other) = each(
+    ("A1 AMS 12:00 DXB 16:00", "A1 AMS 11:59 DXB 15:00"),
+    ("A1 AMS 12:30 DXB 15:30", "A1 AMS 11:29 DXB 14:29"),
+    ("A1 AMS 11:30 DXB 14:30", "A1 AMS 12:30 DXB 15:30"),
+    ("A1 AMS 00:01 DXB 03:01", "A2 AMS 12:00 DXB 15:00"),
+  )
+  expect current_of([nearest, other]) == helpers.flight(nearest)
+  expect current_of([other, nearest]) == helpers.flight(nearest)
+}
+
+test "the booked times stand if only other flights are listed" {
+  booked = helpers.flight(booked_line)
+  late = helpers.flight("A1 AMS 12:30 DXB 15:30")
+  other = each(
+    Flight { ..late, airline: :b },
+    Flight { ..late, number: "A2" },
+    Flight { ..late, from: "LHR" },
+    Flight { ..late, to: "DOH" },
+    Flight { ..booked, departs: booked.departs - 12h },
+    Flight { ..booked, departs: booked.departs + 12h, arrives: booked.arrives + 12h },
+  )
+  expect current(booked, [other]) == booked and current(booked, []) == booked
 }
