@@ -151,26 +151,27 @@ data ClaimReply is Json { status: Text }
 
 pub type Answer = confirmed | refused(Flight) | unknown(Flight, Trouble)
 
-// Claims the legs in order, and stops at the first that isn't confirmed.
-pub fn Airlines.secure(edit self, booking: Booking) -> Answer {
+// Claims the legs before `end` in order, and stops at the first that isn't confirmed.
+pub fn Airlines.secure(edit self, booking: Booking, end: Size) -> Answer {
   // A bag never has space on two routes at once.
   proved require @holds_no_other(booking)
   claim @held.get(booking.bag.tag) == booking, @only_changed_for(booking.bag.tag, old self)
-  claim @confirmed.has(booking.bag.tag) == (result is :confirmed)
+  claim @confirmed.has(booking.bag.tag) == (result is :confirmed and end == booking.route.legs.size)
   claim if result is :confirmed {
-    every leg in 0..booking.route.legs.size {
-      Airlines.claim_leg(_, booking, leg) returned :confirmed
-    }
+    every leg in 0..end { Airlines.claim_leg(_, booking, leg) returned :confirmed }
   }
 
   @held = proof_only(@held.with_entry(booking.bag.tag, booking))
   @confirmed = proof_only(@confirmed.without(booking.bag.tag))
-  for leg in 0..booking.route.legs.size {
+  for leg in 0..end {
     answer = @claim_leg(booking, leg)
     if answer is not :confirmed { return answer }
   }
 
-  @confirmed = proof_only(@confirmed.with_key(booking.bag.tag))
+  if end == booking.route.legs.size {
+    @confirmed = proof_only(@confirmed.with_key(booking.bag.tag))
+  }
+
   :confirmed
 }
 

@@ -1,11 +1,11 @@
 // Works through a cart: this is where scans, routes, the airlines and the ledger come together.
 import io
-import ./airlines { Airlines, Answer }
+import ./airlines { Airlines, Answer, Trouble }
 import ./cart { Bag }
 import ./codes { Airport }
 import ./ledger { Booking, Ledger }
 import ./plans
-import ./report { Outcome, VoidReason }
+import ./report { Break, Outcome, VoidReason }
 import ./routes { Route, Trip }
 import ./scans { Scan }
 import ./space { Space }
@@ -51,7 +51,7 @@ pub fn Desk.reroute(edit self, bags: [Bag]) {
   }
 
   // Each of these calls is only made by the function that has the rules for it.
-  claim never uses Airlines.secure except [Desk.secure]
+  claim never uses Airlines.secure except [Desk.secure, Desk.retest]
   claim never uses Desk.attempt except [Desk.place]
   claim never uses Ledger.remove except [Desk.back_out]
   claim never uses Ledger.postpone except [Desk.back_out]
@@ -96,6 +96,11 @@ fn Desk.needs_route(edit self, bag: Bag) -> Bool {
   claim if succeeds and result { @is_waiting(bag) }
   claim @only_changed_for([bag], old self)
 
+  // A loaded bag's claims aren't asked about.
+  claim before Desk.retest(desk, booking, _) {
+    desk.airlines.saw_no_loading(booking.bag, desk.airport)
+  }
+
   earlier = @ledger.bookings.get(bag.tag) else return @is_still_here(bag)
 
   // A booking that's still tentative couldn't be released, so its bag is already on hold.
@@ -103,27 +108,49 @@ fn Desk.needs_route(edit self, bag: Bag) -> Bool {
 
   route = earlier.route.retimed(@flights)
   if @outdated(earlier, route, bag) is some(reason) { return @withdraw(earlier, reason) }
-  if @space.trouble_on(route) is some(trouble) {
-    @tell(bag, :on_hold(trouble))
-    return false
-  }
 
-  match @secure(earlier) {
-    :confirmed => if @issue(earlier, route) is :too_late {
+  match @retest(earlier, route) {
+    :sound => if @issue(earlier, route) is :too_late {
       return @withdraw(earlier, :missed(route.first()))
     }
-    :refused(flight) => return @withdraw(earlier, :dropped(flight))
+    :broken(problem) => return @withdraw(earlier, :broken(problem))
+    :unknown(trouble) => @tell(bag, :on_hold(trouble))
+  }
+
+  false
+}
+
+type Condition = sound | broken(Break) | unknown(Trouble)
+
+// Takes a tag's legs in order, and stops at the first problem. `route` has the current times.
+fn Desk.retest(edit self, booking: Booking, route: Route) -> Condition {
+  // Only the claims of a tag that stands are asked about, so no new space is taken.
+  proved require @ledger.bookings.get(booking.bag.tag) == booking, booking.stage == :tagged
+  proved require @may_show(booking, route)
+  claim if result is :sound {
+    route.still_connects(booking.route, @transfer)
+      and @airlines.have_confirmed(booking.bag, booking.route)
+  }
+
+  claim @only_changed_for([booking.bag], old self)
+
+  lost = route.first_lost_connection(booking.route, @transfer)
+  end = lost else route.legs.size
+  if @space.trouble_on(route.legs[..end]) is some(trouble) { return :unknown(trouble) }
+
+  match @airlines.secure(booking, end) {
+    :confirmed =>
+      :broken(Break { leg: route.legs[lost else return :sound], cause: :no_time_to_connect })
+    :refused(flight) => :broken(Break { leg: flight, cause: :dropped })
     :unknown(flight, trouble) => {
       // A quick failure costs the other tags on that flight nothing, so they get their own try.
       if trouble.is_stall {
         @space.note_trouble(timetable.current(flight, @flights), trouble)
       }
 
-      @tell(bag, :on_hold(trouble))
+      :unknown(trouble)
     }
   }
-
-  false
 }
 
 // A tag stands until its first flight leaves, even with less than the transfer time to go, since
@@ -221,7 +248,7 @@ fn Desk.dead_end(self, bag: Bag) -> Outcome {
 
   route = routes.earliest(@trip(bag), @flights.filter(flight => @space.may_fit(flight, 1)))
     else return :no_route
-  :on_hold(@space.trouble_on(route) else return :no_route)
+  :on_hold(@space.trouble_on(route.legs) else return :no_route)
 }
 
 // Books the route for all of these bags or for none, and returns those that still need one.
@@ -299,7 +326,7 @@ fn Desk.secure(edit self, booking: Booking) -> Answer {
   // Space is only claimed for a booking that's been saved, by this run or an earlier one.
   proved require @ledger.has(booking)
 
-  @airlines.secure(booking)
+  @airlines.secure(booking, booking.route.legs.size)
 }
 
 type Issued =
@@ -310,7 +337,7 @@ type Issued =
 // Prints the tag for a booking whose legs are all confirmed, unless the bag has left in the
 // meantime, or slow answers have used up its time. `route` has the times to print.
 fn Desk.issue(edit self, booking: Booking, route: Route) -> Issued {
-  proved require @may_show(booking, route)
+  proved require @may_show(booking, route), route.still_connects(booking.route, @transfer)
   proved require booking.route.goes(@airport, booking.bag.destination)
   proved require @ledger.bookings.get(booking.bag.tag) == booking
   proved require @airlines.have_confirmed(booking.bag, booking.route)
@@ -430,6 +457,9 @@ fn Desk.print_tag(self, booking: Booking, route: Route) {
 
   // A tag shows its booking's flights, which go from this airport to that bag's destination.
   proved require @may_show(booking, route), route.goes(@airport, bag.destination)
+
+  // No connection on it has shrunk to less than the transfer time.
+  proved require route.still_connects(booking.route, @transfer)
 
   // Its legs are confirmed, with no release since, and the ledger has it as tagged.
   proved require @airlines.have_confirmed(bag, booking.route),

@@ -609,6 +609,64 @@ test "a delayed flight that stalls is avoided by earlier tags and new routes ali
   })
 }
 
+const no_time_for_b2 = "because there's no longer time to connect to B2\n"
+
+test "a tag is void if a connection has shrunk to less than the transfer time" {
+  with_tags(1, () => {
+    if each(true, false) {
+      retime_a1("10:16", "13:16")
+    } else {
+      write_timetable(["B2 DXB 13:44 SIN 19:00", "B5 AMS 12:00 SIN 23:00"])
+    }
+
+    run = reroute()
+    expect run.stdout.starts_with("VOID 0074100001 and take off its earlier tag, {no_time_for_b2}")
+    expect gist(run) == "VOID 1, TAG 1 B5" and run.exit_code == 0 and Peers.held() == "1 B5"
+  })
+}
+
+test "a connection that hasn't shrunk stands, even with a longer transfer time" {
+  with_tags(1, () => { expect gist(reroute("--transfer 2h")) == "TAG 1 A1 B2" })
+}
+
+test "the first problem on a route is the one that counts" {
+  with_tags(1, () => {
+    retime_a1("10:16", "13:16")
+    match each(0..3) {
+      0 => {
+        Peers.cancel("A1")
+        expect reroute().stdout.contains("because A1 no longer has space for it\n")
+      }
+      1 => {
+        Peers.garble("A1", FakeResponse { status: 503 })
+        expect gist(reroute()) == "HOLD 1" and Peers.held() == "1 A1 B2"
+      }
+      else => {
+        Peers.cancel("B2")
+        expect reroute().stdout.contains(no_time_for_b2)
+      }
+    }
+  })
+}
+
+// The flights that have been asked about since this many calls, such as "1 A1, 1 B2".
+fn asked_since(calls: Size) -> Text {
+  Peers.respond.calls[calls..]
+    .map(call => call.args.request)
+    .filter(request => request.route[0] == "PUT")
+    .map(request => "{short_name(request.text_at("bag"))} {request.text_at("flight")}")
+    .join(", ")
+}
+
+test "a run with a cart doesn't ask about a loaded bag's route, even if it's broken" {
+  with_tags(1, () => {
+    retime_a1("10:16", "13:16")
+    Peers.load("1", "A")
+    calls = Peers.respond.calls.size
+    expect gist(reroute()) == "LOADED 1" and asked_since(calls) == ""
+  })
+}
+
 test "a booking is forgotten by its booked times" {
   with_tags(1, () => {
     write_timetable(["B2 DXB 18:00 SIN 23:00"])

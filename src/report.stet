@@ -16,7 +16,11 @@ pub type Outcome =
   | void(VoidReason)  // an earlier tag no longer stands, and another outcome follows
   | on_hold(Trouble)  // running the command again may settle it
 
-pub type VoidReason = missed(Flight) | dropped(Flight) | changed
+pub type VoidReason = missed(Flight) | broken(Break) | changed
+
+// The first problem on a tag's route.
+pub data Break { leg: Flight, cause: Cause }
+pub type Cause = dropped | no_time_to_connect
 
 // A run exits with the highest code of any bag.
 pub table Outcome.exit_code(self) -> u8 {
@@ -42,7 +46,10 @@ pub fn describe(bag: Bag, outcome: Outcome) -> Text {
 fn explain(reason: VoidReason) -> Text {
   match reason {
     :missed(flight) => "{flight.number} has left"
-    :dropped(flight) => "{flight.number} no longer has space for it"
+    :broken(problem) => match problem.cause {
+      :dropped => "{problem.leg.number} no longer has space for it"
+      :no_time_to_connect => "there's no longer time to connect to {problem.leg.number}"
+    }
     :changed => "its party, destination or airport has changed"
   }
 }

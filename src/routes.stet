@@ -21,6 +21,32 @@ pub fn Route.retimed(self, flights: [Flight]) -> Route {
   Route { legs: @legs.map(leg => timetable.current(leg, flights)) }
 }
 
+// Returns the first leg whose wait has shrunk since booking, to less than the transfer time.
+pub fn Route.first_lost_connection(self, booked: Route, transfer: Duration) -> Size? {
+  proved require @legs.size == booked.legs.size
+  claim if result is some(leg) { 1 <= leg < @legs.size and @has_shrunk(booked, leg, transfer) }
+  claim every leg in 1..(result else @legs.size) { not @has_shrunk(booked, leg, transfer) }
+
+  for leg in 1..@legs.size {
+    if @wait_before(leg) < min(booked.wait_before(leg), transfer) { return leg }
+  }
+
+  none
+}
+
+fn Route.wait_before(self, leg: Size) -> Duration { @legs[leg].departs - @legs[leg - 1].arrives }
+
+spec fn Route.has_shrunk(self, booked: Route, leg: Int, transfer: Duration) -> Bool {
+  wait = @legs[leg].departs - @legs[leg - 1].arrives
+  wait < transfer and wait < booked.legs[leg].departs - booked.legs[leg - 1].arrives
+}
+
+// Whether no connection has shrunk since booking, to less than the transfer time.
+pub spec fn Route.still_connects(self, booked: Route, transfer: Duration) -> Bool {
+  @legs.size == booked.legs.size
+    and every leg in 1..@legs.size { not @has_shrunk(booked, leg, transfer) }
+}
+
 pub spec fn Route.goes(self, from: Airport, to: Airport) -> Bool {
   @legs[0].from == from and @legs[@legs.size - 1].to == to
 }

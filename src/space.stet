@@ -33,9 +33,9 @@ fn Space.trouble_with(self, flight: Flight) -> Trouble? {
   none
 }
 
-// Returns why one of this route's flights is being avoided, if any is.
-pub fn Space.trouble_on(self, route: Route) -> Trouble? {
-  route.legs.filter_map(leg => @trouble_with(leg)).first()
+// Returns why one of these flights is being avoided, if any is.
+pub fn Space.trouble_on(self, legs: [Flight]) -> Trouble? {
+  legs.filter_map(leg => @trouble_with(leg)).first()
 }
 
 // Returns the flights that are worth asking to take this many bags.
