@@ -20,8 +20,8 @@ pub unique type Airlines {
   pub readonly latest_scans: ProofOnly<SpecMap<Text, List<Scan>>> = proof_only(SpecMap()),
   // The booking that may have space, from its first claim until all of its legs are released.
   pub readonly held: ProofOnly<SpecMap<Text, Booking>> = proof_only(SpecMap()),
-  // The bags whose latest claims were all confirmed, with no release begun since.
-  pub readonly confirmed: ProofOnly<SpecSet<Text>> = proof_only(SpecSet()),
+  // The leg from which the bag's latest claims confirmed all the rest, with no release begun since.
+  pub readonly confirmed: ProofOnly<SpecMap<Text, Size>> = proof_only(SpecMap()),
 }
 
 // Each token goes only to its own airline.
@@ -39,7 +39,7 @@ pub fn Airlines.resume(edit self, _bookings: Map<Text, Booking>) {
   }
 
   @held = proof_only(SpecMap.of(_bookings))
-  @confirmed = proof_only(SpecSet())
+  @confirmed = proof_only(SpecMap())
 }
 
 // Whether the bag can't have space under any other booking.
@@ -49,7 +49,13 @@ spec fn Airlines.holds_no_other(self, booking: Booking) -> Bool {
 
 // Whether every leg of this route is confirmed for this bag, and none has been given up since.
 pub spec fn Airlines.have_confirmed(self, bag: Bag, route: Route) -> Bool {
-  @confirmed.has(bag.tag)
+  @have_confirmed_from(bag, route, 0)
+}
+
+// The same, of this leg and those after it.
+pub spec fn Airlines.have_confirmed_from(self, bag: Bag, route: Route, start: Int) -> Bool {
+  @confirmed.get(bag.tag) is some(leg)
+    and leg == start
     and @held.get(bag.tag) is some(booking)
     and booking.bag == bag
     and booking.route == route
@@ -59,7 +65,7 @@ spec fn Airlines.only_changed_for(self, tag: Text, earlier: Airlines) -> Bool {
   every other: Text {
     other == tag
       or (@held.get(other) == earlier.held.get(other)
-        and @confirmed.has(other) == earlier.confirmed.has(other))
+        and @confirmed.get(other) == earlier.confirmed.get(other))
   }
 }
 
@@ -151,25 +157,31 @@ data ClaimReply is Json { status: Text }
 
 pub type Answer = confirmed | refused(Flight) | unknown(Flight, Trouble)
 
-// Claims the legs before `end` in order, and stops at the first that isn't confirmed.
-pub fn Airlines.secure(edit self, booking: Booking, end: Size) -> Answer {
+// Claims the legs from `start` and before `end` in order, and stops at the first that isn't
+// confirmed.
+pub fn Airlines.secure(edit self, booking: Booking, start: Size, end: Size) -> Answer {
   // A bag never has space on two routes at once.
   proved require @holds_no_other(booking)
   claim @held.get(booking.bag.tag) == booking, @only_changed_for(booking.bag.tag, old self)
-  claim @confirmed.has(booking.bag.tag) == (result is :confirmed and end == booking.route.legs.size)
+  claim if result is :confirmed and end == booking.route.legs.size {
+    @confirmed.get(booking.bag.tag) == start
+  } else {
+    not @confirmed.has(booking.bag.tag)
+  }
+
   claim if result is :confirmed {
-    every leg in 0..end { Airlines.claim_leg(_, booking, leg) returned :confirmed }
+    every leg in start..end { Airlines.claim_leg(_, booking, leg) returned :confirmed }
   }
 
   @held = proof_only(@held.with_entry(booking.bag.tag, booking))
   @confirmed = proof_only(@confirmed.without(booking.bag.tag))
-  for leg in 0..end {
+  for leg in start..end {
     answer = @claim_leg(booking, leg)
     if answer is not :confirmed { return answer }
   }
 
   if end == booking.route.legs.size {
-    @confirmed = proof_only(@confirmed.with_key(booking.bag.tag))
+    @confirmed = proof_only(@confirmed.with_entry(booking.bag.tag, start))
   }
 
   :confirmed

@@ -1,10 +1,13 @@
 // Works through a cart: this is where scans, routes, the airlines and the ledger come together.
+part check
+
 import io
 import ./airlines { Airlines, Answer, Trouble }
 import ./cart { Bag }
 import ./codes { Airport }
 import ./ledger { Booking, Ledger }
 import ./plans
+import ./progress
 import ./report { Break, Outcome, VoidReason }
 import ./routes { Route, Trip }
 import ./scans { Scan }
@@ -13,6 +16,8 @@ import ./stalls { Stalls }
 import ./timetable { Flight }
 
 pub type Transfer = Duration where it >= 0s, "can't be negative"
+
+pub type Job = cart(List<Bag>) | check
 
 pub type Desk {
   airport: Airport,
@@ -42,8 +47,8 @@ pub fn Desk.new(
 
 // An airline's trouble only holds up the bag that it's about. This fails if the ledger or the
 // output can't be written, and the next run then carries on from the ledger.
-pub fn Desk.reroute(edit self, bags: [Bag]) {
-  proved require cart.are_distinct(bags)
+pub fn Desk.reroute(edit self, job: Job) {
+  proved require if job is :cart(bags) { cart.are_distinct(bags) }
 
   // Any booking that an earlier run saved may have space, but has to be confirmed again.
   proved require every tag: Text {
@@ -72,11 +77,9 @@ pub fn Desk.reroute(edit self, bags: [Bag]) {
 
   _ = @back_out(@ledger.leftovers())
 
-  var waiting = List<Bag>()
-  for at, bag in bags {
-    invariant @are_waiting(waiting), every each in waiting { bags[..at].has(each) }
-
-    if @needs_route(bag) { waiting.push(bag) }
+  waiting = match job {
+    :cart(bags) => @go_through(bags)
+    :check => return @check_tags()
   }
 
   // Otherwise the same old stalls could hold a bag in every run, each time for a newly refused
@@ -91,13 +94,28 @@ pub fn Desk.reroute(edit self, bags: [Bag]) {
   }
 }
 
+// Returns the bags that need a new route.
+fn Desk.go_through(edit self, bags: [Bag]) -> List<Bag> {
+  proved require cart.are_distinct(bags)
+  claim if succeeds { @are_waiting(result) }
+
+  var waiting = List<Bag>()
+  for at, bag in bags {
+    invariant @are_waiting(waiting), every each in waiting { bags[..at].has(each) }
+
+    if @needs_route(bag) { waiting.push(bag) }
+  }
+
+  waiting
+}
+
 // If it returns false, the handlers have been told why.
 fn Desk.needs_route(edit self, bag: Bag) -> Bool {
   claim if succeeds and result { @is_waiting(bag) }
   claim @only_changed_for([bag], old self)
 
   // A loaded bag's claims aren't asked about.
-  claim before Desk.retest(desk, booking, _) {
+  claim before Desk.retest(desk, booking, _, _) {
     desk.airlines.saw_no_loading(booking.bag, desk.airport)
   }
 
@@ -109,7 +127,7 @@ fn Desk.needs_route(edit self, bag: Bag) -> Bool {
   route = earlier.route.retimed(@flights)
   if @outdated(earlier, route, bag) is some(reason) { return @withdraw(earlier, reason) }
 
-  match @retest(earlier, route) {
+  match @retest(earlier, route, 0) {
     :sound => if @issue(earlier, route) is :too_late {
       return @withdraw(earlier, :missed(route.first()))
     }
@@ -122,23 +140,25 @@ fn Desk.needs_route(edit self, bag: Bag) -> Bool {
 
 type Condition = sound | broken(Break) | unknown(Trouble)
 
-// Takes a tag's legs in order, and stops at the first problem. `route` has the current times.
-fn Desk.retest(edit self, booking: Booking, route: Route) -> Condition {
+// Takes a tag's legs in order, and stops at the first problem. `route` has the current times, and
+// its first `departed` legs have left, so they aren't asked about.
+fn Desk.retest(edit self, booking: Booking, route: Route, departed: Size) -> Condition {
   // Only the claims of a tag that stands are asked about, so no new space is taken.
   proved require @ledger.bookings.get(booking.bag.tag) == booking, booking.stage == :tagged
-  proved require @may_show(booking, route)
+  proved require @may_show(booking, route), departed <= route.legs.size
   claim if result is :sound {
     route.still_connects(booking.route, @transfer)
-      and @airlines.have_confirmed(booking.bag, booking.route)
+      and @airlines.have_confirmed_from(booking.bag, booking.route, departed)
   }
 
   claim @only_changed_for([booking.bag], old self)
 
   lost = route.first_lost_connection(booking.route, @transfer)
   end = lost else route.legs.size
-  if @space.trouble_on(route.legs[..end]) is some(trouble) { return :unknown(trouble) }
+  start = min(departed, end)
+  if @space.trouble_on(route.legs[start..end]) is some(trouble) { return :unknown(trouble) }
 
-  match @airlines.secure(booking, end) {
+  match @airlines.secure(booking, start, end) {
     :confirmed =>
       :broken(Break { leg: route.legs[lost else return :sound], cause: :no_time_to_connect })
     :refused(flight) => :broken(Break { leg: flight, cause: :dropped })
@@ -326,7 +346,7 @@ fn Desk.secure(edit self, booking: Booking) -> Answer {
   // Space is only claimed for a booking that's been saved, by this run or an earlier one.
   proved require @ledger.has(booking)
 
-  @airlines.secure(booking, booking.route.legs.size)
+  @airlines.secure(booking, 0, booking.route.legs.size)
 }
 
 type Issued =
@@ -547,7 +567,7 @@ spec fn Desk.only_changed_for(self, bags: [Bag], earlier: Desk) -> Bool {
     cart.has_tag(bags, tag)
       or (@airlines.latest_scans.get(tag) == earlier.airlines.latest_scans.get(tag)
         and @airlines.held.get(tag) == earlier.airlines.held.get(tag)
-        and @airlines.confirmed.has(tag) == earlier.airlines.confirmed.has(tag)
+        and @airlines.confirmed.get(tag) == earlier.airlines.confirmed.get(tag)
         and @ledger.bookings.get(tag) == earlier.ledger.bookings.get(tag))
   }
 }

@@ -26,6 +26,7 @@ pub shared type FakeAirlines {
   pub release_status: Map<Text, Int> = Map(),  // what an airline says when it ignores a release
   pub leaving: Set<Text> = Set(),  // bags that are loaded as soon as they're claimed for
   pub late_scans: Map<Text, Scan> = Map(),  // each turns up as soon as its bag is claimed for
+  pub boarding: Set<Text> = Set(),  // flights whose bags are loaded as soon as they're asked about
   pub scan_replies: Map<Text, FakeResponse> = Map(),  // what's sent in place of a bag's scans
   pub stuck: Set<Text> = Set(),  // bags whose releases hang
   pub stuck_flights: Set<Text> = Set(),  // flights whose releases hang
@@ -71,7 +72,7 @@ fn FakeAirlines.take_claim(edit self, request: PeerRequest, id: Str) -> FakeResp
     @claims.count((other_id, other) => other.is_held and other.flight == flight and other_id != id)
   is_held = not (@room.get(flight) is some(room) and taken >= room)
   @claims[id] = Claim { booking, bag, flight, leg: leg_of(request), is_held }
-  if @leaving.has(bag) { @loaded[bag] = request.peer }
+  if @leaving.has(bag) or @boarding.has(flight) { @loaded[bag] = request.peer }
   if @late_scans.swap_remove(bag) is some(scan) { @add_scan(bag, request.peer, scan) }
   if not is_held { return FakeResponse { status: 409 } }
   @garbled.get(flight) else FakeResponse { status: 201, body: `{"status":"confirmed"}` }
@@ -134,6 +135,7 @@ pub fn FakeAirlines.add_scan(edit self, tag: Text, airline: Text, scan: Scan) {
 
 pub fn FakeAirlines.scan_during_claim(edit self, tag: Str, scan: Scan) { @late_scans[tag] = scan }
 pub fn FakeAirlines.load_during_claim(edit self, tag: Str) { @leaving.add(tag) }
+pub fn FakeAirlines.load_when_asked(edit self, flight: Str) { @boarding.add(flight) }
 pub fn FakeAirlines.garble(edit self, flight: Str, reply: FakeResponse) { @garbled[flight] = reply }
 
 pub fn FakeAirlines.garble_scans(edit self, tag: Str, reply: FakeResponse) {

@@ -136,6 +136,13 @@ pub fn Ledger.leftovers(self) -> List<Booking> {
     .sorted_by(booking => booking.turn)
 }
 
+// Returns the tagged bookings that start at this airport, in order of tag number.
+pub fn Ledger.tags_from(self, airport: Str) -> List<Booking> {
+  @bookings.values()
+    .filter(booking => booking.stage == :tagged and booking.route.first().from == airport)
+    .sorted_by(booking => booking.bag.tag[..])
+}
+
 // Sends a booking to the back of the queue, once it's had its turn.
 pub fn Ledger.postpone(edit self, tag: Text) {
   booking = @bookings.get(tag) else panic("only a booking in the ledger is released")

@@ -1,6 +1,7 @@
 // reroute --airport CODE [--transfer TIME] CART TIMETABLE
+// reroute --airport CODE [--transfer TIME] --check TIMETABLE
 //
-// Books new flights for bags that missed a connection.
+// Books new flights for bags that missed a connection, and follows them once they're tagged.
 import cli
 import error
 import io
@@ -8,16 +9,18 @@ import settings
 import ./airlines { Airlines }
 import ./cart
 import ./codes { Airport }
-import ./desk { Desk, Transfer }
+import ./desk { Desk, Job, Transfer }
 import ./ledger { Ledger }
 import ./report
 import ./timetable
 
-// Books new flights for bags that missed a connection, and prints their tags.
+// Books new flights for bags that missed a connection, and prints their tags. Give it either
+// CART TIMETABLE or --check TIMETABLE.
 data Options {
   airport: Airport,          // where the cart is, such as AMS
   transfer: Transfer = 45m,  // the time that a bag needs before each flight
-  cart: cli.File,            // a CSV file with the columns tag, party and destination
+  check: Bool,               // check the tags that start at this airport, in place of a cart
+  cart: cli.File?,           // a CSV file with the columns tag, party and destination
   timetable: cli.File,       // a CSV file with airline, flight, from, departs, to and arrives
 }
 
@@ -54,11 +57,23 @@ fn ledger_folder() -> Path {
   settings.path("LEDGER_DIR") else fail error.other("LEDGER_DIR isn't set")
 }
 
-fn run(options: Options) -> u8 {
-  bags = cart.parse(io.read_text(options.cart.path())) catch e {
+fn read_job(options: Options) -> Job {
+  if options.check {
+    if options.cart is not none { fail Failure.cannot_start("--check takes no cart") }
+    return :check
+  }
+
+  file = options.cart
+    else fail Failure.cannot_start("too few arguments for CART TIMETABLE: expected 2 (see --help)")
+  bags = cart.parse(io.read_text(file.path())) catch e {
     fail Failure.cannot_start("can't read the cart: {e}")
   }
 
+  :cart(bags)
+}
+
+fn run(options: Options) -> u8 {
+  job = read_job(options)
   flights = timetable.parse(io.read_text(options.timetable.path())) catch e {
     fail Failure.cannot_start("can't read the timetable: {e}")
   }
@@ -69,7 +84,7 @@ fn run(options: Options) -> u8 {
 
   var counter = Desk.new(options.airport, options.transfer, flights, servers, book)
 
-  counter.reroute(bags) catch e {
+  counter.reroute(job) catch e {
     fail Failure.stopped("stopped partway, so run it again: {e}")
   }
 

@@ -83,7 +83,7 @@ fn expect_legs_were_claimed(run: CommandResult) {
 fn gist(run: CommandResult) -> Text {
   var notices = List<Text>()
   for line in run.stdout.lines() {
-    words = line.words().list()
+    words = line.replace(",", "").words().map(word => "{word}")
     if line.starts_with(" ") {
       notices[notices.size - 1].add(" {words[0]}")
     } else {
@@ -673,6 +673,133 @@ test "a booking is forgotten by its booked times" {
     write_cart([])
     wait(59h)
     expect reroute() == CommandResult {} and read_file("ledger/0074100001.json") is none
+  })
+}
+
+// ## Checks
+
+fn check(options: Str = "", airport: Str = "AMS") -> CommandResult {
+  run = run_command("--airport {airport} --check timetable {options}".trim())
+  expect_legs_were_claimed(run)
+  run
+}
+
+const b2_dropped = "because B2 no longer has space for it\n"
+const not_loaded = "because A1 has left and it isn't scanned as loaded\n"
+
+test "a check confirms the tags that start at its airport, and no others" {
+  with_tags(2, () => {
+    scan("2", "A", :loaded, "AMS", "08:50")
+    calls = Peers.respond.calls.size
+    expect check(airport: "DXB") == CommandResult {} and Peers.respond.calls.size == calls
+    expect check() == CommandResult { stdout: "OK 0074100001\nOK 0074100002\n" }
+    expect asked_since(calls) == "1 A1, 1 B2, 2 A1, 2 B2" and Peers.claims.size == 4
+  })
+}
+
+test "a check passes a tag whose connection is long enough, or hasn't shrunk" {
+  with_tags(1, () => {
+    var options = ""
+    match each(0..3) {
+      0 => retime_a1("10:15", "13:15")
+      1 => {
+        row = "A,A1,AMS,2027-03-01T22:00:00Z,DXB,2027-03-02T01:00:00Z\n"
+        write_timetable(onward)
+        others = read_file("timetable") else panic("it was written")
+        write_file("timetable", "{others}{row}")
+      }
+      else => options = "--transfer 2h"
+    }
+
+    expect check(options) == CommandResult { stdout: "OK 0074100001\n" }
+  })
+}
+
+test "a check voids a broken tag, unless its bag has gone" {
+  with_tags(2, () => {
+    scan("2", "A", :loaded, "AMS", "08:50")
+    Peers.cancel("B2")
+    void = "VOID 0074100001 and take off its earlier tag, {b2_dropped}"
+    alert = "ALERT 0074100002 at DXB, {b2_dropped}"
+    expect check() == CommandResult { exit_code: 1, stdout: void + alert }
+    expect Peers.held() == "2 A1"
+  })
+}
+
+test "after the first flight, a check asks about the rest, and misses the bag that didn't go" {
+  with_tags(3, () => {
+    scan("1", "A", :loaded, "AMS", "09:40")
+    scan("3", "B", :seen, "DXB", "13:05")
+    wait_until("13:10")
+    calls = Peers.respond.calls.size
+    find = "FIND 0074100002, {not_loaded}"
+    expect check() == CommandResult { exit_code: 1, stdout: "OK 0074100001\n{find}OK 0074100003\n" }
+    expect asked_since(calls) == "1 B2, 3 B2"
+
+    wait_until("19:30")
+    expect check() == CommandResult { exit_code: 1, stdout: find } and Peers.released.is_empty()
+  })
+}
+
+test "a bag that's still in the air when its next flight leaves gets ALERT" {
+  with_tags(1, () => {
+    scan("1", "A", :loaded, "AMS", "09:40")
+    retime_a1("10:00", "15:00")
+    wait_until("14:30")
+    calls = Peers.respond.calls.size
+    alert = "ALERT 0074100001 at DXB, {no_time_for_b2}"
+    expect check() == CommandResult { exit_code: 1, stdout: alert }
+    expect asked_since(calls) == "" and Peers.released.is_empty()
+  })
+}
+
+test "a bag that's loaded while a check asks about its route keeps its tag" {
+  with_tags(1, () => {
+    Peers.cancel("B2")
+    Peers.load_when_asked("B2")
+    expect check()
+      == CommandResult { exit_code: 1, stdout: "ALERT 0074100001 at DXB, {b2_dropped}" }
+    expect Peers.released.is_empty()
+  })
+}
+
+// The second reading of the scans ends at 10:00:01, or doesn't begin until then.
+test "so does one whose flight leaves while it's being checked" {
+  (path, delay) = each(("/claims", 4s), ("/bags", 2s))
+  with_tags(1, () => {
+    Peers.cancel("B2")
+    wait(at("10:00") - 3s - Clock.now())
+    set_peer_behavior("B", Behavior { path, delay })
+    calls = Peers.respond.calls.size
+    expect check() == CommandResult { exit_code: 1, stdout: "FIND 0074100001, {not_loaded}" }
+    expect asked_since(calls) == "1 A1, 1 B2" and Peers.released.is_empty()
+  })
+}
+
+test "a check holds a bag whose scans or claims get no usable answer" {
+  with_tags(1, () => {
+    Peers.break_down("B", each("PUT", "GET"), FakeResponse { status: 503 })
+    run = check()
+    expect gist(run) == "HOLD 1" and run.exit_code == 3 and Peers.released.is_empty()
+  })
+}
+
+test "a check takes no cart, and needs a good timetable" {
+  header = "airline,flight,from,departs,to,arrives\n"
+  row = "A,A1,AMS,2040-03-01T10:00:00Z,SIN,2040-03-01T20:00:00Z\n"
+  (arguments, rows, message) = each(
+    ("--check cart timetable", row, "--check takes no cart"),
+    ("cart --check timetable", row, "--check takes no cart"),
+    ("--check timetable", row + row, "listed twice"),
+    ("--transfer 1h --check timetable", row.replace("T10", "T21"), "must arrive after it departs"),
+    ("--check cart", row, "can't read the timetable"),
+    ("timetable", row, "too few arguments"),
+  )
+  files = [("cart", "tag,party,destination\n0074100001,P,SIN\n"), ("timetable", header + rows)]
+  scenarios.run(main, autostart: false, () => {
+    for (name, text) in files { write_file(name, text) }
+    run = run_command("--airport AMS {arguments}")
+    expect run.exit_code == 2 and run.stdout == "" and run.stderr.contains(message)
   })
 }
 

@@ -15,6 +15,9 @@ pub type Outcome =
   | no_route
   | void(VoidReason)  // an earlier tag no longer stands, and another outcome follows
   | on_hold(Trouble)  // running the command again may settle it
+  | ok                // a check found nothing wrong with the tag
+  | missing(Flight)   // this flight has left, and nothing shows that the bag went with it
+  | alert(Break)      // the bag has gone, so it's too late to give it another route
 
 pub type VoidReason = missed(Flight) | broken(Break) | changed
 
@@ -24,9 +27,9 @@ pub type Cause = dropped | no_time_to_connect
 
 // A run exits with the highest code of any bag.
 pub table Outcome.exit_code(self) -> u8 {
-  :tagged(_) or :loaded(_) or :void(_) => 0
-  :no_route                            => 1
-  :unscanned(_) or :on_hold(_)         => 3
+  :tagged(_) or :loaded(_) or :void(_) or :ok => 0
+  :no_route or :missing(_) or :alert(_)       => 1
+  :unscanned(_) or :on_hold(_)                => 3
 }
 
 pub fn describe(bag: Bag, outcome: Outcome) -> Text {
@@ -39,6 +42,13 @@ pub fn describe(bag: Bag, outcome: Outcome) -> Text {
     :on_hold(trouble) => {
       detail = printf.replace_control_chars(trouble.detail)
       "HOLD {bag.tag} and run again. Airline {trouble.airline.letter()}: {detail}\n"
+    }
+    :ok => "OK {bag.tag}\n"
+    :missing(flight) => {
+      "FIND {bag.tag}, because {flight.number} has left and it isn't scanned as loaded\n"
+    }
+    :alert(problem) => {
+      "ALERT {bag.tag} at {problem.leg.from}, because {explain(:broken(problem))}\n"
     }
   }
 }

@@ -21,6 +21,13 @@ pub fn Route.retimed(self, flights: [Flight]) -> Route {
   Route { legs: @legs.map(leg => timetable.current(leg, flights)) }
 }
 
+// Returns how many legs come before the first that hasn't left.
+pub fn Route.legs_departed(self, now: Moment) -> Size {
+  claim result <= @legs.size, every leg in 0..result { @legs[leg].departs <= now }
+
+  @legs.find_where(leg => leg.departs > now) else @legs.size
+}
+
 // Returns the first leg whose wait has shrunk since booking, to less than the transfer time.
 pub fn Route.first_lost_connection(self, booked: Route, transfer: Duration) -> Size? {
   proved require @legs.size == booked.legs.size

@@ -1,0 +1,31 @@
+import ./codes { Airport }
+import ./helpers { at, flight }
+import ./scans { Event }
+
+fn scan(event: Event, airport: Airport, time: Str) -> Scan { Scan { event, airport, at: at(time) } }
+
+fn progress_at(time: Str, found: [Scan]) -> Progress {
+  trip = routes.Trip { from: "AMS", to: "SIN", now: at("09:00"), transfer: 45m }
+  flights = [flight("A1 AMS 10:00 DXB 13:00"), flight("B2 DXB 14:00 SIN 19:00")]
+  of(routes.earliest(trip, flights) else panic("they connect"), found, "AMS", at(time))
+}
+
+test "a flight has left or landed from that very moment" {
+  expect progress_at("09:59", []) == :waiting and progress_at("10:00", []) == :missing
+
+  loaded = [scan(:loaded, "AMS", "09:40")]
+  expect progress_at("18:59", loaded) == :gone and progress_at("19:00", loaded) == :arrived
+}
+
+test "a scan elsewhere only shows that a bag has gone if it's after the first departure" {
+  event = each(Event.seen, Event.unloaded)
+  expect progress_at("13:10", [scan(event, "DXB", "10:01")]) == :gone
+  expect progress_at("13:10", [scan(event, "DXB", "10:00")]) == :missing
+  expect progress_at("13:10", [scan(event, "AMS", "10:01")]) == :missing
+}
+
+test "a loading anywhere counts until it's over" {
+  loading = scan(:loaded, each("AMS", "LHR"), "06:00")
+  expect progress_at("09:00", [loading]) == :gone
+  expect progress_at("09:00", [scan(:unloaded, "AMS", "08:00"), loading]) == :waiting
+}
