@@ -1,12 +1,24 @@
 // Follows the tagged bags after they leave the cart.
 part of desk
 
-// Goes through the standing tags that start here.
-fn Desk.check_tags(edit self) {
+// Goes through the standing tags that start here, and returns the bags that need a new route.
+fn Desk.check_tags(edit self) -> List<Bag> {
+  claim if succeeds { @are_waiting(result) }
   claim never uses Desk.withdraw except [Desk.check_tag]
 
   bookings = @ledger.tags_from(@airport)
-  for booking in bookings { _ = @check_tag(booking) }
+  var freed = List<Bag>()
+  for booking in bookings {
+    if @check_tag(booking) { freed.push(booking.bag) }
+  }
+
+  // These are now a cart, so it begins with their scans as any cart does.
+  var waiting = List<Bag>()
+  for bag in freed {
+    if @is_still_here(bag) { waiting.push(bag) }
+  }
+
+  waiting
 }
 
 // Returns whether the tag was voided and its route released, so that the bag needs another.

@@ -79,7 +79,7 @@ pub fn Desk.reroute(edit self, job: Job) {
 
   waiting = match job {
     :cart(bags) => @go_through(bags)
-    :check => return @check_tags()
+    :check => @check_tags()
   }
 
   // Otherwise the same old stalls could hold a bag in every run, each time for a newly refused

@@ -721,8 +721,62 @@ test "a check voids a broken tag, unless its bag has gone" {
     Peers.cancel("B2")
     void = "VOID 0074100001 and take off its earlier tag, {b2_dropped}"
     alert = "ALERT 0074100002 at DXB, {b2_dropped}"
-    expect check() == CommandResult { exit_code: 1, stdout: void + alert }
-    expect Peers.held() == "2 A1"
+    tag = "TAG 0074100001 to SIN, party P1\n  B5 AMS 2027-03-01 12:00Z -> SIN 2027-03-01 23:00Z\n"
+    expect check() == CommandResult { exit_code: 1, stdout: void + alert + tag }
+    expect Peers.held() == "1 B5, 2 A1"
+    expect check() == CommandResult { exit_code: 1, stdout: "OK 0074100001\n{alert}" }
+  })
+}
+
+test "a check replaces a tag whose connection has shrunk too far" {
+  with_tags(1, () => {
+    retime_a1("10:16", "13:16")
+    run = check()
+    expect run.stdout.starts_with("VOID 0074100001 and take off its earlier tag, {no_time_for_b2}")
+    expect gist(run) == "VOID 1, TAG 1 B5" and run.exit_code == 0 and Peers.held() == "1 B5"
+  })
+}
+
+test "voided bags are routed in order of tag number, with their parties and destinations" {
+  with_cart(["4,ANN,DXB", "3,BOB,SIN", "2,ANN,SIN", "1,BOB,SIN"], () => {
+    _ = reroute()
+    write_timetable(departures + ["B6 AMS 12:00 DXB 15:00"])
+    Peers.cancel("A1")
+    Peers.set_room("B4", 2)
+    tags = "TAG 1 A3 B4, TAG 3 A3 B4, TAG 2 B5, TAG 4 B6"
+    expect gist(check()) == "VOID 1, VOID 2, VOID 3, VOID 4, {tags}"
+  })
+}
+
+test "a voided bag that gets no new tag belongs on the cart, and later checks don't route it" {
+  (is_full, line) = each((true, "NO ROUTE 1"), (false, "HOLD 1"))
+  with_tags(1, () => {
+    Peers.cancel("B2")
+    if is_full { Peers.set_room("B5", 0) } else { Peers.ignore_releases("A", 500) }
+    expect gist(check()) == "VOID 1, {line}"
+
+    Peers.set_room("B5", 1)
+    Peers.accept_releases()
+    expect check() == CommandResult {} and Peers.held() == ""
+    expect gist(reroute()) == "TAG 1 B5"
+  })
+}
+
+test "nothing is claimed for a voided bag that's loaded while the other tags are checked" {
+  with_tags(2, () => {
+    Peers.cancel("B2")
+    set_peer_behavior("A", Behavior { path: "/claims", delay: 4s })
+    calls = Peers.respond.calls.size
+    (run, _) = tasks.all(
+      () => check(),
+      () => {
+        wait(10s)  // Bag 1 is void after 4 s, and bag 2's route is released after 16 s.
+        Peers.load("1", "A")
+      },
+    )
+
+    expect gist(run) == "VOID 1, VOID 2, LOADED 1, TAG 2 B5"
+    expect asked_since(calls) == "1 A1, 1 B2, 2 A1, 2 B2, 2 A1, 2 B2, 2 B5"
   })
 }
 
