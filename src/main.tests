@@ -9,7 +9,7 @@ import ./codes { Airport }
 import ./fake_airlines { FakeAirlines }
 import ./helpers { at, flight, short_name, tag_number }
 import ./scans { Event, Scan }
-import ./timetable { Airline }
+import ./timetable { Airline, Flight }
 
 with scenarios
 with Peers = FakeAirlines {}
@@ -51,9 +51,11 @@ fn write_cart(bags: [Str]) {
   write_file("cart", text)
 }
 
-fn write_timetable(lines: [Text]) {
+fn write_timetable(lines: [Text]) { write_flights(lines.map(line => flight(line))) }
+
+fn write_flights(flights: [Flight]) {
   var text = "airline,flight,from,departs,to,arrives\n"
-  for leg in lines.map(line => flight(line)) {
+  for leg in flights {
     text.add(
       "{leg.airline.letter()},{leg.number},{leg.from},{leg.departs},{leg.to},{leg.arrives}\n"
     )
@@ -838,6 +840,24 @@ test "a check holds a bag whose scans or claims get no usable answer" {
   })
 }
 
+test "a check holds a bag if the second reading of its scans fails" {
+  with_tags(1, () => {
+    Peers.cancel("B2")
+    set_peer_behavior("B", Behavior { path: "/claims", delay: 4s })
+    calls = Peers.respond.calls.size
+    (run, _) = tasks.all(
+      () => check(),
+      () => {
+        wait(2s)
+        Peers.break_down("A", "GET", FakeResponse { status: 404 })
+      },
+    )
+
+    expect gist(run) == "HOLD 1" and asked_since(calls) == "1 A1, 1 B2"
+    expect Peers.released.is_empty()
+  })
+}
+
 test "a check takes no cart, and needs a good timetable" {
   header = "airline,flight,from,departs,to,arrives\n"
   row = "A,A1,AMS,2040-03-01T10:00:00Z,SIN,2040-03-01T20:00:00Z\n"
@@ -1132,6 +1152,36 @@ test "an airline that fails quickly is still asked about every earlier tag" {
     Peers.break_down("B", method, FakeResponse { status: 404 })
     expect reroute().stdout.count("HOLD") == 8
     expect Peers.respond.calls.count(call => call.result?.status == 404) == 8
+  })
+}
+
+test "a check isn't kept waiting for every tag either" {
+  method = each("GET", "PUT")
+  with_tags(8, () => {
+    Peers.break_down("B", method, hang())
+    began = Clock.now()
+    expect check().stdout.count("HOLD") == 8 and Clock.now() - began < 1m
+    expect Peers.released.is_empty()
+  })
+}
+
+// The flights of bags 1 to 3 stall, so all of A's are avoided.
+test "a check doesn't hold a bag for an avoided flight that it needn't ask about" {
+  with_cart([], () => {
+    for i in 1..=3 {
+      write_timetable(["A9{i} AMS 18:00 SIN 23:00"])
+      write_cart(["{i},P{i},SIN"])
+      _ = reroute()
+      Peers.garble("A9{i}", hang())
+    }
+
+    write_timetable(by_dubai)
+    write_cart(["4,P4,SIN"])
+    _ = reroute()
+    Peers.load("4", "A")
+    expect gist(check()) == "HOLD 1, HOLD 2, HOLD 3, HOLD 4"
+    wait_until("10:30")
+    expect gist(check()) == "HOLD 1, HOLD 2, HOLD 3, OK 4"
   })
 }
 
@@ -1502,6 +1552,32 @@ test "two handlers who run the same bag at once get the same tag" {
   })
 }
 
+test "whatever fails during a check, a loaded bag keeps its space and no other space is lost" {
+  set_time_limit(120s)
+  with_tags(2, () => {
+    Peers.load("2", "A")
+    Peers.cancel("B2")
+    run = simulate(() => check())
+    expect not run.stdout.contains("OK") and not run.stdout.contains("VOID 0074100002")
+    expect_tags_stand(run)
+
+    wait(1m)
+    expect gist(reroute()).contains("TAG 1 B5") and Peers.held() == "1 B5, 2 A1"
+  })
+}
+
+test "a check and a cart at once replace a broken tag just once" {
+  set_time_limit(120s)
+  with_tags(1, () => {
+    retime_a1("10:16", "13:16")
+    (checked, carted) = simulate(only: [], () => tasks.all(() => check(), () => reroute()))
+    (first, second) = (gist(checked), gist(carted))
+    expect (first == "VOID 1, TAG 1 B5" and second == "TAG 1 B5")
+      or (first == "OK 1" and second == "VOID 1, TAG 1 B5")
+    expect Peers.held() == "1 B5"
+  })
+}
+
 test "a tag that couldn't be printed is printed by the next run" {
   with_cart(["1,ANN,SIN"], () => {
     process = start_command("--airport AMS cart timetable")
@@ -1619,6 +1695,121 @@ test "matches the model when routes share flights, and arrive up to 12 hours apa
   with_cart([], () => expect_same_as(Model(lines, routes, room), [copy first[..], second]))
 }
 
+// ## A model of a check
+
+table Shift | minutes: Int {
+  unchanged | 0
+  early     | -30
+  late      | 15
+  later     | 16
+  very_late | 200
+}
+
+type Reply = confirms | refuses | fails_quickly
+
+// What has become of a leg since it was booked. A delay in the air only moves its arrival.
+data Fate { shift: Shift, in_the_air: Shift, is_listed: Bool, reply: Reply }
+
+type Trace = nothing | loaded | taken_off | seen_further_on
+type HalfHours = Int where 0 <= it <= 26
+type Quarters = Int where 0 <= it <= 5
+
+// Each wait is an hour.
+const three_legs: List<Text> = [
+  "A1 AMS 10:00 DXB 12:00",
+  "B2 DXB 13:00 DOH 15:00",
+  "A3 DOH 16:00 SIN 18:00",
+]
+
+// Gives the airlines and the timetable these changes, and returns the legs at their current times.
+fn change_legs(fates: [Fate]) -> List<Flight> {
+  var legs = List<Flight>(), listed = List<Flight>()
+  for i, fate in fates {
+    var leg = flight(three_legs[i])
+    if fate.is_listed {
+      departs = leg.departs + 1m * fate.shift.minutes
+      leg = Flight { ..leg, departs, arrives: departs + 2h + 1m * fate.in_the_air.minutes }
+      listed.push(leg)
+    }
+
+    match fate.reply {
+      :confirms => {}
+      :refuses => Peers.cancel(leg.number)
+      :fails_quickly => Peers.garble(leg.number, FakeResponse { status: 400 })
+    }
+
+    legs.push(leg)
+  }
+
+  write_flights(listed)
+  legs
+}
+
+// Returns how the check's output begins, and the legs that it asks about.
+fn modeled_check(
+  legs: [Flight],
+  fates: [Fate],
+  has_gone: Bool,
+  transfer: Duration,
+) -> (Text, List<Text>) {
+  now = Clock.now()
+  if has_gone and legs.all(leg => leg.arrives <= now) { return ("", []) }
+  if not has_gone and legs[0].departs <= now { return ("FIND 0074100001, {not_loaded}", []) }
+
+  var asked = List<Text>()
+  for i, leg in legs {
+    var reason = ""
+    if i > 0 and leg.departs - legs[i - 1].arrives < min(1h, transfer) {
+      reason = "there's no longer time to connect to {leg.number}"
+    } else if leg.departs > now {
+      asked.push("1 {leg.number}")
+      if fates[i].reply == :fails_quickly { return ("HOLD 0074100001", asked) }
+      if fates[i].reply == :refuses { reason = "{leg.number} no longer has space for it" }
+    }
+
+    if reason == "" { continue }
+    if has_gone {
+      return ("ALERT 0074100001 at {leg.from}, because {reason}\n", asked)
+    }
+
+    return ("VOID 0074100001 and take off its earlier tag, because {reason}\n", asked)
+  }
+
+  ("OK 0074100001\n", asked)
+}
+
+test "a check matches a model, whatever has become of a bag and its three flights" (
+  fates: [Fate; 3],
+  trace: Trace,
+  elapsed: HalfHours,
+  is_soon: Bool,  // so that the first flight often hasn't left
+  transfer: Quarters,
+) {
+  set_time_limit(120s)
+  with_cart(["1,P,SIN"], () => {
+    write_timetable(three_legs)
+    expect gist(reroute()) == "TAG 1 A1 B2 A3"
+
+    legs = change_legs(fates)
+    if trace is :loaded | :taken_off { scan("1", "A", :loaded, "AMS", "08:40") }
+    if trace == :taken_off { scan("1", "B", :unloaded, "AMS", "08:50") }
+    if trace == :seen_further_on { scan("1", "B", :seen, "DXB", "10:15") }
+    has_gone = trace == :loaded or (trace == :seen_further_on and legs[0].departs < at("10:15"))
+    wait(30m * if is_soon { elapsed % 3 } else { elapsed })
+
+    (start, asked) = modeled_check(legs, fates, has_gone, 15m * transfer)
+    calls = Peers.respond.calls.size
+    run = check("--transfer {15 * transfer}m")
+    expect run.stdout.starts_with(start) and run.stderr == ""
+    if start.starts_with("VOID") {
+      expect asked_since(calls).starts_with(asked.join(", ")) and Peers.released.size >= 3
+    } else {
+      expect run.stdout.lines().size == start.lines().size
+      expect asked_since(calls) == asked.join(", ") and Peers.released.is_empty()
+    }
+  })
+}
+
 // ## A day of runs
 //
 // The proofs are about one run. This checks what has to hold from one to the next.
@@ -1646,8 +1837,9 @@ type Mishap =
   | mend
   | hour_passes
 
-// Something happens, and then a handler runs a cart. Bags 1 and 2 are one party.
-data Turn { mishap: Mishap, place: Place, cart: [Destination?; 3] }
+// Something happens, and then a handler runs a cart, perhaps after a check. Bags 1 and 2 are one
+// party.
+data Turn { mishap: Mishap, place: Place, cart: [Destination?; 3], has_check: Bool }
 type Turns = List<Turn> where it.size <= 6
 
 fn bring_about(mishap: Mishap) {
@@ -1680,6 +1872,7 @@ fn follow(run: CommandResult, edit tags: Map<Text, List<Text>>) {
   for notice in gist(run).split_text(", ") {
     match notice.words().list() {
       ["VOID", bag] => expect tags.swap_remove(bag) is not none
+      ["OK", bag] => expect tags.has(bag)
       ["TAG", bag, ..] => {
         legs: List<Text> = notice.words().list()[2..].map(word => "{word}")
         expect tags.get_or_insert(bag, legs) == legs  // No bag gets a second tag beside its first.
@@ -1705,6 +1898,14 @@ test "over many runs, tags keep their space, loaded bags get none, and none is l
     for turn in turns {
       bring_about(turn.mishap)
       earlier_claims = Peers.claims.size
+      if turn.has_check {
+        checked = check(airport: turn.place.code)
+        expect checked.stderr == ""
+        follow(checked, edit tags)
+        for bag, legs in tags { expect held_for(bag) == not_canceled(legs) }
+        for bag, _ in Peers.loaded { expect not checked.stdout.contains("VOID {tag_number(bag)}") }
+      }
+
       run = run_turn(turn)
       expect run.stderr == ""
       follow(run, edit tags)
