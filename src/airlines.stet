@@ -53,9 +53,9 @@ pub spec fn Airlines.have_confirmed(self, bag: Bag, route: Route) -> Bool {
 }
 
 // The same, of this leg and those after it.
-pub spec fn Airlines.have_confirmed_from(self, bag: Bag, route: Route, start: Int) -> Bool {
-  @confirmed.get(bag.tag) is some(leg)
-    and leg == start
+pub spec fn Airlines.have_confirmed_from(self, bag: Bag, route: Route, leg: Int) -> Bool {
+  @confirmed.get(bag.tag) is some(start)
+    and start <= leg
     and @held.get(bag.tag) is some(booking)
     and booking.bag == bag
     and booking.route == route

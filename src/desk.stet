@@ -60,8 +60,14 @@ pub fn Desk.reroute(edit self, job: Job) {
   claim never uses Desk.attempt except [Desk.place]
   claim never uses Ledger.remove except [Desk.back_out]
   claim never uses Ledger.postpone except [Desk.back_out]
-  claim never uses Stdout except [Desk.tell, Desk.print_tag]
+  claim never uses Stdout except [Desk.tell, Desk.print_tag, Desk.approve]
   claim never uses Desk.print_tag except [Desk.issue]
+  claim never uses Desk.approve except [Desk.check_tag]
+  claim never uses Desk.retest except [Desk.needs_route, Desk.check_tag]
+  claim never uses Desk.withdraw except [Desk.needs_route, Desk.check_tag]
+
+  // So each kind of run keeps to its own rules for asking about a tag, and for voiding one.
+  claim if job is :check { Desk.needs_route never called } else { Desk.check_tag never called }
 
   // A tag keeps its space until the handlers are told that it's void: only `back_out` releases
   // space, it only takes bookings that are tentative, and only `withdraw` makes a tagged one so.
@@ -492,7 +498,7 @@ fn Desk.print_tag(self, booking: Booking, route: Route) {
 }
 
 fn Desk.tell(edit self, bag: Bag, outcome: Outcome) {
-  proved require outcome is not :tagged(_)
+  proved require outcome is not :tagged(_) | :ok
 
   // A bag isn't said to have left unless it's been scanned here.
   proved require if outcome is :loaded(_) { @airlines.saw_at(bag, @airport) }

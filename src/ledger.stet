@@ -138,6 +138,16 @@ pub fn Ledger.leftovers(self) -> List<Booking> {
 
 // Returns the tagged bookings that start at this airport, in order of tag number.
 pub fn Ledger.tags_from(self, airport: Str) -> List<Booking> {
+  claim every booking in result {
+    @bookings.get(booking.bag.tag) == booking
+      and booking.stage == :tagged
+      and booking.route.legs[0].from == airport
+  }
+
+  claim every j in 0..result.size {
+    every i in 0..j { result[i].bag.tag != result[j].bag.tag }
+  }
+
   @bookings.values()
     .filter(booking => booking.stage == :tagged and booking.route.first().from == airport)
     .sorted_by(booking => booking.bag.tag[..])
