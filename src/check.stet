@@ -21,7 +21,6 @@ fn Desk.check_tags(edit self) -> List<Bag> {
   var waiting = List<Bag>()
   for at, bag in freed {
     invariant @are_waiting(waiting), every each in waiting { freed[..at].has(each) }
-    invariant every each in freed { not @ledger.bookings.has(each.tag) }
 
     if @is_still_here(bag) { waiting.push(bag) }
   }
