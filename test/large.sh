@@ -27,3 +27,27 @@ start_airlines $(cat room)
 "$PROGRAM" --airport AMS cart timetable > out
 [ "$(grep -c '^TAG' out)" = 1000 ]
 expect_held_as_printed out
+
+"$PROGRAM" --airport AMS --check timetable > checked
+[ "$(grep -c '^OK' checked)" = 1000 ]
+expect_held_as_printed out
+
+# Every other flight is now two hours late, which breaks many connections.
+python3 - <<'END'
+import csv, datetime
+rows = list(csv.reader(open("timetable")))
+for row in rows[1::2]:
+    for column in (3, 5):
+        time = datetime.datetime.fromisoformat(row[column][:-1]) + datetime.timedelta(hours=2)
+        row[column] = f"{time.isoformat()}Z"
+csv.writer(open("delayed", "w")).writerows(rows)
+END
+
+"$PROGRAM" --airport AMS --check delayed > checked
+voided=$(grep -c '^VOID' checked)
+[ "$voided" -gt 100 ]
+[ "$(grep -c '^TAG' checked)" = "$voided" ]
+[ "$(grep -c '^OK' checked)" = $((1000 - voided)) ]
+awk 'NR == FNR { if ($1 == "OK") ok[$2]; next } /^TAG/ { bag = $2 } bag in ok' checked out > kept
+cat kept checked > standing
+expect_held_as_printed standing

@@ -1,5 +1,5 @@
 #!/bin/sh
-# Runs README.md's example over real HTTP, twice.
+# Runs README.md's example over real HTTP, twice, and then checks its tags.
 set -e
 . "$(dirname "$0")/airlines.sh"
 start_airlines XB202=1 loaded=0074100004
@@ -28,3 +28,18 @@ done
 diff expected first
 sort first > sorted
 sort second | diff sorted -
+
+# Then XA101 is an hour late.
+sed 's/T10:00/T11:00/; s/T19:30/T20:30/' "$demo/timetable.csv" > delayed.csv
+cat > expected <<'END'
+OK 0074100001
+OK 0074100002
+VOID 0074100003 and take off its earlier tag, because there's no longer time to connect to XB202
+TAG 0074100003 to SIN, party P3LW9A
+  XB305 AMS 2040-03-01 13:00Z -> SIN 2040-03-02 01:30Z
+END
+
+"$PROGRAM" --airport AMS --check delayed.csv > checked
+diff expected checked
+[ "$(held | grep -c XB305)" = 3 ]
+[ "$(held | wc -l)" -eq 3 ]
