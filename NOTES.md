@@ -9,7 +9,8 @@
 1. A bag never has space on two routes at once.
 2. A tag is printed only when the airlines have confirmed every leg on it.
 3. A route takes the bag from here to its destination. Each leg starts where the previous one ends,
-   with enough time to transfer. No `OK` or `TAG` has a connection that has shrunk to less than that.
+   with enough time to transfer. No `OK` or `TAG` has a connection that has shrunk to less than
+   that.
 4. A bag with a loading that isn't over is never rerouted. That's what "scanned as loaded" means.
    A check may ask whether its claims stand, and a run with a cart never does.
 5. Space on a route that collapsed is given back, by a later run if this one can't. A leg that a run
