@@ -1,9 +1,11 @@
 # Notes
 
 ## Open questions about the spec
-- **Should a check print a tag that may never have been printed?** A tag is saved just before it's
-  printed. If a run stops between the two, a check says `OK` for it, and only a run with the bag on
-  the cart prints it. So a bag that got `VOID` and no `TAG` belongs on the cart, even after an `OK`.
+- **Should a cancel take back another airport's tag with no scan here?** The ticket cancels any
+  standing tag, but doesn't lift rule 7. So the rule is kept, and that bag gets `SCAN`. Scan it here,
+  or cancel it at the airport where its tag starts.
+- **Should a cancel refuse a bag that's scanned as loaded?** The ticket makes no exception, so it's
+  canceled. A mistyped number can then release the space of a bag that's on its way.
 
 ## Rules that must always hold
 1. A bag never has space on two routes at once.
@@ -20,6 +22,8 @@
 7. A tag that starts at another airport keeps its space until its bag is scanned here.
 8. A check never voids the tag of a bag that has gone, or whose first flight has left.
 9. `OK` means that this run had every leg that's yet to leave confirmed.
+10. `CANCELED` means that the bag holds no space.
+11. A cancel never claims space, and leaves every other bag's standing tag alone.
 
 ## Other rules
 - The airlines' API is the one in README.md. These rules rely on two of its promises: a claim that's
@@ -40,11 +44,12 @@
   loading elsewhere is over once the bag has any scan here with a later time, since that's how it
   came.
 - Any scan here shows that a bag has been here, whatever its time. So it's enough for a run with a
-  cart to void the bag's tag from another airport.
+  cart, or a cancel, to void the bag's tag from another airport.
 - A bag that gets `SCAN` has nothing claimed for it, and its earlier tag keeps its space. If only
   the check before printing finds it, its new route is released. A bag with no scans and no earlier
   tag is routed, and one that was scanned here and then loaded elsewhere gets `LOADED`.
-- A tagged bag that's scanned as loaded keeps its space, even if it left on another flight.
+- A tagged bag that's scanned as loaded keeps its space, even if it left on another flight, unless
+  its tag is canceled.
 - Scans aren't fetched again just before claiming. A bag that's loaded while it waits its turn may
   have space claimed and then released, or get `NO ROUTE`.
 - A bag whose destination is this airport gets no route.
@@ -54,8 +59,8 @@
   bag may get a later route. After three such claims, the whole airline is avoided.
 - A call stalls if it fails after 5 s or more, counting its retries, whatever the cause. A row of
   stalls is ended by a call that succeeds or fails sooner.
-- A bag is held unless both airlines give its scans. After they stall for three bags in a row, the
-  rest of the cart is held without asking.
+- A bag whose scans are needed is held unless both airlines give them. After they stall for three
+  bags in a row, the rest of the cart is held without asking.
 - If confirming an earlier tag again stalls, the bag is held and keeps its space. That counts as a
   claim with no clear answer, so the flight is avoided. An earlier tag is held without asking if
   a leg that would be asked about is on a flight that's being avoided.
@@ -90,9 +95,20 @@
 - After its last tag, a check routes the bags that it voided and released as a cart, in order of tag
   number, with their saved parties and destinations. One that gets no new tag belongs on the cart,
   and later checks don't route it.
+- A check doesn't print an earlier tag again. If a run stops between saving a tag and printing it,
+  a check says `OK`, and only a run with the bag on the cart prints it. So a bag that's still
+  traveling, and got `VOID` and no `TAG`, belongs on the cart even after an `OK`.
+- A cancel releases collapsed routes like any run, and then voids and releases its bag's standing
+  tag, even if its flights have left. It prints `CANCELED` only if this run released the bag's
+  route, and `HOLD` if a release failed or was skipped. Any later run releases the rest.
+- A cancel only reads the scans if the tag starts at another airport. With no scan here, or no usable
+  answer, that tag still stands, and the bag gets `SCAN` or `HOLD` with no `VOID`.
+- The ledger keeps nothing of a canceled bag, so checks say nothing of it, and a cart routes it like
+  a new one. A cancel gives `NO TAG` for a booking that an earlier run released, or that's forgotten.
+- A cancel accepts `--transfer`, which makes no difference to it.
 - A bag is held until every leg of its collapsed route is released, whatever its scans say.
-- Only the cart's tag numbers have to be 10 digits. A booking in the ledger under another number is
-  checked, released or forgotten like any other.
+- Only the tag numbers on a cart or after `--cancel` have to be 10 digits. A booking in the ledger
+  under another number can't be canceled, but is checked, released or forgotten like any other.
 - A booking is forgotten 48 hours after its last flight was due to land.
 - A mistake in either file, a bag or a flight that's listed twice, or a damaged file in the ledger
   stops the run before it calls an airline. A saved route that doesn't end at its bag's destination
