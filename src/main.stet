@@ -7,28 +7,26 @@ import error
 import io
 import settings
 import ./airlines { Airlines }
-import ./cart
+import ./cart { Bag }
 import ./codes { Airport }
 import ./desk { Desk, Job, Transfer }
 import ./ledger { Ledger }
 import ./report
-import ./timetable
+import ./timetable { Flight }
 
 // Books new flights for bags that missed a connection, and prints their tags. Give it either
 // CART TIMETABLE or --check TIMETABLE.
+// CART is a CSV file with the columns tag, party and destination.
+// TIMETABLE is a CSV file with airline, flight, from, departs, to and arrives.
 data Options {
   airport: Airport,          // where the cart is, such as AMS
   transfer: Transfer = 45m,  // the time that a bag needs before each flight
   check: Bool,               // check the tags that start at this airport, in place of a cart
-  cart: cli.File?,           // a CSV file with the columns tag, party and destination
-  timetable: cli.File,       // a CSV file with airline, flight, from, departs, to and arrives
+  files: List<cli.File>,     // the cart, if there is one, and then the timetable
 }
 
 Options is cli.Cli {
-  airport as "--airport CODE",
-  transfer as "--transfer TIME",
-  cart as "CART",
-  timetable as "TIMETABLE"
+  airport as "--airport CODE", transfer as "--transfer TIME", files as "FILE"
 }
 
 // The ways that a whole run can fail. Each one holds the message for the user.
@@ -57,27 +55,33 @@ fn ledger_folder() -> Path {
   settings.path("LEDGER_DIR") else fail error.other("LEDGER_DIR isn't set")
 }
 
-fn read_job(options: Options) -> Job {
-  if options.check {
-    if options.cart is not none { fail Failure.cannot_start("--check takes no cart") }
-    return :check
-  }
-
-  file = options.cart
-    else fail Failure.cannot_start("too few arguments for CART TIMETABLE: expected 2 (see --help)")
-  bags = cart.parse(io.read_text(file.path())) catch e {
+fn read_cart(file: cli.File) -> List<Bag> {
+  cart.parse(io.read_text(file.path())) catch e {
     fail Failure.cannot_start("can't read the cart: {e}")
   }
+}
 
-  :cart(bags)
+fn read_timetable(file: cli.File) -> List<Flight> {
+  timetable.parse(io.read_text(file.path())) catch e {
+    fail Failure.cannot_start("can't read the timetable: {e}")
+  }
+}
+
+fn read_job(options: Options) -> (Job, List<Flight>) {
+  mistake: LogLine = match options.files {
+    [flights] if options.check => return (:check, read_timetable(flights))
+    [_, _] if options.check => "--check takes no cart"
+    [bags, flights] => return (:cart(read_cart(bags)), read_timetable(flights))
+    [] => "too few arguments for [CART] TIMETABLE: expected at least 1 (see --help)"
+    [_] => "too few arguments for CART TIMETABLE: expected 2 (see --help)"
+    else => "too many arguments for [CART] TIMETABLE: expected at most 2 (see --help)"
+  }
+
+  fail Failure.cannot_start(mistake)
 }
 
 fn run(options: Options) -> u8 {
-  job = read_job(options)
-  flights = timetable.parse(io.read_text(options.timetable.path())) catch e {
-    fail Failure.cannot_start("can't read the timetable: {e}")
-  }
-
+  (job, flights) = read_job(options)
   servers = Airlines.from_settings() catch e { fail Failure.cannot_start("{e}") }
   folder = ledger_folder() catch e { fail Failure.cannot_start("{e}") }
   book = Ledger.open(folder) catch e { fail Failure.cannot_start("can't open the ledger: {e}") }

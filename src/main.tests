@@ -1474,6 +1474,17 @@ test "a repeat or a damaged booking stops the run before it calls an airline" {
   })
 }
 
+test "a run with too few or too many files is refused" {
+  (files, message) = each(
+    ("", "too few arguments for [CART] TIMETABLE: expected at least 1"),
+    (" cart cart timetable", "too many arguments for [CART] TIMETABLE: expected at most 2"),
+  )
+  with_cart(["1,ANN,SIN"], () => {
+    run = run_command("--airport AMS{each("", " --check")}{files}")
+    expect run == CommandResult { exit_code: 2, stderr: "reroute: {message} (see --help)\n" }
+  })
+}
+
 test "a wrong option is refused" {
   with_cart(["1,ANN,SIN"], () => {
     run = reroute(each("--transfer=-1m", "--airport ams"))
