@@ -1,14 +1,14 @@
 // Works through a cart: this is where scans, routes, the airlines and the ledger come together.
-part check
+part cancel, check
 
 import io
 import ./airlines { Airlines, Answer, Trouble }
 import ./cart { Bag }
-import ./codes { Airport }
+import ./codes { Airport, TagNumber }
 import ./ledger { Booking, Ledger }
 import ./plans
 import ./progress
-import ./report { Break, Outcome, VoidReason }
+import ./report { Break, CancelResult, Outcome, VoidReason }
 import ./routes { Route, Trip }
 import ./scans { Scan }
 import ./space { Space }
@@ -17,7 +17,7 @@ import ./timetable { Flight }
 
 pub type Transfer = Duration where it >= 0s, "can't be negative"
 
-pub type Job = cart(List<Bag>) | check
+pub type Job = cart(List<Bag>) | check | cancel(TagNumber)
 
 pub type Desk {
   airport: Airport,
@@ -60,14 +60,16 @@ pub fn Desk.reroute(edit self, job: Job) {
   claim never uses Desk.attempt except [Desk.place]
   claim never uses Ledger.remove except [Desk.back_out]
   claim never uses Ledger.postpone except [Desk.back_out]
-  claim never uses Stdout except [Desk.tell, Desk.print_tag, Desk.approve]
+  claim never uses Stdout except [Desk.tell, Desk.print_tag, Desk.approve, Desk.finish_cancel]
   claim never uses Desk.print_tag except [Desk.issue]
   claim never uses Desk.approve except [Desk.check_tag]
   claim never uses Desk.retest except [Desk.needs_route, Desk.check_tag]
-  claim never uses Desk.withdraw except [Desk.needs_route, Desk.check_tag]
+  claim never uses Desk.withdraw except [Desk.needs_route, Desk.check_tag, Desk.cancel]
 
   // So each kind of run keeps to its own rules for asking about a tag, and for voiding one.
-  claim if job is :check { Desk.needs_route never called } else { Desk.check_tag never called }
+  claim if job is not :cart(_) { Desk.needs_route never called }
+  claim if job is not :check { Desk.check_tag never called }
+  claim if job is not :cancel(_) { Desk.cancel never called }
 
   // A tag keeps its space until the handlers are told that it's void: only `back_out` releases
   // space, it only takes bookings that are tentative, and only `withdraw` makes a tagged one so.
@@ -81,11 +83,12 @@ pub fn Desk.reroute(edit self, job: Job) {
   claim never uses Airlines.from_settings
   claim never uses Airlines.resume
 
-  _ = @back_out(@ledger.leftovers())
+  released = @back_out(@ledger.leftovers())
 
   waiting = match job {
     :cart(bags) => @go_through(bags)
     :check => @check_tags()
+    :cancel(tag) => return @cancel(tag, released)
   }
 
   // Otherwise the same old stalls could hold a bag in every run, each time for a newly refused

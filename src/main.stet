@@ -1,5 +1,6 @@
 // reroute --airport CODE [--transfer TIME] CART TIMETABLE
 // reroute --airport CODE [--transfer TIME] --check TIMETABLE
+// reroute --airport CODE --cancel TAG
 //
 // Books new flights for bags that missed a connection, and follows them once they're tagged.
 import cli
@@ -8,25 +9,29 @@ import io
 import settings
 import ./airlines { Airlines }
 import ./cart { Bag }
-import ./codes { Airport }
+import ./codes { Airport, TagNumber }
 import ./desk { Desk, Job, Transfer }
 import ./ledger { Ledger }
 import ./report
 import ./timetable { Flight }
 
 // Books new flights for bags that missed a connection, and prints their tags. Give it either
-// CART TIMETABLE or --check TIMETABLE.
+// CART TIMETABLE, --check TIMETABLE or --cancel TAG.
 // CART is a CSV file with the columns tag, party and destination.
 // TIMETABLE is a CSV file with airline, flight, from, departs, to and arrives.
 data Options {
   airport: Airport,          // where the cart is, such as AMS
   transfer: Transfer = 45m,  // the time that a bag needs before each flight
   check: Bool,               // check the tags that start at this airport, in place of a cart
+  cancel: TagNumber?,        // cancel this bag's tag, and release its space
   files: List<cli.File>,     // the cart, if there is one, and then the timetable
 }
 
 Options is cli.Cli {
-  airport as "--airport CODE", transfer as "--transfer TIME", files as "FILE"
+  airport as "--airport CODE",
+  transfer as "--transfer TIME",
+  cancel as "--cancel TAG",
+  files as "FILE"
 }
 
 // The ways that a whole run can fail. Each one holds the message for the user.
@@ -36,6 +41,7 @@ type Failure = cannot_start(LogLine) | stopped(LogLine)
 // bag's line or change the ledger's files.
 claim never uses network except [Desk.reroute]
 claim never uses report.describe except [Desk.reroute]
+claim never uses report.describe_cancel except [Desk.finish_cancel]
 
 claim never uses files except [
   files.read,
@@ -68,6 +74,15 @@ fn read_timetable(file: cli.File) -> List<Flight> {
 }
 
 fn read_job(options: Options) -> (Job, List<Flight>) {
+  if options.cancel is some(tag) {
+    if options.check {
+      fail Failure.cannot_start("--cancel can't be used with --check")
+    }
+
+    if not options.files.is_empty() { fail Failure.cannot_start("--cancel takes no files") }
+    return (:cancel(tag), [])
+  }
+
   mistake: LogLine = match options.files {
     [flights] if options.check => return (:check, read_timetable(flights))
     [_, _] if options.check => "--check takes no cart"

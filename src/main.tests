@@ -877,6 +877,123 @@ test "a check takes no cart, and needs a good timetable" {
   })
 }
 
+// ## Cancels
+
+fn cancel(bag: Str, airport: Str = "AMS") -> CommandResult {
+  run_command("--airport {airport} --cancel {tag_number(bag)}")
+}
+
+// Bags 1 and 2 are in party P1. Each was seen here, and has a tag for A1 and B2.
+fn with_tagged_party(scene: fn()) {
+  with_cart(["1,P1,SIN", "2,P1,SIN"], () => {
+    write_timetable(by_dubai)
+    for bag in ["1", "2"] { scan(bag, "A", :seen, "AMS", "07:00") }
+    expect gist(reroute()) == "TAG 1 A1 B2, TAG 2 A1 B2"
+    scene()
+  })
+}
+
+// The calls that have been made since this many, such as "A DELETE, B DELETE".
+fn calls_since(calls: Size) -> Text {
+  Peers.respond.calls[calls..]
+    .map(call => "{call.args.request.peer} {call.args.request.route[0]}")
+    .join(", ")
+}
+
+const void_1 = "VOID 0074100001 and take off its earlier tag, because it was canceled\n"
+const canceled_1 = "CANCELED 0074100001\n"
+
+test "a canceled bag holds nothing, isn't checked, and can be routed like a new one" {
+  with_tagged_party(() => {
+    calls = Peers.respond.calls.size
+    expect cancel("1") == CommandResult { stdout: void_1 + canceled_1 }
+    expect calls_since(calls) == "A DELETE, B DELETE" and Peers.held() == "2 A1 B2"
+    expect check() == CommandResult { stdout: "OK 0074100002\n" }
+
+    write_cart(["1,P1,SIN"])
+    expect gist(reroute()) == "TAG 1 A1 B2" and Peers.held() == "1 A1 B2, 2 A1 B2"
+  })
+}
+
+test "there's no tag to cancel for an unknown bag, or one that's been canceled" {
+  with_tagged_party(() => {
+    calls = Peers.respond.calls.size
+    expect cancel("9") == CommandResult { exit_code: 1, stdout: "NO TAG 0074100009\n" }
+    expect calls_since(calls) == ""
+
+    expect cancel("1").exit_code == 0
+    expect cancel("1") == CommandResult { exit_code: 1, stdout: "NO TAG 0074100001\n" }
+  })
+}
+
+test "a bag that gets FIND can be canceled" {
+  with_tagged_party(() => {
+    wait_until("10:30")
+    expect gist(check()) == "FIND 1, FIND 2"
+    expect cancel("1") == CommandResult { stdout: void_1 + canceled_1 }
+    expect Peers.held() == "2 A1 B2" and gist(check()) == "FIND 2"
+  })
+}
+
+test "so can one that's scanned as loaded" {
+  with_tagged_party(() => {
+    Peers.load("1", "A")
+    expect cancel("1") == CommandResult { stdout: void_1 + canceled_1 }
+    expect Peers.held() == "2 A1 B2"
+  })
+}
+
+test "a cancel gives HOLD until every leg is released" {
+  with_tagged_party(() => {
+    Peers.ignore_releases("B", 503)
+    first = cancel("1")
+    expect first.stdout.starts_with(void_1) and gist(first) == "VOID 1, HOLD 1"
+    expect first.exit_code == 3 and Peers.held() == "1 B2, 2 A1 B2"
+
+    again = cancel("1")
+    expect gist(again) == "HOLD 1" and again.exit_code == 3
+
+    Peers.accept_releases()
+    expect cancel("1") == CommandResult { stdout: canceled_1 } and Peers.held() == "2 A1 B2"
+  })
+}
+
+test "a tag from another airport is only canceled once its bag is scanned here" {
+  with_tagged_party(() => {
+    expect cancel("1", "DXB")
+      == CommandResult { exit_code: 3, stdout: "SCAN 0074100001 at DXB and run again\n" }
+
+    scan("1", "B", each(Event.all), "DXB", "08:30")
+    Peers.break_down("A", "GET", FakeResponse { status: 503 })
+    run = cancel("1", "DXB")
+    expect gist(run) == "HOLD 1" and run.exit_code == 3
+
+    Peers.recover()
+    expect Peers.held() == "1 A1 B2, 2 A1 B2" and gist(check()) == "OK 1, OK 2"
+    expect cancel("1", "DXB") == CommandResult { stdout: void_1 + canceled_1 }
+    expect Peers.held() == "2 A1 B2"
+  })
+}
+
+test "a mistake in a cancel is refused before any setting is read" {
+  (arguments, message) = each(
+    ("74100001", "must be 10 digits"),
+    ("00741000011", "must be 10 digits"),
+    ("0O74100001", "must be 10 digits"),
+    ("74100001 --check timetable.csv", "must be 10 digits"),
+    ("0074100001 --check", "--cancel can't be used with --check"),
+    ("0074100001 --check timetable.csv", "--cancel can't be used with --check"),
+    ("0074100001 --check cart.csv timetable.csv", "--cancel can't be used with --check"),
+    ("0074100001 timetable.csv", "--cancel takes no files"),
+    ("0074100001 cart.csv timetable.csv", "--cancel takes no files"),
+    ("0074100001 cart.csv cart.csv timetable.csv", "--cancel takes no files"),
+  )
+  scenarios.run(main, autostart: false, () => {
+    run = run_command("--airport AMS --cancel {arguments}")
+    expect run.exit_code == 2 and run.stdout == "" and run.stderr.contains(message)
+  })
+}
+
 // ## Scans
 
 fn scan(bag: Text, airline: Text, event: Event, airport: Airport, time: Str) {

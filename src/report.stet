@@ -19,7 +19,7 @@ pub type Outcome =
   | missing(Flight)   // this flight has left, and nothing shows that the bag went with it
   | alert(Break)      // the bag has gone, so it's too late to give it another route
 
-pub type VoidReason = missed(Flight) | broken(Break) | changed
+pub type VoidReason = missed(Flight) | broken(Break) | changed | canceled
 
 // The first problem on a tag's route.
 pub data Break { leg: Flight, cause: Cause }
@@ -53,6 +53,15 @@ pub fn describe(bag: Bag, outcome: Outcome) -> Text {
   }
 }
 
+// How a cancel ends, unless its bag is held or has to be scanned. It isn't an Outcome, since the
+// tag number may be all that's known of the bag.
+pub table CancelResult | words: Str | exit_code: u8 {
+  canceled             | "CANCELED" | 0
+  no_tag               | "NO TAG"   | 1
+}
+
+pub fn describe_cancel(tag: Str, ending: CancelResult) -> Text { "{ending.words} {tag}\n" }
+
 fn explain(reason: VoidReason) -> Text {
   match reason {
     :missed(flight) => "{flight.number} has left"
@@ -61,6 +70,7 @@ fn explain(reason: VoidReason) -> Text {
       :no_time_to_connect => "there's no longer time to connect to {problem.leg.number}"
     }
     :changed => "its party, destination or airport has changed"
+    :canceled => "it was canceled"
   }
 }
 

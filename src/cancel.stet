@@ -1,0 +1,32 @@
+// Cancels a tag that's no longer wanted.
+part of desk
+
+// `released` has the bags whose collapsed routes this run has just released.
+fn Desk.cancel(edit self, tag: Text, released: [Bag]) {
+  if released.any(bag => bag.tag == tag) { return @finish_cancel(tag, :canceled) }
+  booking = @ledger.bookings.get(tag) else return @finish_cancel(tag, :no_tag)
+
+  // A booking that's still tentative couldn't be released, so its bag is already on hold.
+  if booking.stage == :tentative or not @may_cancel(booking) { return }
+  if @withdraw(booking, :canceled) { @finish_cancel(tag, :canceled) }
+}
+
+// A tag that starts at another airport keeps its space until its bag is scanned here. If it returns
+// false, the handlers have been told why.
+fn Desk.may_cancel(edit self, booking: Booking) -> Bool {
+  if booking.route.first().from == @airport { return true }
+
+  found = @fetch_scans(booking.bag) catch trouble {
+    @tell(booking.bag, :on_hold(trouble))
+    return false
+  }
+
+  if scans.any_at(found, @airport) { return true }
+  @tell(booking.bag, :unscanned(@airport))
+  false
+}
+
+fn Desk.finish_cancel(edit self, tag: Text, ending: CancelResult) {
+  @exit_code = max(@exit_code, ending.exit_code)
+  io.write_stdout(report.describe_cancel(tag, ending))
+}
