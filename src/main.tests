@@ -1520,6 +1520,32 @@ test "a release gets its turn even if every run adds more that stall" {
   })
 }
 
+test "a cancel releases other bags' collapsed routes, and exits with the highest code" {
+  (bag, lines) = each(
+    ("2", "HOLD 1, CANCELED 2"),
+    ("3", "HOLD 1, VOID 3, CANCELED 3"),
+    ("4", "HOLD 1, NO TAG 4"),
+  )
+  with_cart(["3,Q,DXB"], () => {
+    expect gist(reroute()) == "TAG 3 A1"
+    leave_collapsed([direct(7), direct(8)])
+    Peers.hang_on_release("1")
+    run = cancel(bag)
+    expect gist(run) == lines and run.exit_code == 3
+    expect Peers.held() == if bag == "3" { "1 A7" } else { "1 A7, 3 A1" }
+  })
+}
+
+test "a cancel whose release is skipped gives HOLD, and gets its turn in the next run" {
+  with_cart(["4,Q,DXB"], () => {
+    expect gist(reroute()) == "TAG 4 A1"
+    leave_collapsed(List.filled_by(3, i => direct(i + 7)))
+    for bag in ["1", "2", "3"] { Peers.hang_on_release(bag) }
+    expect gist(cancel("4")) == "HOLD 1, HOLD 2, HOLD 3, VOID 4, HOLD 4" and held_for("4") == ["A1"]
+    expect gist(cancel("4")) == "HOLD 1, HOLD 2, HOLD 3, CANCELED 4" and held_for("4").is_empty()
+  })
+}
+
 // ## Mistakes
 
 test "a mistake in a file is reported with its line" {
@@ -1712,6 +1738,48 @@ test "a tag that couldn't be printed is printed by the next run" {
     process.close_output()
     expect process.wait_for_exit(1m) == 3
     expect gist(reroute()) == "TAG 1 A1 B2" and Peers.claims.size == 2
+  })
+}
+
+test "whatever fails during a cancel, CANCELED is true, and the other bag keeps its tag" {
+  set_time_limit(120s)
+  with_tagged_party(() => {
+    run = simulate(() => cancel("1"))
+    if run.stdout.contains("CANCELED") { expect Peers.held() == "2 A1 B2" }
+    if not run.stdout.contains("VOID") { expect Peers.held() == "1 A1 B2, 2 A1 B2" }
+
+    wait(1m)
+    again = gist(cancel("1"))
+    if run.stdout.contains("CANCELED") { expect again == "NO TAG 1" }
+    expect Peers.held() == "2 A1 B2" and Peers.claims.size == 4 and gist(check()) == "OK 2"
+  })
+}
+
+test "two handlers who cancel the same tag at once void it just once" {
+  set_time_limit(120s)
+  with_tagged_party(() => {
+    runs = simulate(only: [], () => tasks.map_index(2, _ => cancel("1")))
+    expect runs.map(run => gist(run)).sorted() == ["NO TAG 1", "VOID 1, CANCELED 1"]
+    expect Peers.held() == "2 A1 B2"
+  })
+}
+
+test "a cancel and a check that replaces the same tag at once leave the bag no space" {
+  set_time_limit(120s)
+  with_tags(1, () => {
+    retime_a1("10:16", "13:16")
+    (checked, canceled) = simulate(only: [], () => tasks.all(() => check(), () => cancel("1")))
+    expect gist(checked) == "" or gist(checked) == "VOID 1, TAG 1 B5"
+    expect canceled == CommandResult { stdout: void_1 + canceled_1 } and Peers.held() == ""
+  })
+}
+
+test "a tag keeps its space if a cancel can't print VOID" {
+  with_tagged_party(() => {
+    process = start_command("--airport AMS --cancel 0074100001")
+    process.close_output()
+    expect process.wait_for_exit(1m) == 3
+    expect Peers.held() == "1 A1 B2, 2 A1 B2" and gist(check()) == "OK 1, OK 2"
   })
 }
 
@@ -1965,9 +2033,9 @@ type Mishap =
   | mend
   | hour_passes
 
-// Something happens, and then a handler runs a cart, perhaps after a check. Bags 1 and 2 are one
-// party.
-data Turn { mishap: Mishap, place: Place, cart: [Destination?; 3], has_check: Bool }
+// Something happens, and then a handler runs a cart, perhaps after a cancel and a check. Bags 1
+// and 2 are one party.
+data Turn { mishap: Mishap, place: Place, cart: [Destination?; 3], has_check: Bool, canceled: Tag? }
 type Turns = List<Turn> where it.size <= 6
 
 fn bring_about(mishap: Mishap) {
@@ -2001,6 +2069,8 @@ fn follow(run: CommandResult, edit tags: Map<Text, List<Text>>) {
     match notice.words().list() {
       ["VOID", bag] => expect tags.swap_remove(bag) is not none
       ["OK", bag] => expect tags.has(bag)
+      ["CANCELED", bag] | ["NO", "TAG", bag] =>
+        expect not tags.has(bag) and held_for(bag).is_empty()
       ["TAG", bag, ..] => {
         legs: List<Text> = notice.words().list()[2..].map(word => "{word}")
         expect tags.get_or_insert(bag, legs) == legs  // No bag gets a second tag beside its first.
@@ -2026,6 +2096,15 @@ test "over many runs, tags keep their space, loaded bags get none, and none is l
     for turn in turns {
       bring_about(turn.mishap)
       earlier_claims = Peers.claims.size
+      if turn.canceled is some(tag) {
+        calls = Peers.respond.calls.size
+        canceled = cancel("{tag}", turn.place.code)
+        expect canceled.stderr == "" and asked_since(calls) == ""
+        expect gist(canceled).count("VOID") == gist(canceled).count("VOID {tag}")
+        follow(canceled, edit tags)
+        for bag, legs in tags { expect held_for(bag) == not_canceled(legs) }
+      }
+
       if turn.has_check {
         checked = check(airport: turn.place.code)
         expect checked.stderr == ""
