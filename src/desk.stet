@@ -29,10 +29,7 @@ pub type Desk {
   scan_stalls: Stalls = Stalls.new(),  // of either airline, since a bag needs the scans of both
   pub readonly exit_code: u8 = 0,
 }
-  // The ledger has every booking that may have space.
-  claim every tag: Text {
-    if @airlines.held.get(tag) is some(booking) { booking.bag.tag == tag and @ledger.has(booking) }
-  }
+  claim records_all_space(@ledger, @airlines)
 
 pub fn Desk.new(
   take airport: Airport,
@@ -63,6 +60,7 @@ pub fn Desk.reroute(edit self, job: Job) {
   claim never uses Stdout except [Desk.tell, Desk.print_tag, Desk.approve, Desk.finish_cancel]
   claim never uses Desk.print_tag except [Desk.issue]
   claim never uses Desk.approve except [Desk.check_tag]
+  claim never uses Desk.finish_cancel except [Desk.cancel]
   claim never uses Desk.retest except [Desk.needs_route, Desk.check_tag]
   claim never uses Desk.withdraw except [Desk.needs_route, Desk.check_tag, Desk.cancel]
 
@@ -70,6 +68,16 @@ pub fn Desk.reroute(edit self, job: Job) {
   claim if job is not :cart(_) { Desk.needs_route never called }
   claim if job is not :check { Desk.check_tag never called }
   claim if job is not :cancel(_) { Desk.cancel never called }
+
+  // A cancel never claims space, and leaves every other bag's standing tag alone.
+  claim if job is :cancel(_) { Airlines.secure never called }
+  claim if job is :cancel(tag) {
+    every other: Text {
+      if other != tag and (old @ledger).bookings.get(other)?.stage == :tagged {
+        @is_unchanged(other, old self)
+      }
+    }
+  }
 
   // A tag keeps its space until the handlers are told that it's void: only `back_out` releases
   // space, it only takes bookings that are tentative, and only `withdraw` makes a tagged one so.
@@ -203,7 +211,7 @@ fn time_until(flight: Flight) -> Duration {
 fn Desk.withdraw(edit self, booking: Booking, reason: VoidReason) -> Bool {
   proved require @ledger.bookings.get(booking.bag.tag) == booking, @may_void(booking.bag)
   claim if succeeds and result { not @ledger.bookings.has(booking.bag.tag) }
-  claim @only_changed_for([booking.bag], old self)
+  claim @only_changed_for([booking.bag], old self), records_all_space(@ledger, @airlines)
   claim before Ledger.set_stage(_, changed, stage) {
     stage == :tentative
       and last Desk.tell(_, changed.bag, outcome) returned _
@@ -526,6 +534,13 @@ fn Desk.tell_each(edit self, bags: [Bag], outcome: Outcome) {
 
 // ## Terms for the proofs
 
+// Whether the ledger has every booking that may have space.
+spec fn records_all_space(book: Ledger, servers: Airlines) -> Bool {
+  every tag: Text {
+    if servers.held.get(tag) is some(booking) { booking.bag.tag == tag and book.has(booking) }
+  }
+}
+
 // Whether this long is left before the route begins, by a clock that was read after the latest wait
 // for an airline.
 spec fn is_in_time(route: Route, margin: Duration) -> Bool {
@@ -572,11 +587,13 @@ spec fn Desk.are_waiting(self, bags: [Bag]) -> Bool {
 
 // Whether all that's known of every other bag is as it was.
 spec fn Desk.only_changed_for(self, bags: [Bag], earlier: Desk) -> Bool {
-  every tag: Text {
-    cart.has_tag(bags, tag)
-      or (@airlines.latest_scans.get(tag) == earlier.airlines.latest_scans.get(tag)
-        and @airlines.held.get(tag) == earlier.airlines.held.get(tag)
-        and @airlines.confirmed.get(tag) == earlier.airlines.confirmed.get(tag)
-        and @ledger.bookings.get(tag) == earlier.ledger.bookings.get(tag))
-  }
+  every tag: Text { cart.has_tag(bags, tag) or @is_unchanged(tag, earlier) }
+}
+
+// Whether all that's known of this bag is as it was.
+spec fn Desk.is_unchanged(self, tag: Text, earlier: Desk) -> Bool {
+  @airlines.latest_scans.get(tag) == earlier.airlines.latest_scans.get(tag)
+    and @airlines.held.get(tag) == earlier.airlines.held.get(tag)
+    and @airlines.confirmed.get(tag) == earlier.airlines.confirmed.get(tag)
+    and @ledger.bookings.get(tag) == earlier.ledger.bookings.get(tag)
 }
