@@ -51,3 +51,8 @@ voided=$(grep -c '^VOID' checked)
 awk 'NR == FNR { if ($1 == "OK") ok[$2]; next } /^TAG/ { bag = $2 } bag in ok' checked out > kept
 cat kept checked > standing
 expect_held_as_printed standing
+
+"$PROGRAM" --airport AMS --cancel 0000000500 > canceled
+grep -qx 'CANCELED 0000000500' canceled
+awk '/^TAG/ { bag = $2 } bag != "0000000500"' standing > others
+expect_held_as_printed others

@@ -1,5 +1,5 @@
 #!/bin/sh
-# Runs README.md's example over real HTTP, twice, and then checks its tags.
+# Runs README.md's example over real HTTP, twice, and then checks its tags and cancels one.
 set -e
 . "$(dirname "$0")/airlines.sh"
 start_airlines XB202=1 loaded=0074100004
@@ -43,3 +43,14 @@ END
 diff expected checked
 [ "$(held | grep -c XB305)" = 3 ]
 [ "$(held | wc -l)" -eq 3 ]
+
+# Then that bag is collected.
+cat > expected <<'END'
+VOID 0074100003 and take off its earlier tag, because it was canceled
+CANCELED 0074100003
+END
+
+"$PROGRAM" --airport AMS --cancel 0074100003 > canceled
+diff expected canceled
+printf '%s XB305\n' 0074100001 0074100002 > expected
+held | diff expected -
