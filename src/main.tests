@@ -1192,6 +1192,65 @@ test "a bag whose scans can't be understood is held" {
   })
 }
 
+// ## Bags that have flown
+
+// Bag 1 was seen here, and has a tag for A1 and B2. The only other flight is B5, in the evening.
+fn with_tagged_bag(scene: fn()) {
+  with_tags(1, () => {
+    write_timetable(by_dubai + ["B5 AMS 17:00 SIN 23:00"])
+    scene()
+  })
+}
+
+const scan_1 = "SCAN 0074100001 at AMS and run again\n"
+const ok_1 = "OK 0074100001\n"
+
+test "a bag that flew with no loading isn't rerouted when its old cart is run again" {
+  with_tagged_bag(() => {
+    scan("1", each("A", "B"), :unloaded, "DXB", "13:10")
+    wait_until("13:20")
+    calls = Peers.respond.calls.size
+    expect reroute() == CommandResult { exit_code: 3, stdout: scan_1 }
+    expect calls_since(calls) == "A GET, B GET" and check() == CommandResult { stdout: ok_1 }
+  })
+}
+
+test "it's rerouted once it has a scan here that's at least as late" {
+  with_tagged_bag(() => {
+    scan("1", each("A", "B"), :unloaded, "DXB", "13:10")
+    scan("1", "A", :seen, "AMS", each("13:10", "13:15"))
+    wait_until("13:20")
+    run = reroute()
+    expect gist(run) == "VOID 1, TAG 1 B5" and run.stdout.contains("because A1 has left\n")
+  })
+}
+
+test "a bag with no tag that was only seen elsewhere gets SCAN, and one with no scans is routed" {
+  with_cart(["1,P1,SIN", "2,P2,SIN"], () => {
+    scan("1", "A", :seen, "JFK", "07:00")
+    expect gist(reroute()) == "SCAN 1, TAG 2 A1 B2" and Peers.claims.size == 2
+  })
+}
+
+test "a later scan elsewhere that only the second check finds gives SCAN, and frees the new route" {
+  with_cart(["1,P1,SIN"], () => {
+    scan("1", "A", :seen, "AMS", "07:00")
+    Peers.scan_during_claim("1", Scan { event: :seen, airport: "JFK", at: at("08:00") })
+    expect gist(reroute()) == "SCAN 1" and Peers.held() == ""
+  })
+}
+
+test "a check takes a bag that was last scanned elsewhere to have gone, even before its flight" {
+  with_tagged_bag(() => {
+    scan("1", "B", :seen, "DXB", "09:00")
+    Peers.cancel("B2")
+    wait_until("09:10")
+    expect check()
+      == CommandResult { exit_code: 1, stdout: "ALERT 0074100001 at DXB, {b2_dropped}" }
+    expect Peers.released.is_empty()
+  })
+}
+
 // ## Airlines that keep the run waiting
 
 const eight_bags: List<Str> = [
