@@ -126,9 +126,11 @@ fn Airlines.scans_from(self, airline: Airline, tag: Str) -> List<Scan> {
   list.scans
 }
 
-// Whether the bag's latest scans came, and don't show it as loaded.
-pub spec fn Airlines.saw_no_loading(self, bag: Bag, here: Str) -> Bool {
-  @latest_scans.get(bag.tag) is some(found) and scans.show_no_loading(found, here)
+// Whether the bag's latest scans came, and don't show it as loaded or at another airport.
+pub spec fn Airlines.saw_still_here(self, bag: Bag, here: Str) -> Bool {
+  @latest_scans.get(bag.tag) is some(found)
+    and scans.show_no_loading(found, here)
+    and not scans.show_elsewhere(found, here)
 }
 
 // Whether the bag's latest scans came, and one of them was made here.

@@ -131,9 +131,9 @@ fn Desk.needs_route(edit self, bag: Bag) -> Bool {
   claim if succeeds and result { @is_waiting(bag) }
   claim @only_changed_for([bag], old self)
 
-  // A loaded bag's claims aren't asked about.
+  // A bag's claims aren't asked about if it's loaded, or at another airport.
   claim before Desk.retest(desk, booking, _, _) {
-    desk.airlines.saw_no_loading(booking.bag, desk.airport)
+    desk.airlines.saw_still_here(booking.bag, desk.airport)
   }
 
   earlier = @ledger.bookings.get(bag.tag) else return @is_still_here(bag)
@@ -314,7 +314,7 @@ fn Desk.attempt(edit self, bags: [Bag], route: Route) -> List<Bag> {
 
   for at, booking in bookings {
     invariant every i in at..bookings.size { @is_ready(bookings[i]) }
-    invariant every i in at..bags.size { @airlines.saw_no_loading(bags[i], @airport) }
+    invariant every i in at..bags.size { @airlines.saw_still_here(bags[i], @airport) }
 
     match @issue(booking, route) {
       :printed => for leg in route.legs { @space.note_booked(leg) }
@@ -344,7 +344,7 @@ fn Desk.probe(edit self, bag: Bag, route: Route) -> List<Bag> {
 // Claims a new route that has just accepted this many other bags, and notes what that shows of its
 // flights. Returns whether every leg is confirmed.
 fn Desk.ask_for_room(edit self, booking: Booking, accepted: Size) -> Bool {
-  proved require @airlines.saw_no_loading(booking.bag, @airport), @ledger.has(booking)
+  proved require @airlines.saw_still_here(booking.bag, @airport), @ledger.has(booking)
 
   answer = @secure(booking)
   match answer {
@@ -357,8 +357,8 @@ fn Desk.ask_for_room(edit self, booking: Booking, accepted: Size) -> Bool {
 }
 
 fn Desk.secure(edit self, booking: Booking) -> Answer {
-  // Nothing is claimed for a bag unless its latest scans came, and don't show it as loaded.
-  proved require @airlines.saw_no_loading(booking.bag, @airport)
+  // Nothing is claimed for a bag unless its latest scans came, and don't show that it has left.
+  proved require @airlines.saw_still_here(booking.bag, @airport)
 
   // Space is only claimed for a booking that's been saved, by this run or an earlier one.
   proved require @ledger.has(booking)
@@ -379,7 +379,7 @@ fn Desk.issue(edit self, booking: Booking, route: Route) -> Issued {
   proved require @ledger.bookings.get(booking.bag.tag) == booking
   proved require @airlines.have_confirmed(booking.bag, booking.route)
   claim if succeeds and result is not :printed { identical(@ledger.bookings, old @ledger.bookings) }
-  claim if succeeds and result is :too_late { @airlines.saw_no_loading(booking.bag, @airport) }
+  claim if succeeds and result is :too_late { @airlines.saw_still_here(booking.bag, @airport) }
   claim @only_changed_for([booking.bag], old self)
   claim before Ledger.set_stage(_, _, stage) { stage == :tagged }
 
@@ -445,7 +445,7 @@ fn Desk.back_out(edit self, bookings: [Booking]) -> List<Bag> {
 
 // If it returns false, the handlers have been told why.
 fn Desk.is_still_here(edit self, bag: Bag) -> Bool {
-  claim if succeeds and result { @airlines.saw_no_loading(bag, @airport) }
+  claim if succeeds and result { @airlines.saw_still_here(bag, @airport) }
   claim if succeeds and result and @ledger.bookings.has(bag.tag) { @may_void(bag) }
   claim @only_changed_for([bag], old self)
 
@@ -502,8 +502,8 @@ fn Desk.print_tag(self, booking: Booking, route: Route) {
   proved require @airlines.have_confirmed(bag, booking.route),
     @ledger.bookings.get(bag.tag)?.stage == :tagged
 
-  // The bag's latest scans don't show it as loaded.
-  proved require @airlines.saw_no_loading(bag, @airport)
+  // The bag's latest scans don't show it as loaded, or at another airport.
+  proved require @airlines.saw_still_here(bag, @airport)
 
   io.write_stdout(report.describe(booking.bag, :tagged(route)))
 }
@@ -557,7 +557,7 @@ spec fn Desk.may_show(self, booking: Booking, route: Route) -> Bool {
 
 // Whether a bag may be given a new route.
 spec fn Desk.is_waiting(self, bag: Bag) -> Bool {
-  @airlines.saw_no_loading(bag, @airport) and not @ledger.bookings.has(bag.tag)
+  @airlines.saw_still_here(bag, @airport) and not @ledger.bookings.has(bag.tag)
 }
 
 // Whether a new booking has all of its space, but no tag yet.

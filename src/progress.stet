@@ -40,5 +40,6 @@ pub fn of(route: Route, found: [Scan], here: Str, now: Moment) -> Progress {
 
 pub spec fn has_gone(route: Route, found: [Scan], here: Str) -> Bool {
   not scans.show_no_loading(found, here)
+    or scans.show_elsewhere(found, here)
     or any scan in found { scan.airport != here and scan.at > route.legs[0].departs }
 }

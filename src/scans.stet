@@ -21,6 +21,22 @@ pub spec fn show_no_loading(scans: [Scan], here: Str) -> Bool {
   }
 }
 
+// In a tie, a loading is the later, and then a scan here.
+spec fn Scan.is_later_than(self, other: Scan, here: Str) -> Bool {
+  if @at != other.at { return @at > other.at }
+  if (@event == :loaded) != (other.event == :loaded) { return @event == :loaded }
+  @airport == here and other.airport != here
+}
+
+pub spec fn Scan.is_latest_of(self, scans: [Scan], here: Str) -> Bool {
+  every other in scans { not other.is_later_than(self, here) }
+}
+
+// Whether the bag's latest scan is at another airport.
+pub spec fn show_elsewhere(scans: [Scan], here: Str) -> Bool {
+  any scan in scans { scan.airport != here and scan.is_latest_of(scans, here) }
+}
+
 // Returns a loading that isn't over. The scans may be in any order.
 pub fn loading(scans: [Scan], here: Str) -> Scan? {
   claim if result is some(scan) {
