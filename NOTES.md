@@ -24,6 +24,7 @@
 9. `OK` means that this run had every leg that's yet to leave confirmed.
 10. `CANCELED` means that the bag holds no space.
 11. A cancel never claims space, and leaves every other bag's standing tag alone.
+12. A bag whose latest scan is at another airport is never tagged from here.
 
 ## Other rules
 - The airlines' API is the one in README.md. These rules rely on two of its promises: a claim that's
@@ -43,8 +44,7 @@
 - A loading here is over once either airline has an `unloaded` scan here with a later time. A
   loading elsewhere is over once the bag has any scan here with a later time, since that's how it
   came.
-- Any scan here shows that a bag has been here, whatever its time. So it's enough for a run with a
-  cart, or a cancel, to void the bag's tag from another airport.
+- Any scan here, whatever its time, is enough for a cancel to void a tag from another airport.
 - A bag that gets `SCAN` has nothing claimed for it, and its earlier tag keeps its space. If only
   the check before printing finds it, its new route is released. A bag with no scans and no earlier
   tag is routed, and one that was scanned here and then loaded elsewhere gets `LOADED`.
@@ -88,8 +88,9 @@
   time, or that hasn't left and is refused. No later leg is asked about. No usable answer before
   that gives `HOLD`, and the bag keeps its space.
 - A check goes through the standing tags that start here, in order of tag number. A bag has gone if
-  it has a loading that isn't over, anywhere, or a scan at another airport later than its first
-  flight's departure. That includes a bag whose inbound loading has no scan here after it.
+  it has a loading that isn't over, anywhere, or a scan at another airport that's its latest, or is
+  later than its first flight's departure. That includes a bag whose inbound loading has no scan
+  here after it.
 - Just before `VOID`, a check reads the scans and the clock again, and chooses the line afresh. It
   doesn't ask about the route again, so the reason stays. Any other line goes by the first reading.
 - After its last tag, a check routes the bags that it voided and released as a cart, in order of tag

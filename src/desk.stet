@@ -461,19 +461,23 @@ fn Desk.is_still_here(edit self, bag: Bag) -> Bool {
 // Returns what to tell the handlers if the bag has left, or may never have come.
 fn Desk.absence(self, bag: Bag, found: [Scan]) -> Outcome? {
   claim if result is some(outcome) {
-    if found.any(scan => scan.airport == @airport) {
+    if found.any(scan => scan.airport == @airport) and not scans.show_no_loading(found, @airport) {
       outcome is :loaded(_)
     } else {
       outcome is :unscanned(_)
     }
   }
 
-  loading = scans.loading(found, @airport)
-  if scans.any_at(found, @airport) { return :loaded(try loading) }
+  has_been_here = scans.any_at(found, @airport)
+  if scans.loading(found, @airport) is some(loading) {
+    return if has_been_here { :loaded(loading) } else { :unscanned(@airport) }
+  }
+
+  if scans.is_elsewhere(found, @airport) { return :unscanned(@airport) }
 
   is_tagged_elsewhere =
     @ledger.bookings.get(bag.tag) is some(booking) and booking.route.first().from != @airport
-  if loading is not none or is_tagged_elsewhere { :unscanned(@airport) } else { none }
+  if is_tagged_elsewhere and not has_been_here { :unscanned(@airport) } else { none }
 }
 
 fn Desk.fetch_scans(edit self, bag: Bag) -> List<Scan> {

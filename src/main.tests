@@ -2049,7 +2049,7 @@ test "a check matches a model, whatever has become of a bag and its three flight
     if trace is :loaded | :taken_off { scan("1", "A", :loaded, "AMS", "08:40") }
     if trace == :taken_off { scan("1", "B", :unloaded, "AMS", "08:50") }
     if trace == :seen_further_on { scan("1", "B", :seen, "DXB", "10:15") }
-    has_gone = trace == :loaded or (trace == :seen_further_on and legs[0].departs < at("10:15"))
+    has_gone = trace is :loaded | :seen_further_on
     wait(30m * if is_soon { elapsed % 3 } else { elapsed })
 
     (start, asked) = modeled_check(legs, fates, has_gone, 15m * transfer)

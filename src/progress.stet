@@ -31,7 +31,9 @@ pub fn of(route: Route, found: [Scan], here: Str, now: Moment) -> Progress {
 
   departs = route.first().departs
   is_further_on = found.any(scan => scan.airport != here and scan.at > departs)
-  if scans.loading(found, here) is none and not is_further_on {
+  if scans.loading(found, here) is none
+      and not scans.is_elsewhere(found, here)
+      and not is_further_on {
     return if now < departs { :waiting } else { :missing }
   }
 

@@ -17,11 +17,15 @@ test "a flight has left or landed from that very moment" {
   expect progress_at("18:59", loaded) == :gone and progress_at("19:00", loaded) == :arrived
 }
 
-test "a scan elsewhere only shows that a bag has gone if it's after the first departure" {
+test "a scan elsewhere shows that a bag has gone if it's the latest, or after the first departure" {
   event = each(Event.seen, Event.unloaded)
   expect progress_at("13:10", [scan(event, "DXB", "10:01")]) == :gone
-  expect progress_at("13:10", [scan(event, "DXB", "10:00")]) == :missing
+  expect progress_at("13:10", [scan(event, "DXB", "10:00")]) == :gone
   expect progress_at("13:10", [scan(event, "AMS", "10:01")]) == :missing
+
+  back = scan(:seen, "AMS", "13:00")
+  expect progress_at("13:10", [scan(event, "DXB", "10:01"), back]) == :gone
+  expect progress_at("13:10", [scan(event, "DXB", "10:00"), back]) == :missing
 }
 
 test "a loading anywhere counts until it's over" {

@@ -77,3 +77,27 @@ fn is_over(loaded: Scan, scans: [Scan], here: Str) -> Bool {
 }
 
 pub fn any_at(scans: [Scan], airport: Str) -> Bool { scans.any(scan => scan.airport == airport) }
+
+// Returns the bag's latest scan, or all of them if the rules for a tie leave several.
+pub fn latest(scans: [Scan], here: Str) -> List<Scan> {
+  claim every scan in result { scans.has(scan) and scan.is_latest_of(scans, here) }
+  claim every scan in scans {
+    if scan.is_latest_of(scans, here) { result.has(scan) }
+  }
+
+  last = scans.max_by(scan => scan.rank(here)) else return []
+  scans.filter(scan => scan.rank(here) == last.rank(here))
+}
+
+fn Scan.rank(self, here: Str) -> (Moment, Bool, Bool) { (@at, @event == :loaded, @airport == here) }
+
+pub fn is_elsewhere(scans: [Scan], here: Str) -> Bool {
+  claim result == show_elsewhere(scans, here)
+
+  // A bag is only taken to be here if it's been scanned here since each scan anywhere else.
+  claim result or every scan in scans {
+    any other in scans { other.airport == here and other.at >= scan.at }
+  }
+
+  latest(scans, here).any(scan => scan.airport != here)
+}

@@ -22,3 +22,18 @@ test "a loading further on counts, even if the one here wasn't scanned" {
   onward = scan(:loaded, "DXB", "15:00")
   expect loading([scan(:seen, "AMS", "08:30"), onward], "AMS") == onward
 }
+
+expect not is_elsewhere([], "AMS")
+
+test "the latest scan says where a bag is, and a loading wins a tie, and then a scan here" {
+  (here, there, time, expected) = each(
+    (Event.loaded, Event.seen, "08:01", true),
+    (Event.seen, Event.loaded, "07:59", false),
+    (Event.unloaded, Event.loaded, "08:00", true),
+    (Event.seen, Event.unloaded, "08:00", false),
+    (Event.loaded, Event.loaded, "08:00", false),
+  )
+  found = [scan(here, "AMS", "08:00"), scan(there, "DXB", time)]
+  expect is_elsewhere(found, "AMS") == expected
+  expect is_elsewhere(found.reversed(), "AMS") == expected
+}
