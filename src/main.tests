@@ -935,11 +935,50 @@ test "a bag that gets FIND can be canceled" {
   })
 }
 
-test "so can one that's scanned as loaded" {
-  with_tagged_party(() => {
-    Peers.load("1", "A")
-    expect cancel("1") == CommandResult { stdout: void_1 + canceled_1 }
-    expect Peers.held() == "2 A1 B2"
+test "a loaded bag isn't canceled, and is still checked" {
+  with_tagged_bag(() => {
+    scan("1", each("A", "B"), :loaded, "AMS", "09:40")
+    wait_until(each("09:45", "11:00"))
+    line = "LOADED 0074100001 at AMS 2027-03-01 09:40Z, so it isn't canceled\n"
+    expect cancel("1") == CommandResult { exit_code: 1, stdout: line }
+    expect Peers.released.is_empty() and check() == CommandResult { stdout: ok_1 }
+  })
+}
+
+test "a bag that was taken off its flight can be canceled" {
+  with_tagged_bag(() => {
+    scan("1", "A", :loaded, "AMS", "09:40")
+    scan("1", "A", :unloaded, "AMS", "09:50")
+    wait_until("09:55")
+    expect cancel("1") == CommandResult { stdout: void_1 + canceled_1 } and Peers.held() == ""
+  })
+}
+
+test "a bag that has flown can only be canceled where it is" {
+  with_tagged_bag(() => {
+    scan("1", "A", :unloaded, "DXB", "13:10")
+    wait_until("13:20")
+    expect cancel("1") == CommandResult { exit_code: 3, stdout: scan_1 }
+    expect Peers.released.is_empty()
+    expect cancel("1", "DXB") == CommandResult { stdout: void_1 + canceled_1 }
+  })
+}
+
+test "a cancel holds a bag whose scans can't be had" {
+  with_tagged_bag(() => {
+    Peers.break_down("B", "GET", FakeResponse { status: 503 })
+    run = cancel("1")
+    expect gist(run) == "HOLD 1" and run.exit_code == 3 and Peers.released.is_empty()
+  })
+}
+
+test "a cancel releases a collapsed route whatever the scans say" {
+  with_cart([], () => {
+    leave_collapsed([by_dubai])
+    scan("1", "A", each(Event.all), each("AMS", "DXB"), "08:50")
+    calls = Peers.respond.calls.size
+    expect cancel("1") == CommandResult { stdout: canceled_1 }
+    expect calls_since(calls) == "A DELETE, B DELETE" and Peers.held() == ""
   })
 }
 
