@@ -518,7 +518,8 @@ fn Desk.tell(edit self, bag: Bag, outcome: Outcome) {
   // A bag isn't said to have left unless it's been scanned here.
   proved require if outcome is :loaded(_) { @airlines.saw_at(bag, @airport) }
 
-  // Nor is its tag from another airport taken back, so that tag keeps its space.
+  // Nor is its tag from another airport taken back, so that tag keeps its space. And no run takes
+  // back the tag of a bag that's loaded, or whose latest scan is at another airport.
   proved require if outcome is :void(_) { @may_void(bag) }
 
   // The rules that wait for a line, such as VOID, rely on its having been written.
@@ -582,6 +583,7 @@ spec fn Desk.may_release(self, booking: Booking) -> Bool {
 
 spec fn Desk.may_void(self, bag: Bag) -> Bool {
   @ledger.bookings.get(bag.tag) is some(booking)
+    and @airlines.saw_still_here(bag, @airport)
     and (booking.route.legs[0].from == @airport or @airlines.saw_at(bag, @airport))
 }
 
