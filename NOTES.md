@@ -1,11 +1,7 @@
 # Notes
 
 ## Open questions about the spec
-- **Should a cancel take back another airport's tag with no scan here?** The ticket cancels any
-  standing tag, but doesn't lift rule 7. So the rule is kept, and that bag gets `SCAN`. Scan it here,
-  or cancel it at the airport where its tag starts.
-- **Should a cancel refuse a bag that's scanned as loaded?** The ticket makes no exception, so it's
-  canceled. A mistyped number can then release the space of a bag that's on its way.
+None.
 
 ## Rules that must always hold
 1. A bag never has space on two routes at once.
@@ -25,6 +21,8 @@
 10. `CANCELED` means that the bag holds no space.
 11. A cancel never claims space, and leaves every other bag's standing tag alone.
 12. A bag whose latest scan is at another airport is never tagged from here.
+13. A cancel never takes back the tag of a bag that's loaded, or whose latest scan is at another
+    airport.
 
 ## Other rules
 - The airlines' API is the one in README.md. These rules rely on two of its promises: a claim that's
@@ -44,12 +42,10 @@
 - A loading here is over once either airline has an `unloaded` scan here with a later time. A
   loading elsewhere is over once the bag has any scan here with a later time, since that's how it
   came.
-- Any scan here, whatever its time, is enough for a cancel to void a tag from another airport.
 - A bag that gets `SCAN` has nothing claimed for it, and its earlier tag keeps its space. If only
   the check before printing finds it, its new route is released. A bag with no scans and no earlier
   tag is routed, and one that was scanned here and then loaded elsewhere gets `LOADED`.
-- A tagged bag that's scanned as loaded keeps its space, even if it left on another flight, unless
-  its tag is canceled.
+- A tagged bag that's scanned as loaded keeps its space, even if it left on another flight.
 - Scans aren't fetched again just before claiming. A bag that's loaded while it waits its turn may
   have space claimed and then released, or get `NO ROUTE`.
 - A bag whose destination is this airport gets no route.
@@ -102,8 +98,8 @@
 - A cancel releases collapsed routes like any run, and then voids and releases its bag's standing
   tag, even if its flights have left. It prints `CANCELED` only if this run released the bag's
   route, and `HOLD` if a release failed or was skipped. Any later run releases the rest.
-- A cancel only reads the scans if the tag starts at another airport. With no scan here, or no usable
-  answer, that tag still stands, and the bag gets `SCAN` or `HOLD` with no `VOID`.
+- A cancel reads the scans once for a standing tag, and not at all for a collapsed route. If a cart
+  would give `LOADED` or `SCAN`, or there's no usable answer, the tag still stands, with no `VOID`.
 - The ledger keeps nothing of a canceled bag, so checks say nothing of it, and a cart routes it like
   a new one. A cancel gives `NO TAG` for a booking that an earlier run released, or that's forgotten.
 - A cancel accepts `--transfer`, which makes no difference to it.

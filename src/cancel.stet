@@ -23,22 +23,20 @@ fn Desk.cancel(edit self, tag: Text, released: [Bag]) {
   if @withdraw(booking, :canceled) { @finish_cancel(tag, :canceled) }
 }
 
-// A tag that starts at another airport keeps its space until its bag is scanned here. If it returns
-// false, the handlers have been told why.
+// A bag keeps its tag if a cart would give it LOADED or SCAN. If it returns false, the handlers
+// have been told why.
 fn Desk.may_cancel(edit self, booking: Booking) -> Bool {
   proved require @ledger.bookings.get(booking.bag.tag) == booking
   claim if succeeds and result { @may_void(booking.bag) }
   claim @only_changed_for([booking.bag], old self)
-
-  if booking.route.first().from == @airport { return true }
 
   found = @fetch_scans(booking.bag) catch trouble {
     @tell(booking.bag, :on_hold(trouble))
     return false
   }
 
-  if scans.any_at(found, @airport) { return true }
-  @tell(booking.bag, :unscanned(@airport))
+  outcome = @absence(booking.bag, found) else return true
+  @tell(booking.bag, if outcome is :loaded(scan) { :not_canceled(scan) } else { outcome })
   false
 }
 

@@ -907,7 +907,7 @@ test "a canceled bag holds nothing, isn't checked, and can be routed like a new 
   with_tagged_party(() => {
     calls = Peers.respond.calls.size
     expect cancel("1") == CommandResult { stdout: void_1 + canceled_1 }
-    expect calls_since(calls) == "A DELETE, B DELETE" and Peers.held() == "2 A1 B2"
+    expect calls_since(calls) == "A GET, B GET, A DELETE, B DELETE" and Peers.held() == "2 A1 B2"
     expect check() == CommandResult { stdout: "OK 0074100002\n" }
 
     write_cart(["1,P1,SIN"])
@@ -1002,15 +1002,20 @@ test "a tag from another airport is only canceled once its bag is scanned here" 
     expect cancel("1", "DXB")
       == CommandResult { exit_code: 3, stdout: "SCAN 0074100001 at DXB and run again\n" }
 
-    scan("1", "B", each(Event.all), "DXB", "08:30")
+    event = each(Event.all)
+    scan("1", "B", event, "DXB", "08:30")
     Peers.break_down("A", "GET", FakeResponse { status: 503 })
     run = cancel("1", "DXB")
     expect gist(run) == "HOLD 1" and run.exit_code == 3
 
     Peers.recover()
     expect Peers.held() == "1 A1 B2, 2 A1 B2" and gist(check()) == "OK 1, OK 2"
-    expect cancel("1", "DXB") == CommandResult { stdout: void_1 + canceled_1 }
-    expect Peers.held() == "2 A1 B2"
+    if event == :loaded {
+      expect gist(cancel("1", "DXB")) == "LOADED 1" and Peers.released.is_empty()
+    } else {
+      expect cancel("1", "DXB") == CommandResult { stdout: void_1 + canceled_1 }
+      expect Peers.held() == "2 A1 B2"
+    }
   })
 }
 
@@ -2199,6 +2204,7 @@ test "over many runs, tags keep their space, loaded bags get none, and none is l
         canceled = cancel("{tag}", turn.place.code)
         expect canceled.stderr == "" and asked_since(calls) == ""
         expect gist(canceled).count("VOID") == gist(canceled).count("VOID {tag}")
+        if Peers.loaded.has("{tag}") { expect not canceled.stdout.contains("VOID") }
         follow(canceled, edit tags)
         for bag, legs in tags { expect held_for(bag) == not_canceled(legs) }
       }

@@ -11,6 +11,7 @@ import ./timetable { Flight }
 pub type Outcome =
   | tagged(Route)
   | loaded(Scan)
+  | not_canceled(Scan)  // because of this loading
   | unscanned(Airport)  // the bag may be somewhere else, and a scan at this airport would settle it
   | no_route
   | void(VoidReason)  // an earlier tag no longer stands, and another outcome follows
@@ -27,15 +28,16 @@ pub type Cause = dropped | no_time_to_connect
 
 // A run exits with the highest code of any bag.
 pub table Outcome.exit_code(self) -> u8 {
-  :tagged(_) or :loaded(_) or :void(_) or :ok => 0
-  :no_route or :missing(_) or :alert(_)       => 1
-  :unscanned(_) or :on_hold(_)                => 3
+  :tagged(_) or :loaded(_) or :void(_) or :ok               => 0
+  :no_route or :missing(_) or :alert(_) or :not_canceled(_) => 1
+  :unscanned(_) or :on_hold(_)                              => 3
 }
 
 pub fn describe(bag: Bag, outcome: Outcome) -> Text {
   match outcome {
     :tagged(route) => "TAG {bag.tag} to {bag.destination}, party {bag.party}\n{itinerary(route)}"
-    :loaded(scan) => "LOADED {bag.tag} at {scan.airport} {minute(scan.at)}, so it isn't rerouted\n"
+    :loaded(scan) => "{loading(bag, scan)}, so it isn't rerouted\n"
+    :not_canceled(scan) => "{loading(bag, scan)}, so it isn't canceled\n"
     :unscanned(airport) => "SCAN {bag.tag} at {airport} and run again\n"
     :no_route => "NO ROUTE {bag.tag} to {bag.destination}\n"
     :void(reason) => "VOID {bag.tag} and take off its earlier tag, because {explain(reason)}\n"
@@ -61,6 +63,8 @@ pub table CancelResult | words: Str | exit_code: u8 {
 }
 
 pub fn describe_cancel(tag: Str, ending: CancelResult) -> Text { "{ending.words} {tag}\n" }
+
+fn loading(bag: Bag, scan: Scan) -> Text { "LOADED {bag.tag} at {scan.airport} {minute(scan.at)}" }
 
 fn explain(reason: VoidReason) -> Text {
   match reason {
