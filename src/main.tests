@@ -688,6 +688,8 @@ fn check(options: Str = "", airport: Str = "AMS") -> CommandResult {
 
 const b2_dropped = "because B2 no longer has space for it\n"
 const not_loaded = "because A1 has left and it isn't scanned as loaded\n"
+const b2_has_left = "because B2 has left and it isn't scanned as loaded\n"
+const off_route = "because that isn't on its route\n"
 
 test "a check confirms the tags that start at its airport, and no others" {
   with_tags(2, () => {
@@ -793,7 +795,9 @@ test "after the first flight, a check asks about the rest, and misses the bag th
     expect asked_since(calls) == "1 B2, 3 B2"
 
     wait_until("19:30")
-    expect check() == CommandResult { exit_code: 1, stdout: find } and Peers.released.is_empty()
+    alert = "ALERT 0074100003 at DXB, {b2_has_left}"
+    expect check() == CommandResult { exit_code: 1, stdout: find + alert }
+    expect Peers.released.is_empty()
   })
 }
 
@@ -1291,6 +1295,107 @@ test "a check takes a bag that was last scanned elsewhere to have gone, even bef
     wait_until("09:10")
     expect check()
       == CommandResult { exit_code: 1, stdout: "ALERT 0074100001 at DXB, {b2_dropped}" }
+    expect Peers.released.is_empty()
+  })
+}
+
+// ## Stranded bags
+
+fn with_loaded_bag(scene: fn()) {
+  with_tagged_bag(() => {
+    scan("1", "A", :loaded, "AMS", "09:40")
+    scene()
+  })
+}
+
+// The check may only ask for the scans, so the bag keeps its space.
+fn expect_stranded(airport: Str, reason: Str) {
+  calls = Peers.respond.calls.size
+  expect check()
+    == CommandResult { exit_code: 1, stdout: "ALERT 0074100001 at {airport}, {reason}" }
+  expect calls_since(calls) == "A GET, B GET"
+}
+
+test "a bag that's left behind gets ALERT from when its flight leaves until it moves on" {
+  with_loaded_bag(() => {
+    scan("1", "A", :unloaded, "DXB", "13:10")
+    wait_until("13:59")
+    expect check() == CommandResult { stdout: ok_1 }
+
+    if each(true, false) { Peers.cancel("B2") }
+    for time in ["14:00", "19:30"] {
+      wait_until(time)
+      expect_stranded("DXB", b2_has_left)
+    }
+
+    scan("1", "B", :seen, "SIN", "19:40")
+    wait_until("19:45")
+    expect check() == CommandResult {}
+  })
+}
+
+test "a loaded bag that's seen again was only left behind if its flight had left by then" {
+  with_loaded_bag(() => {
+    scan("1", "A", :unloaded, "DXB", "13:10")
+    scan("1", "B", :loaded, "DXB", "13:40")
+    scan("1", "B", :seen, "DXB", "13:50")
+    wait_until("14:30")
+    expect check() == CommandResult { stdout: ok_1 }
+
+    scan("1", "A", :seen, "DXB", each("14:00", "14:20"))
+    expect_stranded("DXB", b2_has_left)
+  })
+}
+
+test "a loading that the bag has since come off doesn't excuse a later scan" {
+  with_loaded_bag(() => {
+    if each(true, false) {
+      scan("1", "B", :loaded, "DXB", "13:40")
+      scan("1", "B", :unloaded, "DXB", each("13:45", "13:50"))
+    } else {
+      scan("1", "B", :loaded, "DXB", "01:00")  // It first came from there.
+    }
+
+    scan("1", "A", :seen, "DXB", "13:50")
+    wait_until("14:30")
+    expect_stranded("DXB", b2_has_left)
+  })
+}
+
+test "a loaded bag can be left behind by its first flight" {
+  with_loaded_bag(() => {
+    scan("1", "B", :seen, "AMS", "10:20")
+    wait_until("10:30")
+    expect_stranded("AMS", not_loaded)
+  })
+}
+
+test "a bag isn't left behind until its flight has left by the current times" {
+  with_loaded_bag(() => {
+    scan("1", "A", :unloaded, "DXB", "13:10")
+    write_timetable(["B2 DXB 15:00 SIN 20:00"])
+    wait_until("14:59")
+    expect check() == CommandResult { stdout: ok_1 }
+    wait_until("15:00")
+    expect_stranded("DXB", b2_has_left)
+  })
+}
+
+test "a bag that's off its route gets ALERT, even if a scan on its route is just as late" {
+  with_loaded_bag(() => {
+    event = each(Event.all)
+    if each(true, false) { scan("1", each("A", "B"), event, "DXB", "13:10") }
+    scan("1", "A", event, "JFK", "13:10")
+    wait_until("13:20")
+    expect_stranded("JFK", off_route)
+  })
+}
+
+test "a scan off the route that only the second reading finds gives that ALERT in place of VOID" {
+  with_tagged_bag(() => {
+    Peers.cancel("B2")
+    Peers.scan_during_claim("1", Scan { event: :seen, airport: "JFK", at: at("08:00") })
+    expect check() == CommandResult { exit_code: 1, stdout: "ALERT 0074100001 at JFK, {off_route}" }
     expect Peers.released.is_empty()
   })
 }
