@@ -74,6 +74,7 @@ fn Desk.locate(edit self, bag: Bag, route: Route) -> Sighting? {
   claim @only_changed_for([bag], old self)
   claim if succeeds and result is some(seen) {
     (seen.has_gone or @saw_waiting(bag, route, seen.now))
+      and @saw_on_course(bag, route, seen.now)
       and Airlines.scans(_, bag.tag) returned _
       and (last read_clock() returned now and now == seen.now)
       and after Airlines.scans returned _ { read_clock called }
@@ -114,6 +115,9 @@ fn Desk.approve(self, booking: Booking, _route: Route, _now: Moment) {
     }
   }
 
+  // The bag's latest scans don't show it to be off its route or left behind.
+  proved require @saw_on_course(booking.bag, _route, _now)
+
   io.write_stdout(report.describe(booking.bag, :ok))
 }
 
@@ -122,4 +126,11 @@ spec fn Desk.saw_waiting(self, bag: Bag, route: Route, now: Moment) -> Bool {
   @airlines.latest_scans.get(bag.tag) is some(found)
     and not progress.has_gone(route, found, @airport)
     and now < route.legs[0].departs
+}
+
+// Whether the bag is waiting for its first flight, or has gone and isn't stranded.
+spec fn Desk.saw_on_course(self, bag: Bag, route: Route, now: Moment) -> Bool {
+  @airlines.latest_scans.get(bag.tag) is some(found)
+    and (progress.has_gone(route, found, @airport) or now < route.legs[0].departs)
+    and not progress.is_stranded(route, found, @airport, now)
 }
