@@ -23,6 +23,7 @@ None.
 12. A bag whose latest scan is at another airport is never tagged from here.
 13. A cancel never takes back the tag of a bag that's loaded, or whose latest scan is at another
     airport.
+14. `OK` is never printed for a bag that its scans show to be off its route or left behind.
 
 ## Other rules
 - The airlines' API is the one in README.md. These rules rely on two of its promises: a claim that's
@@ -87,6 +88,13 @@ None.
   it has a loading that isn't over, anywhere, or a scan at another airport that's its latest, or is
   later than its first flight's departure. That includes a bag whose inbound loading has no scan
   here after it.
+- A bag that has gone is stranded if its latest scan is off its route, or if its flight from there
+  has left and that scan isn't a loading. It gets `ALERT` before any other line, until it's scanned
+  further on, or its tag is voided or forgotten.
+- A `seen` scan after a loading there, and before that departure, doesn't make a bag left behind.
+  But it does if the bag has been unloaded, or scanned at another airport, since that loading.
+- If scans at two other airports tie for the latest, either can give `ALERT`. One that's off the
+  route comes first, and then the one that's earlier on it.
 - Just before `VOID`, a check reads the scans and the clock again, and chooses the line afresh. It
   doesn't ask about the route again, so the reason stays. Any other line goes by the first reading.
 - After its last tag, a check routes the bags that it voided and released as a cart, in order of tag

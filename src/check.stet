@@ -90,6 +90,7 @@ fn Desk.locate(edit self, bag: Bag, route: Route) -> Sighting? {
     :waiting => return Sighting { has_gone: false, now }
     :gone => return Sighting { has_gone: true, now }
     :missing => @tell(bag, :missing(route.first()))
+    :stranded(how) => @tell(bag, :stranded(how))
     :arrived => {}
   }
 
@@ -131,6 +132,9 @@ spec fn Desk.saw_waiting(self, bag: Bag, route: Route, now: Moment) -> Bool {
 // Whether the bag is waiting for its first flight, or has gone and isn't stranded.
 spec fn Desk.saw_on_course(self, bag: Bag, route: Route, now: Moment) -> Bool {
   @airlines.latest_scans.get(bag.tag) is some(found)
-    and (progress.has_gone(route, found, @airport) or now < route.legs[0].departs)
-    and not progress.is_stranded(route, found, @airport, now)
+    and if progress.has_gone(route, found, @airport) {
+      not progress.show_stranded(route, found, @airport, now)
+    } else {
+      now < route.legs[0].departs
+    }
 }

@@ -1386,7 +1386,7 @@ test "a bag that's off its route gets ALERT, even if a scan on its route is just
     event = each(Event.all)
     if each(true, false) { scan("1", each("A", "B"), event, "DXB", "13:10") }
     scan("1", "A", event, "JFK", "13:10")
-    wait_until("13:20")
+    wait_until(each("13:20", "19:30"))
     expect_stranded("JFK", off_route)
   })
 }
@@ -2114,7 +2114,7 @@ type Reply = confirms | refuses | fails_quickly
 // What has become of a leg since it was booked. A delay in the air only moves its arrival.
 data Fate { shift: Shift, in_the_air: Shift, is_listed: Bool, reply: Reply }
 
-type Trace = nothing | loaded | taken_off | seen_further_on
+type Trace = nothing | loaded | taken_off | seen_further_on | came_back
 type HalfHours = Int where 0 <= it <= 26
 type Quarters = Int where 0 <= it <= 5
 
@@ -2153,10 +2153,20 @@ fn change_legs(fates: [Fate]) -> List<Flight> {
 fn modeled_check(
   legs: [Flight],
   fates: [Fate],
-  has_gone: Bool,
+  trace: Trace,
   transfer: Duration,
 ) -> (Text, List<Text>) {
   now = Clock.now()
+  has_gone =
+    trace is :loaded | :seen_further_on or (trace == :came_back and legs[0].departs < at("10:15"))
+  if trace == :seen_further_on and legs[1].departs <= now {
+    return ("ALERT 0074100001 at DXB, {b2_has_left}", [])
+  }
+
+  if trace == :came_back and has_gone and legs[0].departs <= now {
+    return ("ALERT 0074100001 at AMS, {not_loaded}", [])
+  }
+
   if has_gone and legs.all(leg => leg.arrives <= now) { return ("", []) }
   if not has_gone and legs[0].departs <= now { return ("FIND 0074100001, {not_loaded}", []) }
 
@@ -2197,11 +2207,11 @@ test "a check matches a model, whatever has become of a bag and its three flight
     legs = change_legs(fates)
     if trace is :loaded | :taken_off { scan("1", "A", :loaded, "AMS", "08:40") }
     if trace == :taken_off { scan("1", "B", :unloaded, "AMS", "08:50") }
-    if trace == :seen_further_on { scan("1", "B", :seen, "DXB", "10:15") }
-    has_gone = trace is :loaded | :seen_further_on
+    if trace is :seen_further_on | :came_back { scan("1", "B", :seen, "DXB", "10:15") }
+    if trace == :came_back { scan("1", "A", :seen, "AMS", "10:20") }
     wait(30m * if is_soon { elapsed % 3 } else { elapsed })
 
-    (start, asked) = modeled_check(legs, fates, has_gone, 15m * transfer)
+    (start, asked) = modeled_check(legs, fates, trace, 15m * transfer)
     calls = Peers.respond.calls.size
     run = check("--transfer {15 * transfer}m")
     expect run.stdout.starts_with(start) and run.stderr == ""
@@ -2295,7 +2305,8 @@ test "whatever a tagged bag's scans are, a check, a cart and a cancel match a mo
   is_canceled: Bool,
 ) {
   set_time_limit(120s)
-  with_tagged_bag(() => {
+  with_cart(["1,P,SIN"], () => {
+    expect gist(reroute()) == "TAG 1 A1 B2"
     for record in records {
       (airline, airport) = (record.airline.letter(), Airport(record.stop.code))
       scan("1", airline, record.event, airport, scan_times[record.time])

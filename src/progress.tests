@@ -24,12 +24,13 @@ test "a scan elsewhere shows that a bag has gone if it's the latest, or after th
   expect progress_at("13:10", [scan(event, "AMS", "10:01")]) == :missing
 
   back = scan(:seen, "AMS", "13:00")
-  expect progress_at("13:10", [scan(event, "DXB", "10:01"), back]) == :gone
+  expect progress_at("13:10", [scan(event, "DXB", "10:01"), back]) is :stranded(:left_behind(_))
   expect progress_at("13:10", [scan(event, "DXB", "10:00"), back]) == :missing
 }
 
 test "a loading anywhere counts until it's over" {
-  loading = scan(:loaded, each("AMS", "LHR"), "06:00")
-  expect progress_at("09:00", [loading]) == :gone
+  loading = scan(:loaded, each("AMS", "DXB", "LHR"), "06:00")
+  expect progress_at("09:00", [loading])
+    == if loading.airport == "LHR" { :stranded(:off_route("LHR")) } else { :gone }
   expect progress_at("09:00", [scan(:unloaded, "AMS", "08:00"), loading]) == :waiting
 }

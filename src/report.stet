@@ -4,6 +4,7 @@ import time
 import ./airlines { Trouble }
 import ./cart { Bag }
 import ./codes { Airport }
+import ./progress { Stranding }
 import ./routes { Route }
 import ./scans { Scan }
 import ./timetable { Flight }
@@ -19,6 +20,7 @@ pub type Outcome =
   | ok                // a check found nothing wrong with the tag
   | missing(Flight)   // this flight has left, and nothing shows that the bag went with it
   | alert(Break)      // the bag has gone, so it's too late to give it another route
+  | stranded(Stranding)
 
 pub type VoidReason = missed(Flight) | broken(Break) | changed | canceled
 
@@ -28,9 +30,10 @@ pub type Cause = dropped | no_time_to_connect
 
 // A run exits with the highest code of any bag.
 pub table Outcome.exit_code(self) -> u8 {
-  :tagged(_) or :loaded(_) or :void(_) or :ok               => 0
-  :no_route or :missing(_) or :alert(_) or :not_canceled(_) => 1
-  :unscanned(_) or :on_hold(_)                              => 3
+  :tagged(_) or :loaded(_) or :void(_) or :ok => 0
+  :no_route or :not_canceled(_)               => 1
+  :missing(_) or :alert(_) or :stranded(_)    => 1
+  :unscanned(_) or :on_hold(_)                => 3
 }
 
 pub fn describe(bag: Bag, outcome: Outcome) -> Text {
@@ -46,12 +49,10 @@ pub fn describe(bag: Bag, outcome: Outcome) -> Text {
       "HOLD {bag.tag} and run again. Airline {trouble.airline.letter()}: {detail}\n"
     }
     :ok => "OK {bag.tag}\n"
-    :missing(flight) => {
-      "FIND {bag.tag}, because {flight.number} has left and it isn't scanned as loaded\n"
-    }
-    :alert(problem) => {
-      "ALERT {bag.tag} at {problem.leg.from}, because {explain(:broken(problem))}\n"
-    }
+    :missing(flight) => "FIND {bag.tag}, because {left_without_it(flight)}\n"
+    :alert(problem) => alert(bag, problem.leg.from, explain(:broken(problem)))
+    :stranded(:off_route(airport)) => alert(bag, airport, "that isn't on its route")
+    :stranded(:left_behind(flight)) => alert(bag, flight.from, left_without_it(flight))
   }
 }
 
@@ -65,6 +66,14 @@ pub table CancelResult | words: Str | exit_code: u8 {
 pub fn describe_cancel(tag: Str, ending: CancelResult) -> Text { "{ending.words} {tag}\n" }
 
 fn loading(bag: Bag, scan: Scan) -> Text { "LOADED {bag.tag} at {scan.airport} {minute(scan.at)}" }
+
+fn alert(bag: Bag, airport: Str, reason: Str) -> Text {
+  "ALERT {bag.tag} at {airport}, because {reason}\n"
+}
+
+fn left_without_it(flight: Flight) -> Text {
+  "{flight.number} has left and it isn't scanned as loaded"
+}
 
 fn explain(reason: VoidReason) -> Text {
   match reason {

@@ -13,6 +13,10 @@ pub Route is Json
 pub fn Route.first(self) -> read Flight { @legs[0] }
 pub fn Route.last(self) -> read Flight { @legs[@legs.size - 1] }
 
+pub fn Route.calls_at(self, airport: Str) -> Bool {
+  @legs.any(leg => leg.from == airport or leg.to == airport)
+}
+
 // Returns the same flights, at the times that the timetable now has for them.
 pub fn Route.retimed(self, flights: [Flight]) -> Route {
   claim result.legs.size == @legs.size
