@@ -2,7 +2,7 @@
 // Each begins on 2027-03-01 at 09:00 UTC, with a cart in Amsterdam.
 import tasks
 import server/scenarios {
-  Behavior, CommandResult, FakeResponse, Peers, peer_address, run_command, set_peer,
+  Behavior, CommandResult, FakeResponse, Peers, peer_address, remove_file, run_command, set_peer,
   set_peer_behavior, host, partition, read_file, wait, start_command, write_file,
 }
 import ./codes { Airport }
@@ -1751,6 +1751,67 @@ test "a cancel whose release is skipped gives HOLD, and gets its turn in the nex
     for bag in ["1", "2", "3"] { Peers.hang_on_release(bag) }
     expect gist(cancel("4")) == "HOLD 1, HOLD 2, HOLD 3, VOID 4, HOLD 4" and held_for("4") == ["A1"]
     expect gist(cancel("4")) == "HOLD 1, HOLD 2, HOLD 3, CANCELED 4" and held_for("4").is_empty()
+  })
+}
+
+// ## Waiting for the ledger
+
+// Starts a run while another has the ledger. It's then suspended, so that it only gets its turn
+// after `meanwhile`.
+fn run_after_waiting(arguments: Str, meanwhile: fn()) -> CommandResult {
+  write_file("slow-cart", "tag,party,destination\n{tag_number("9")},P9,SIN\n")
+  Peers.garble_scans("9", hang())
+  slow = start_command("--airport AMS slow-cart timetable")
+  wait(1s)
+  waiting = start_command("--airport AMS {arguments}")
+  wait(1s)
+  waiting.signal(:stop)
+  expect slow.wait_for_exit(1m) == 3
+
+  meanwhile()
+  waiting.signal(:cont)
+  exit_code = waiting.wait_for_exit(1m) else panic("it got its turn")
+  CommandResult { exit_code, stdout: waiting.stdout(), stderr: waiting.stderr() }
+}
+
+const too_tight: List<Text> = ["A1 AMS 10:00 DXB 13:00", "B2 DXB 13:30 SIN 18:30"]
+
+test "a check that waited doesn't void a tag that was made by a newer timetable" {
+  with_cart(["1,P1,SIN"], () => {
+    write_timetable(too_tight)
+    run = run_after_waiting("--check timetable", () => {
+      write_timetable(by_dubai)
+      expect gist(reroute()) == "TAG 1 A1 B2"
+    })
+
+    expect run.stdout == ok_1 and run.exit_code == 0 and Peers.released.is_empty()
+  })
+}
+
+test "a cart that waited goes by the newer timetable" {
+  with_cart(["1,P1,SIN"], () => {
+    write_timetable(too_tight)
+    run = run_after_waiting("cart timetable", () => write_timetable(by_dubai))
+    expect gist(run) == "TAG 1 A1 B2" and run.stdout.contains("B2 DXB 2027-03-01 14:00Z")
+  })
+}
+
+test "a timetable that goes wrong during the wait stops the run before it calls an airline" {
+  with_cart(["1,P1,SIN"], () => {
+    var calls = 0
+    run = run_after_waiting(each("--check timetable", "cart timetable"), () => {
+      if each(true, false) {
+        write_timetable(by_dubai + too_tight)
+      } else {
+        remove_file("timetable")
+      }
+
+      leave_old_booking("0074100002", "tentative")  // Not even this is released.
+      calls = Peers.respond.calls.size
+    })
+
+    expect run.exit_code == 2 and run.stdout == "" and calls_since(calls) == ""
+    expect run.stderr.contains("reroute: can't read the timetable: ")
   })
 }
 
