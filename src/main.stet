@@ -96,6 +96,14 @@ fn read_job(options: Options) -> (Job, List<Flight>) {
 }
 
 fn run(options: Options) -> u8 {
+  // A cart or a check goes by a timetable that was read after the wait for the ledger.
+  claim before Desk.new(_, _, given, _, _) {
+    options.cancel is not none
+      or (last read_timetable returned listed
+        and listed == given
+        and after Ledger.open returned _ { read_timetable called })
+  }
+
   (job, flights) = read_job(options)
   servers = Airlines.from_settings() catch e { fail Failure.cannot_start("{e}") }
   folder = ledger_folder() catch e { fail Failure.cannot_start("{e}") }
