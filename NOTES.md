@@ -115,6 +115,8 @@ None.
 - Only the tag numbers on a cart or after `--cancel` have to be 10 digits. A booking in the ledger
   under another number can't be canceled, but is checked, released or forgotten like any other.
 - A booking is forgotten 48 hours after its last flight was due to land.
+- A cart or a check goes by the timetable as it is when the run gets its turn with the ledger. One
+  that isn't a regular file, such as a pipe, is only read before the wait, as the cart is.
 - A mistake in either file, a bag or a flight that's listed twice, or a damaged file in the ledger
   stops the run before it calls an airline. A saved route that doesn't end at its bag's destination
   counts as damage.

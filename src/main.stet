@@ -67,20 +67,26 @@ fn read_cart(file: cli.File) -> List<Bag> {
   }
 }
 
-fn read_timetable(file: cli.File) -> List<Flight> {
-  timetable.parse(io.read_text(file.path())) catch e {
+// A pipe can only be read once, so only a regular file can be read again.
+data Timetable { flights: List<Flight>, can_be_read_again: Bool }
+
+fn read_timetable(file: cli.File) -> Timetable {
+  {
+    can_be_read_again = io.stat(file.path())?.kind == :file
+    Timetable { flights: timetable.parse(io.read_text(file.path())), can_be_read_again }
+  } catch e {
     fail Failure.cannot_start("can't read the timetable: {e}")
   }
 }
 
-fn read_job(options: Options) -> (Job, List<Flight>) {
+fn read_job(options: Options) -> (Job, Timetable) {
   if options.cancel is some(tag) {
     if options.check {
       fail Failure.cannot_start("--cancel can't be used with --check")
     }
 
     if not options.files.is_empty() { fail Failure.cannot_start("--cancel takes no files") }
-    return (:cancel(tag), [])
+    return (:cancel(tag), Timetable { flights: [], can_be_read_again: false })
   }
 
   mistake: LogLine = match options.files {
@@ -96,18 +102,27 @@ fn read_job(options: Options) -> (Job, List<Flight>) {
 }
 
 fn run(options: Options) -> u8 {
-  // A cart or a check goes by a timetable that was read after the wait for the ledger.
+  // A cart or a check goes by a timetable that was read after the wait for the ledger, unless it
+  // was piped.
   claim before Desk.new(_, _, given, _, _) {
     options.cancel is not none
       or (last read_timetable returned listed
-        and listed == given
-        and after Ledger.open returned _ { read_timetable called })
+        and listed.flights == given
+        and (not listed.can_be_read_again
+          or after Ledger.open returned _ { read_timetable called }))
   }
 
-  (job, flights) = read_job(options)
+  (job, first_reading) = read_job(options)
   servers = Airlines.from_settings() catch e { fail Failure.cannot_start("{e}") }
   folder = ledger_folder() catch e { fail Failure.cannot_start("{e}") }
   book = Ledger.open(folder) catch e { fail Failure.cannot_start("can't open the ledger: {e}") }
+
+  // The timetable may have changed during the wait, and other runs may have gone by the new one.
+  flights = if first_reading.can_be_read_again and options.files.last() is some(file) {
+    read_timetable(file).flights
+  } else {
+    first_reading.flights
+  }
 
   var counter = Desk.new(options.airport, options.transfer, flights, servers, book)
 
