@@ -1904,6 +1904,23 @@ test "a wrong option is refused" {
   })
 }
 
+test "an option that's given twice is refused before any setting is read" {
+  (arguments, option) = each(
+    ("--airport AMS --cancel 0074100001 --cancel 0074100002", "--cancel"),
+    ("--cancel=0074100001 --airport AMS --cancel 0074100001", "--cancel"),
+    ("--airport AMS --airport DXB cart timetable", "--airport"),
+    ("--airport AMS --transfer 3h --transfer 10m --check timetable", "--transfer"),
+    ("--airport AMS --check timetable --check", "--check"),
+  )
+  scenarios.run(main, autostart: false, () => {
+    write_cart(["1,P,SIN"])
+    write_timetable(direct(1))
+    run = run_command(arguments)
+    expect run.exit_code == 2 and run.stdout == ""
+    expect run.stderr.contains("{option} was given twice")
+  })
+}
+
 // ## Whatever fails
 //
 // At every claim, the fake airlines also check that the bag has no space on another route.
