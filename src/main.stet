@@ -57,6 +57,19 @@ claim never uses Ledger.set_stage except [Desk.reroute]
 claim never uses Ledger.postpone except [Desk.reroute]
 claim never uses Ledger.begin except [Desk.attempt, Desk.probe]
 
+fn read_options() -> Options {
+  options = cli.read<Options>("reroute", reject_repeats: true)
+
+  // That only rejects the repeats of options that take a value.
+  words = Env.args()
+  end_of_options = words.find_where(word => word == "--") else words.size
+  if words[..end_of_options].count(word => word == "--check") > 1 {
+    fail cli.invalid("reroute", "--check was given twice")
+  }
+
+  options
+}
+
 fn ledger_folder() -> Path {
   settings.path("LEDGER_DIR") else fail error.other("LEDGER_DIR isn't set")
 }
@@ -134,7 +147,7 @@ fn run(options: Options) -> u8 {
 }
 
 fn main() -> u8 {
-  options = cli.read<Options>("reroute") catch e { return cli.report(e) }
+  options = read_options() catch e { return cli.report(e) }
   run(options) catch failure {
     match failure {
       :cannot_start(message) => io.report(2, "reroute: {message}")

@@ -1899,7 +1899,8 @@ test "a run with too few or too many files is refused" {
 
 test "a wrong option is refused" {
   with_cart(["1,ANN,SIN"], () => {
-    run = reroute(each("--transfer=-1m", "--airport ams"))
+    (options, airport) = each(("--transfer=-1m", "AMS"), ("", "ams"))
+    run = reroute(options, airport)
     expect run.exit_code == 2 and run.stdout == ""
   })
 }
@@ -1915,9 +1916,15 @@ test "an option that's given twice is refused before any setting is read" {
   scenarios.run(main, autostart: false, () => {
     write_cart(["1,P,SIN"])
     write_timetable(direct(1))
-    run = run_command(arguments)
-    expect run.exit_code == 2 and run.stdout == ""
-    expect run.stderr.contains("{option} was given twice")
+    message = "reroute: {option} was given twice (see --help)\n"
+    expect run_command(arguments) == CommandResult { exit_code: 2, stderr: message }
+  })
+}
+
+test "a file with an option's name isn't a repeat" {
+  with_cart([], () => {
+    write_file("--check", read_file("timetable") else panic("it was written"))
+    expect run_command("--airport AMS --check -- --check") == CommandResult {}
   })
 }
 
