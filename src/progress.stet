@@ -112,11 +112,4 @@ pub proof fn unloaded_bag_is_stranded(
   require last.event == :unloaded, last.airport != route.last().to
   require every leg in route.legs { leg.departs <= now }
   claim show_stranded(route, found, here, now)
-
-  prove last.is_latest_of(found, here)
-  prove every leg in route.legs { not show_aboard(found, leg) }
-
-  if route.legs.find_where(leg => leg.to == last.airport) is some(i) {
-    prove route.legs[i + 1].from == last.airport
-  }
 }
