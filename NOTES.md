@@ -1,7 +1,13 @@
 # Notes
 
 ## Open questions about the spec
-None.
+- **Does any earlier loading at an airport excuse a `seen` scan there?** Here it doesn't if the bag
+  has since been unloaded, or scanned at another airport. Otherwise a bag that was taken off its
+  flight and then seen would get `OK`, against rule 14.
+- **Should a loading after the bag's flight has left give `ALERT`?** The ticket accepts any loading
+  on the route, so that bag can get `OK`, though it may be on another flight.
+- **Should a scan that's dated in the future count?** It does. So one from another airport's faulty
+  clock keeps a bag from being tagged or canceled until it's scanned here at or after that time.
 
 ## Rules that must always hold
 1. A bag never has space on two routes at once.
