@@ -1,14 +1,5 @@
 # Notes
 
-## Open questions about the spec
-- **Does any earlier loading at an airport excuse a `seen` scan there?** Here it doesn't if the bag
-  has since been unloaded, or scanned at another airport. Otherwise a bag that was taken off its
-  flight and then seen would get `OK`, against rule 14.
-- **Should a loading after the bag's flight has left give `ALERT`?** The ticket accepts any loading
-  on the route, so that bag can get `OK`, though it may be on another flight.
-- **Should a scan that's dated in the future count?** It does. So one from another airport's faulty
-  clock keeps a bag from being tagged or canceled until it's scanned here at or after that time.
-
 ## Rules that must always hold
 1. A bag never has space on two routes at once.
 2. A tag is printed only when the airlines have confirmed every leg on it.
@@ -99,6 +90,8 @@
   further on, or its tag is voided or forgotten.
 - A `seen` scan after a loading there, and before that departure, doesn't make a bag left behind.
   But it does if the bag has been unloaded, or scanned at another airport, since that loading.
+- A loading on the route counts even if it's after the bag's flight has left, so it can give `OK`.
+- A scan that's dated in the future counts like any other.
 - If scans at two other airports tie for the latest, either can give `ALERT`. One that's off the
   route comes first, and then the one that's earlier on it.
 - Just before `VOID`, a check reads the scans and the clock again, and chooses the line afresh. It
