@@ -1273,6 +1273,19 @@ test "it's rerouted once it has a scan here that's at least as late" {
   })
 }
 
+test "a scan elsewhere that's dated in the future counts until one here is as late" {
+  with_tagged_bag(() => {
+    scan("1", "B", :seen, "DXB", "09:30")
+    wait_until("09:10")
+    scan("1", "A", :seen, "AMS", "09:10")
+    expect gist(reroute()) == "SCAN 1" and gist(cancel("1")) == "SCAN 1"
+
+    wait_until("09:30")
+    scan("1", "A", :seen, "AMS", "09:30")
+    expect gist(reroute()) == "TAG 1 A1 B2"
+  })
+}
+
 test "a bag with no tag that was only seen elsewhere gets SCAN, and one with no scans is routed" {
   with_cart(["1,P1,SIN", "2,P2,SIN"], () => {
     scan("1", "A", :seen, "JFK", "07:00")
@@ -1359,6 +1372,15 @@ test "a loading that the bag has since come off doesn't excuse a later scan" {
     scan("1", "A", :seen, "DXB", "13:50")
     wait_until("14:30")
     expect_stranded("DXB", b2_has_left)
+  })
+}
+
+test "a loading after the bag's flight has left can still give OK" {
+  with_tagged_bag(() => {
+    scan("1", "A", :loaded, "AMS", "10:20")
+    wait_until("10:30")
+    expect check() == CommandResult { stdout: ok_1 }
+    expect gist(reroute()) == "LOADED 1" and Peers.held() == "1 A1 B2"
   })
 }
 
@@ -1886,6 +1908,26 @@ test "a repeat or a damaged booking stops the run before it calls an airline" {
   })
 }
 
+test "the first mistake is reported: in the options, the cart, the timetable, then the settings" {
+  bag = "0074100001,P,SIN\n"
+  a1 = "A,A1,AMS,2040-03-01T10:00:00Z,SIN,2040-03-01T20:00:00Z\n"
+  a1_in_local_time = "A,A1,AMS,2040-03-01T11:00:00+01:00,SIN,2040-03-02T04:00:00+08:00\n"
+  bag_twice = "can't read the cart: bag 0074100001 is listed twice"
+  (arguments, bags, flights, message) = each(
+    ("cart timetable", "{bag}0074100001,Q,JFK\n", a1 + a1, bag_twice),
+    ("timetable cart", bag, a1, "can't read the cart"),
+    ("cart missing-timetable", bag, a1, "can't read the timetable"),
+    ("--check timetable", bag, a1 + a1_in_local_time, "listed twice"),
+    ("--transfer=-1m --cancel 0074100001", bag, a1, "--transfer has to be a length of time"),
+  )
+  scenarios.run(main, autostart: false, () => {
+    write_file("cart", "tag,party,destination\n{bags}")
+    write_file("timetable", "airline,flight,from,departs,to,arrives\n{flights}")
+    run = run_command("--airport AMS {arguments}")
+    expect run.exit_code == 2 and run.stdout == "" and run.stderr.contains(message)
+  })
+}
+
 test "a run with too few or too many files is refused" {
   (files, message) = each(
     ("", "too few arguments for [CART] TIMETABLE: expected at least 1"),
@@ -1912,6 +1954,7 @@ test "an option that's given twice is refused before any setting is read" {
     ("--airport AMS --airport DXB cart timetable", "--airport"),
     ("--airport AMS --transfer 3h --transfer 10m --check timetable", "--transfer"),
     ("--airport AMS --check timetable --check", "--check"),
+    ("--airport AMS --cancel 0074100001 --check --check", "--check"),
   )
   scenarios.run(main, autostart: false, () => {
     write_cart(["1,P,SIN"])
