@@ -3,8 +3,15 @@
 import json
 import time
 import server/scenarios { FakeResponse, PeerRequest, Peers }
+import ./codes { Airport }
 import ./helpers { short_name }
-import ./scans { Scan }
+import ./scans { Event, Scan }
+
+pub fn hang() -> FakeResponse { FakeResponse { status: 500, delay_ms: 60_000 } }
+
+pub fn busy() -> FakeResponse {
+  FakeResponse { status: 503, headers: [("retry-after", "9")] }
+}
 
 pub data Claim {
   booking: Text,
@@ -73,7 +80,10 @@ fn FakeAirlines.take_claim(edit self, request: PeerRequest, id: Str) -> FakeResp
   is_held = not (@room.get(flight) is some(room) and taken >= room)
   @claims[id] = Claim { booking, bag, flight, leg: leg_of(request), is_held }
   if @leaving.has(bag) or @boarding.has(flight) { @loaded[bag] = request.peer }
-  if @late_scans.swap_remove(bag) is some(scan) { @add_scan(bag, request.peer, scan) }
+  if @late_scans.swap_remove(bag) is some(scan) {
+    @history.get_or_insert((bag, request.peer), []).push(scan)
+  }
+
   if not is_held { return FakeResponse { status: 409 } }
   @garbled.get(flight) else FakeResponse { status: 201, body: `{"status":"confirmed"}` }
 }
@@ -91,7 +101,7 @@ fn stop_of(request: PeerRequest, airport_field: Str, time_field: Str) -> Text {
 fn FakeAirlines.release(edit self, request: PeerRequest, id: Str) -> FakeResponse {
   if @release_status.get(request.peer) is some(status) { return FakeResponse { status } }
   if @claims.get(id) is some(sent) and (@stuck.has(sent.bag) or @stuck_flights.has(sent.flight)) {
-    return FakeResponse { status: 500, delay_ms: 60_000 }
+    return hang()
   }
 
   @released.add("{request.peer} {id}")
@@ -114,6 +124,11 @@ pub fn FakeAirlines.held(self) -> Text {
   by_bag.values().sorted().join(", ")
 }
 
+// The flights on which this bag has space.
+pub fn FakeAirlines.held_for(self, bag: Str) -> List<Text> {
+  @claims.values().filter(sent => sent.is_held and sent.bag == bag).map(sent => sent.flight)
+}
+
 pub fn FakeAirlines.hold(edit self, booking: Text, bag: Text, flight: Text) {
   @claims["{booking}.1"] = Claim { booking, bag, flight, leg: flight, is_held: true }
 }
@@ -129,8 +144,15 @@ pub fn FakeAirlines.cancel(edit self, flight: Str) {
 
 pub fn FakeAirlines.load(edit self, tag: Str, airline: Str) { @loaded[tag] = airline }
 
-pub fn FakeAirlines.add_scan(edit self, tag: Text, airline: Text, scan: Scan) {
-  @history.get_or_insert((tag, airline), []).push(scan)
+pub fn FakeAirlines.add_scan(
+  edit self,
+  bag: Text,
+  airline: Text,
+  event: Event,
+  airport: Airport,
+  time_of_day: Str,
+) {
+  @history.get_or_insert((bag, airline), []).push(helpers.scan(event, airport, time_of_day))
 }
 
 pub fn FakeAirlines.scan_during_claim(edit self, tag: Str, scan: Scan) { @late_scans[tag] = scan }

@@ -1,6 +1,8 @@
 // What the tests of several modules share.
 import time
 import ./codes { Airport, Code }
+import ./routes { Route, Trip }
+import ./scans { Event, Scan }
 import ./timetable { Airline, Flight }
 
 // Returns this time on the day that every scene begins, which it does at 09:00.
@@ -19,6 +21,20 @@ pub fn flight(line: Str) -> Flight {
     to: Airport(to),
     arrives: at(arrives),
   }
+}
+
+pub const by_dubai: List<Text> = ["A1 AMS 10:00 DXB 13:00", "B2 DXB 14:00 SIN 19:00"]
+
+pub fn to_singapore() -> Trip {
+  Trip { from: "AMS", to: "SIN", now: at("09:00"), transfer: 45m }
+}
+
+pub fn route_by_dubai() -> Route {
+  routes.earliest(to_singapore(), by_dubai.map(line => flight(line))) else panic("they connect")
+}
+
+pub fn scan(event: Event, airport: Airport, time_of_day: Str) -> Scan {
+  Scan { event, airport, at: at(time_of_day) }
 }
 
 // The tests call bags by short names. Bag "1" has the tag number 0074100001.

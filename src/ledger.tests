@@ -1,5 +1,5 @@
 import system { FakeDisk }
-import ./helpers { at, flight }
+import ./helpers { route_by_dubai }
 
 with Fs, Disk, FileInfo, FileControl = FakeDisk.new()
 
@@ -7,12 +7,9 @@ const bag = Bag { tag: "1", party: "ANN", destination: "SIN" }
 
 // Books the bag through Dubai, in a new ledger that's closed again.
 fn book() -> Booking {
-  trip = routes.Trip { from: "AMS", to: "SIN", now: at("09:00"), transfer: 45m }
-  flights = [flight("A1 AMS 10:00 DXB 13:00"), flight("B2 DXB 14:00 SIN 19:00")]
-  route = routes.earliest(trip, flights) else panic("they connect")
   io.make_folders("ledger")
   var ledger = Ledger.open("ledger")
-  ledger.begin(bag, route)
+  ledger.begin(bag, route_by_dubai())
 }
 
 test "each change is there after a power cut" {

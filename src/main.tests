@@ -6,9 +6,9 @@ import server/scenarios {
   set_peer_behavior, host, partition, read_file, wait, start_command, write_file,
 }
 import ./codes { Airport }
-import ./fake_airlines { FakeAirlines }
-import ./helpers { at, flight, short_name, tag_number }
-import ./scans { Event, Scan }
+import ./fake_airlines { FakeAirlines, busy, hang }
+import ./helpers { at, by_dubai, flight, scan, short_name, tag_number }
+import ./scans { Event }
 import ./timetable { Airline, Flight }
 
 with scenarios
@@ -509,7 +509,7 @@ test "a bag that turns up at another airport is booked again from there" {
   with_cart(["1,ANN,SIN"], () => {
     _ = reroute()
     (airport, legs) = each(("DOH", "B4"), ("DXB", "B2"))
-    scan("1", "A", :seen, Airport(airport), "08:50")
+    Peers.add_scan("1", "A", :seen, Airport(airport), "08:50")
     run = reroute(airport: airport)
     expect run.stdout.contains("because its party, destination or airport has changed\n")
     expect gist(run) == "VOID 1, TAG 1 {legs}" and Peers.held() == "1 {legs}"
@@ -555,7 +555,7 @@ fn with_tags(count: Size, scene: fn()) {
   rows = List.filled_by(count, i => "{i + 1},P{i + 1},SIN")
   with_cart(rows.map(row => row[..]), () => {
     retime_a1("10:00", "13:00")
-    for i in 0..count { scan("{i + 1}", "A", :seen, "AMS", "07:00") }
+    for i in 0..count { Peers.add_scan("{i + 1}", "A", :seen, "AMS", "07:00") }
     expect reroute().stdout.count("B2") == count
     scene()
   })
@@ -693,7 +693,7 @@ const off_route = "because that isn't on its route\n"
 
 test "a check confirms the tags that start at its airport, and no others" {
   with_tags(2, () => {
-    scan("2", "A", :loaded, "AMS", "08:50")
+    Peers.add_scan("2", "A", :loaded, "AMS", "08:50")
     calls = Peers.respond.calls.size
     expect check(airport: "DXB") == CommandResult {} and Peers.respond.calls.size == calls
     expect check() == CommandResult { stdout: "OK 0074100001\nOK 0074100002\n" }
@@ -721,7 +721,7 @@ test "a check passes a tag whose connection is long enough, or hasn't shrunk" {
 
 test "a check voids a broken tag, unless its bag has gone" {
   with_tags(2, () => {
-    scan("2", "A", :loaded, "AMS", "08:50")
+    Peers.add_scan("2", "A", :loaded, "AMS", "08:50")
     Peers.cancel("B2")
     void = "VOID 0074100001 and take off its earlier tag, {b2_dropped}"
     alert = "ALERT 0074100002 at DXB, {b2_dropped}"
@@ -786,8 +786,8 @@ test "nothing is claimed for a voided bag that's loaded while the other tags are
 
 test "after the first flight, a check asks about the rest, and misses the bag that didn't go" {
   with_tags(3, () => {
-    scan("1", "A", :loaded, "AMS", "09:40")
-    scan("3", "B", :seen, "DXB", "13:05")
+    Peers.add_scan("1", "A", :loaded, "AMS", "09:40")
+    Peers.add_scan("3", "B", :seen, "DXB", "13:05")
     wait_until("13:10")
     calls = Peers.respond.calls.size
     find = "FIND 0074100002, {not_loaded}"
@@ -803,7 +803,7 @@ test "after the first flight, a check asks about the rest, and misses the bag th
 
 test "a bag that's still in the air when its next flight leaves gets ALERT" {
   with_tags(1, () => {
-    scan("1", "A", :loaded, "AMS", "09:40")
+    Peers.add_scan("1", "A", :loaded, "AMS", "09:40")
     retime_a1("10:00", "15:00")
     wait_until("14:30")
     calls = Peers.respond.calls.size
@@ -891,7 +891,7 @@ fn cancel(bag: Str, airport: Str = "AMS") -> CommandResult {
 fn with_tagged_party(scene: fn()) {
   with_cart(["1,P1,SIN", "2,P1,SIN"], () => {
     write_timetable(by_dubai)
-    for bag in ["1", "2"] { scan(bag, "A", :seen, "AMS", "07:00") }
+    for bag in ["1", "2"] { Peers.add_scan(bag, "A", :seen, "AMS", "07:00") }
     expect gist(reroute()) == "TAG 1 A1 B2, TAG 2 A1 B2"
     scene()
   })
@@ -941,7 +941,7 @@ test "a bag that gets FIND can be canceled" {
 
 test "a loaded bag isn't canceled, and is still checked" {
   with_tagged_bag(() => {
-    scan("1", each("A", "B"), :loaded, "AMS", "09:40")
+    Peers.add_scan("1", each("A", "B"), :loaded, "AMS", "09:40")
     wait_until(each("09:45", "11:00"))
     line = "LOADED 0074100001 at AMS 2027-03-01 09:40Z, so it isn't canceled\n"
     expect cancel("1") == CommandResult { exit_code: 1, stdout: line }
@@ -951,8 +951,8 @@ test "a loaded bag isn't canceled, and is still checked" {
 
 test "a bag that was taken off its flight can be canceled" {
   with_tagged_bag(() => {
-    scan("1", "A", :loaded, "AMS", "09:40")
-    scan("1", "A", :unloaded, "AMS", "09:50")
+    Peers.add_scan("1", "A", :loaded, "AMS", "09:40")
+    Peers.add_scan("1", "A", :unloaded, "AMS", "09:50")
     wait_until("09:55")
     expect cancel("1") == CommandResult { stdout: void_1 + canceled_1 } and Peers.held() == ""
   })
@@ -960,7 +960,7 @@ test "a bag that was taken off its flight can be canceled" {
 
 test "a bag that has flown can only be canceled where it is" {
   with_tagged_bag(() => {
-    scan("1", "A", :unloaded, "DXB", "13:10")
+    Peers.add_scan("1", "A", :unloaded, "DXB", "13:10")
     wait_until("13:20")
     expect cancel("1") == CommandResult { exit_code: 3, stdout: scan_1 }
     expect Peers.released.is_empty()
@@ -979,7 +979,7 @@ test "a cancel holds a bag whose scans can't be had" {
 test "a cancel releases a collapsed route whatever the scans say" {
   with_cart([], () => {
     leave_collapsed([by_dubai])
-    scan("1", "A", each(Event.all), each("AMS", "DXB"), "08:50")
+    Peers.add_scan("1", "A", each(Event.all), each("AMS", "DXB"), "08:50")
     calls = Peers.respond.calls.size
     expect cancel("1") == CommandResult { stdout: canceled_1 }
     expect calls_since(calls) == "A DELETE, B DELETE" and Peers.held() == ""
@@ -1007,7 +1007,7 @@ test "a tag from another airport is only canceled once its bag is scanned here" 
       == CommandResult { exit_code: 3, stdout: "SCAN 0074100001 at DXB and run again\n" }
 
     event = each(Event.all)
-    scan("1", "B", event, "DXB", "08:30")
+    Peers.add_scan("1", "B", event, "DXB", "08:30")
     Peers.break_down("A", "GET", FakeResponse { status: 503 })
     run = cancel("1", "DXB")
     expect gist(run) == "HOLD 1" and run.exit_code == 3
@@ -1044,21 +1044,17 @@ test "a mistake in a cancel is refused before any setting is read" {
 
 // ## Scans
 
-fn scan(bag: Text, airline: Text, event: Event, airport: Airport, time: Str) {
-  Peers.add_scan(bag, airline, Scan { event, airport, at: at(time) })
-}
-
 test "a bag that was taken off a flight here is rerouted, until it's loaded again" {
   with_cart(["1,P,SIN"], () => {
     write_timetable(["A1 AMS 10:00 SIN 20:00"])
-    scan("1", "A", :loaded, "AMS", "08:00")
-    scan("1", each("B", "A"), :unloaded, "AMS", "08:10")
+    Peers.add_scan("1", "A", :loaded, "AMS", "08:00")
+    Peers.add_scan("1", each("B", "A"), :unloaded, "AMS", "08:10")
     if each(true, false) {
       run = reroute()
       expect gist(run) == "TAG 1 A1" and run.exit_code == 0
     }
 
-    scan("1", "A", :loaded, "AMS", "08:20")
+    Peers.add_scan("1", "A", :loaded, "AMS", "08:20")
     line = "LOADED 0074100001 at AMS 2027-03-01 08:20Z, so it isn't rerouted\n"
     expect reroute() == CommandResult { stdout: line }
   })
@@ -1067,11 +1063,11 @@ test "a bag that was taken off a flight here is rerouted, until it's loaded agai
 test "only a later unloading here ends a loading here" {
   with_cart(["1,P,SIN"], () => {
     write_timetable(["A1 AMS 10:00 SIN 20:00"])
-    scan("1", "A", :loaded, "AMS", "08:00")
+    Peers.add_scan("1", "A", :loaded, "AMS", "08:00")
     match each(0..3) {
-      0 => scan("1", "B", :unloaded, "AMS", "08:00")
-      1 => scan("1", "B", :seen, "AMS", "08:10")
-      else => scan("1", "B", :unloaded, "DXB", "14:00")
+      0 => Peers.add_scan("1", "B", :unloaded, "AMS", "08:00")
+      1 => Peers.add_scan("1", "B", :seen, "AMS", "08:10")
+      else => Peers.add_scan("1", "B", :unloaded, "DXB", "14:00")
     }
 
     line = "LOADED 0074100001 at AMS 2027-03-01 08:00Z, so it isn't rerouted\n"
@@ -1082,8 +1078,8 @@ test "only a later unloading here ends a loading here" {
 test "a tagged bag that was taken off its flight keeps its tag until that flight leaves" {
   with_cart(["1,ANN,SIN"], () => {
     first = reroute()
-    scan("1", "A", :loaded, "AMS", "09:10")
-    scan("1", "A", :unloaded, "AMS", "09:20")
+    Peers.add_scan("1", "A", :loaded, "AMS", "09:10")
+    Peers.add_scan("1", "A", :unloaded, "AMS", "09:20")
     wait(30m)
     expect reroute() == first
     wait(31m)
@@ -1112,8 +1108,8 @@ test "a bag that either airline has loaded is left alone" {
 test "one airline's harmless scans don't hide the other's loading" {
   (loader, other) = each(("A", "B"), ("B", "A"))
   with_cart(["1,ANN,SIN"], () => {
-    scan("1", loader, :loaded, "AMS", "08:40")
-    scan("1", other, :seen, "AMS", "08:50")
+    Peers.add_scan("1", loader, :loaded, "AMS", "08:40")
+    Peers.add_scan("1", other, :seen, "AMS", "08:50")
     expect gist(reroute()) == "LOADED 1" and Peers.claims.is_empty()
   })
 }
@@ -1121,10 +1117,10 @@ test "one airline's harmless scans don't hide the other's loading" {
 test "a bag that one airline flew in is rerouted once the other has seen it here" {
   (loader, other) = each(("A", "B"), ("B", "A"))
   with_cart(["1,ANN,SIN"], () => {
-    scan("1", loader, :loaded, "LHR", "07:00")
+    Peers.add_scan("1", loader, :loaded, "LHR", "07:00")
     expect gist(reroute()) == "SCAN 1"
 
-    scan("1", other, :seen, "AMS", "08:50")
+    Peers.add_scan("1", other, :seen, "AMS", "08:50")
     expect gist(reroute()) == "TAG 1 A1 B2"
   })
 }
@@ -1140,13 +1136,13 @@ test "a loaded bag isn't given a new route, even if its earlier tag is out of da
 
 test "a bag with only its inbound loading has to be scanned, and the others go on" {
   with_cart(["1,P,SIN", "2,P,SIN"], () => {
-    scan("1", each("A", "B"), :loaded, "LHR", "06:00")
+    Peers.add_scan("1", each("A", "B"), :loaded, "LHR", "06:00")
     first = reroute()
     expect first.stdout.starts_with("SCAN 0074100001 at AMS and run again\n")
     expect gist(first) == "SCAN 1, TAG 2 A1 B2" and first.exit_code == 3
     expect Peers.claims.all((_, sent) => sent.bag == "2")
 
-    scan("1", "A", :seen, "AMS", "08:00")
+    Peers.add_scan("1", "A", :seen, "AMS", "08:00")
     second = reroute()
     expect gist(second) == "TAG 2 A1 B2, TAG 1 A1 B2" and second.exit_code == 0
   })
@@ -1154,7 +1150,7 @@ test "a bag with only its inbound loading has to be scanned, and the others go o
 
 test "a tag from another airport keeps its space until its bag is scanned here" {
   with_cart(["1,P,SIN"], () => {
-    if each(true, false) { scan("1", "A", :seen, "AMS", "08:00") }
+    if each(true, false) { Peers.add_scan("1", "A", :seen, "AMS", "08:00") }
     expect gist(reroute()) == "TAG 1 A1 B2"
     for airport in ["ASM", "DXB"] {
       line = "SCAN 0074100001 at {airport} and run again\n"
@@ -1162,7 +1158,7 @@ test "a tag from another airport keeps its space until its bag is scanned here" 
       expect Peers.released.is_empty() and Peers.held() == "1 A1 B2"
     }
 
-    scan("1", "B", :seen, "DXB", "13:10")
+    Peers.add_scan("1", "B", :seen, "DXB", "13:10")
     expect gist(reroute(airport: "DXB")) == "VOID 1, TAG 1 B2" and Peers.held() == "1 B2"
   })
 }
@@ -1170,7 +1166,7 @@ test "a tag from another airport keeps its space until its bag is scanned here" 
 test "a tag from here keeps its space while its bag waits for a scan, even if it's out of date" {
   with_cart(["1,P,SIN"], () => {
     _ = reroute()
-    scan("1", "A", :loaded, "LHR", "06:00")
+    Peers.add_scan("1", "A", :loaded, "LHR", "06:00")
     wait(each(0s, 61m))
     expect gist(reroute()) == "SCAN 1" and Peers.held() == "1 A1 B2"
   })
@@ -1178,15 +1174,15 @@ test "a tag from here keeps its space while its bag waits for a scan, even if it
 
 test "a bag that was scanned here and then loaded elsewhere has left" {
   with_cart(["1,P,SIN"], () => {
-    scan("1", "A", :seen, "AMS", "05:00")
-    scan("1", "B", :loaded, "DXB", each("05:00", "08:30"))
+    Peers.add_scan("1", "A", :seen, "AMS", "05:00")
+    Peers.add_scan("1", "B", :loaded, "DXB", each("05:00", "08:30"))
     expect gist(reroute()) == "LOADED 1" and Peers.claims.is_empty()
   })
 }
 
 test "an inbound loading that only the second check finds gives SCAN, and frees the new route" {
   with_cart(["1,P,SIN", "2,P,SIN"], () => {
-    Peers.scan_during_claim("1", Scan { event: :loaded, airport: "LHR", at: at("06:00") })
+    Peers.scan_during_claim("1", scan(:loaded, "LHR", "06:00"))
     run = reroute()
     expect gist(run) == "SCAN 1, TAG 2 A1 B2" and run.exit_code == 3 and Peers.held() == "2 A1 B2"
   })
@@ -1255,7 +1251,7 @@ const ok_1 = "OK 0074100001\n"
 
 test "a bag that flew with no loading isn't rerouted when its old cart is run again" {
   with_tagged_bag(() => {
-    scan("1", each("A", "B"), :unloaded, "DXB", "13:10")
+    Peers.add_scan("1", each("A", "B"), :unloaded, "DXB", "13:10")
     wait_until("13:20")
     calls = Peers.respond.calls.size
     expect reroute() == CommandResult { exit_code: 3, stdout: scan_1 }
@@ -1265,8 +1261,8 @@ test "a bag that flew with no loading isn't rerouted when its old cart is run ag
 
 test "it's rerouted once it has a scan here that's at least as late" {
   with_tagged_bag(() => {
-    scan("1", each("A", "B"), :unloaded, "DXB", "13:10")
-    scan("1", "A", :seen, "AMS", each("13:10", "13:15"))
+    Peers.add_scan("1", each("A", "B"), :unloaded, "DXB", "13:10")
+    Peers.add_scan("1", "A", :seen, "AMS", each("13:10", "13:15"))
     wait_until("13:20")
     run = reroute()
     expect gist(run) == "VOID 1, TAG 1 B5" and run.stdout.contains("because A1 has left\n")
@@ -1275,35 +1271,35 @@ test "it's rerouted once it has a scan here that's at least as late" {
 
 test "a scan elsewhere that's dated in the future counts until one here is as late" {
   with_tagged_bag(() => {
-    scan("1", "B", :seen, "DXB", "09:30")
+    Peers.add_scan("1", "B", :seen, "DXB", "09:30")
     wait_until("09:10")
-    scan("1", "A", :seen, "AMS", "09:10")
+    Peers.add_scan("1", "A", :seen, "AMS", "09:10")
     expect gist(reroute()) == "SCAN 1" and gist(cancel("1")) == "SCAN 1"
 
     wait_until("09:30")
-    scan("1", "A", :seen, "AMS", "09:30")
+    Peers.add_scan("1", "A", :seen, "AMS", "09:30")
     expect gist(reroute()) == "TAG 1 A1 B2"
   })
 }
 
 test "a bag with no tag that was only seen elsewhere gets SCAN, and one with no scans is routed" {
   with_cart(["1,P1,SIN", "2,P2,SIN"], () => {
-    scan("1", "A", :seen, "JFK", "07:00")
+    Peers.add_scan("1", "A", :seen, "JFK", "07:00")
     expect gist(reroute()) == "SCAN 1, TAG 2 A1 B2" and Peers.claims.size == 2
   })
 }
 
 test "a later scan elsewhere that only the second check finds gives SCAN, and frees the new route" {
   with_cart(["1,P1,SIN"], () => {
-    scan("1", "A", :seen, "AMS", "07:00")
-    Peers.scan_during_claim("1", Scan { event: :seen, airport: "JFK", at: at("08:00") })
+    Peers.add_scan("1", "A", :seen, "AMS", "07:00")
+    Peers.scan_during_claim("1", scan(:seen, "JFK", "08:00"))
     expect gist(reroute()) == "SCAN 1" and Peers.held() == ""
   })
 }
 
 test "a check takes a bag that was last scanned elsewhere to have gone, even before its flight" {
   with_tagged_bag(() => {
-    scan("1", "B", :seen, "DXB", "09:00")
+    Peers.add_scan("1", "B", :seen, "DXB", "09:00")
     Peers.cancel("B2")
     wait_until("09:10")
     expect check()
@@ -1316,7 +1312,7 @@ test "a check takes a bag that was last scanned elsewhere to have gone, even bef
 
 fn with_loaded_bag(scene: fn()) {
   with_tagged_bag(() => {
-    scan("1", "A", :loaded, "AMS", "09:40")
+    Peers.add_scan("1", "A", :loaded, "AMS", "09:40")
     scene()
   })
 }
@@ -1331,7 +1327,7 @@ fn expect_stranded(airport: Str, reason: Str) {
 
 test "a bag that's left behind gets ALERT from when its flight leaves until it moves on" {
   with_loaded_bag(() => {
-    scan("1", "A", :unloaded, "DXB", "13:10")
+    Peers.add_scan("1", "A", :unloaded, "DXB", "13:10")
     wait_until("13:59")
     expect check() == CommandResult { stdout: ok_1 }
 
@@ -1341,7 +1337,7 @@ test "a bag that's left behind gets ALERT from when its flight leaves until it m
       expect_stranded("DXB", b2_has_left)
     }
 
-    scan("1", "B", :seen, "SIN", "19:40")
+    Peers.add_scan("1", "B", :seen, "SIN", "19:40")
     wait_until("19:45")
     expect check() == CommandResult {}
   })
@@ -1349,13 +1345,13 @@ test "a bag that's left behind gets ALERT from when its flight leaves until it m
 
 test "a loaded bag that's seen again was only left behind if its flight had left by then" {
   with_loaded_bag(() => {
-    scan("1", "A", :unloaded, "DXB", "13:10")
-    scan("1", "B", :loaded, "DXB", "13:40")
-    scan("1", "B", :seen, "DXB", "13:50")
+    Peers.add_scan("1", "A", :unloaded, "DXB", "13:10")
+    Peers.add_scan("1", "B", :loaded, "DXB", "13:40")
+    Peers.add_scan("1", "B", :seen, "DXB", "13:50")
     wait_until("14:30")
     expect check() == CommandResult { stdout: ok_1 }
 
-    scan("1", "A", :seen, "DXB", each("14:00", "14:20"))
+    Peers.add_scan("1", "A", :seen, "DXB", each("14:00", "14:20"))
     expect_stranded("DXB", b2_has_left)
   })
 }
@@ -1363,13 +1359,13 @@ test "a loaded bag that's seen again was only left behind if its flight had left
 test "a loading that the bag has since come off doesn't excuse a later scan" {
   with_loaded_bag(() => {
     if each(true, false) {
-      scan("1", "B", :loaded, "DXB", "13:40")
-      scan("1", "B", :unloaded, "DXB", each("13:45", "13:50"))
+      Peers.add_scan("1", "B", :loaded, "DXB", "13:40")
+      Peers.add_scan("1", "B", :unloaded, "DXB", each("13:45", "13:50"))
     } else {
-      scan("1", "B", :loaded, "DXB", "01:00")  // It first came from there.
+      Peers.add_scan("1", "B", :loaded, "DXB", "01:00")  // It first came from there.
     }
 
-    scan("1", "A", :seen, "DXB", "13:50")
+    Peers.add_scan("1", "A", :seen, "DXB", "13:50")
     wait_until("14:30")
     expect_stranded("DXB", b2_has_left)
   })
@@ -1377,7 +1373,7 @@ test "a loading that the bag has since come off doesn't excuse a later scan" {
 
 test "a loading after the bag's flight has left can still give OK" {
   with_tagged_bag(() => {
-    scan("1", "A", :loaded, "AMS", "10:20")
+    Peers.add_scan("1", "A", :loaded, "AMS", "10:20")
     wait_until("10:30")
     expect check() == CommandResult { stdout: ok_1 }
     expect gist(reroute()) == "LOADED 1" and Peers.held() == "1 A1 B2"
@@ -1386,7 +1382,7 @@ test "a loading after the bag's flight has left can still give OK" {
 
 test "a loaded bag can be left behind by its first flight" {
   with_loaded_bag(() => {
-    scan("1", "B", :seen, "AMS", "10:20")
+    Peers.add_scan("1", "B", :seen, "AMS", "10:20")
     wait_until("10:30")
     expect_stranded("AMS", not_loaded)
   })
@@ -1394,7 +1390,7 @@ test "a loaded bag can be left behind by its first flight" {
 
 test "a bag isn't left behind until its flight has left by the current times" {
   with_loaded_bag(() => {
-    scan("1", "A", :unloaded, "DXB", "13:10")
+    Peers.add_scan("1", "A", :unloaded, "DXB", "13:10")
     write_timetable(["B2 DXB 15:00 SIN 20:00"])
     wait_until("14:59")
     expect check() == CommandResult { stdout: ok_1 }
@@ -1406,8 +1402,8 @@ test "a bag isn't left behind until its flight has left by the current times" {
 test "a bag that's off its route gets ALERT, even if a scan on its route is just as late" {
   with_loaded_bag(() => {
     event = each(Event.all)
-    if each(true, false) { scan("1", each("A", "B"), event, "DXB", "13:10") }
-    scan("1", "A", event, "JFK", "13:10")
+    if each(true, false) { Peers.add_scan("1", each("A", "B"), event, "DXB", "13:10") }
+    Peers.add_scan("1", "A", event, "JFK", "13:10")
     wait_until(each("13:20", "19:30"))
     expect_stranded("JFK", off_route)
   })
@@ -1416,7 +1412,7 @@ test "a bag that's off its route gets ALERT, even if a scan on its route is just
 test "a scan off the route that only the second reading finds gives that ALERT in place of VOID" {
   with_tagged_bag(() => {
     Peers.cancel("B2")
-    Peers.scan_during_claim("1", Scan { event: :seen, airport: "JFK", at: at("08:00") })
+    Peers.scan_during_claim("1", scan(:seen, "JFK", "08:00"))
     expect check() == CommandResult { exit_code: 1, stdout: "ALERT 0074100001 at JFK, {off_route}" }
     expect Peers.released.is_empty()
   })
@@ -1427,12 +1423,6 @@ test "a scan off the route that only the second reading finds gives that ALERT i
 const eight_bags: List<Str> = [
   "1,A,SIN", "2,B,SIN", "3,C,SIN", "4,D,SIN", "5,E,SIN", "6,F,SIN", "7,G,SIN", "8,H,SIN",
 ]
-
-fn hang() -> FakeResponse { FakeResponse { status: 500, delay_ms: 60_000 } }
-
-fn busy() -> FakeResponse {
-  FakeResponse { status: 503, headers: [("retry-after", "9")] }
-}
 
 fn reroute_within(limit: Duration) -> CommandResult {
   began = Clock.now()
@@ -1612,8 +1602,6 @@ fn leave_collapsed(routes: [List<Text>]) {
   Peers.accept_releases()
 }
 
-const by_dubai: List<Text> = ["A1 AMS 10:00 DXB 13:00", "B2 DXB 14:00 SIN 19:00"]
-
 const to_new_york: List<Text> = [
   "A7 AMS 10:00 FRA 11:00",
   "B8 FRA 12:00 JFK 19:00",
@@ -1642,7 +1630,7 @@ test "a release that was skipped comes before the stalled ones in the next run" 
     for bag in ["1", "2", "3"] { Peers.hang_on_release(bag) }
     write_cart([])
     expect gist(reroute()) == "HOLD 1, HOLD 2, HOLD 3, HOLD 4"
-    expect gist(reroute()) == "HOLD 1, HOLD 2, HOLD 3" and held_for("4").is_empty()
+    expect gist(reroute()) == "HOLD 1, HOLD 2, HOLD 3" and Peers.held_for("4").is_empty()
   })
 }
 
@@ -1654,7 +1642,7 @@ test "old stalls don't hold a bag in every run for a route that it has only just
     write_timetable(to_new_york)
     write_cart(["4,Q,JFK"])
     expect gist(reroute_within(1m)) == "HOLD 1, HOLD 2, HOLD 3, TAG 4 B9"
-    expect held_for("4") == ["B9"]
+    expect Peers.held_for("4") == ["B9"]
   })
 }
 
@@ -1723,7 +1711,7 @@ test "whatever keeps stalling, every other leg is released within a run for each
       hanging: List<Text> = legs_of(leftover.hops)
         .map(line => "{flight(line).number}")
         .filter(number => leftover.luck == :always_hangs or Peers.stuck_flights.has(number))
-      expect held_for("{i + 1}") == hanging
+      expect Peers.held_for("{i + 1}") == hanging
       expect gist(latest).contains("HOLD {i + 1}") == (hanging.size > 0)
     }
   })
@@ -1746,7 +1734,7 @@ test "a release gets its turn even if every run adds more that stall" {
       if run == 1 { Peers.stop_hanging("27") }
     }
 
-    expect held_for("27").is_empty()
+    expect Peers.held_for("27").is_empty()
   })
 }
 
@@ -1771,8 +1759,10 @@ test "a cancel whose release is skipped gives HOLD, and gets its turn in the nex
     expect gist(reroute()) == "TAG 4 A1"
     leave_collapsed(List.filled_by(3, i => direct(i + 7)))
     for bag in ["1", "2", "3"] { Peers.hang_on_release(bag) }
-    expect gist(cancel("4")) == "HOLD 1, HOLD 2, HOLD 3, VOID 4, HOLD 4" and held_for("4") == ["A1"]
-    expect gist(cancel("4")) == "HOLD 1, HOLD 2, HOLD 3, CANCELED 4" and held_for("4").is_empty()
+    expect gist(cancel("4")) == "HOLD 1, HOLD 2, HOLD 3, VOID 4, HOLD 4"
+      and Peers.held_for("4") == ["A1"]
+    expect gist(cancel("4")) == "HOLD 1, HOLD 2, HOLD 3, CANCELED 4"
+      and Peers.held_for("4").is_empty()
   })
 }
 
@@ -2333,10 +2323,10 @@ test "a check matches a model, whatever has become of a bag and its three flight
     expect gist(reroute()) == "TAG 1 A1 B2 A3"
 
     legs = change_legs(fates)
-    if trace is :loaded | :taken_off { scan("1", "A", :loaded, "AMS", "08:40") }
-    if trace == :taken_off { scan("1", "B", :unloaded, "AMS", "08:50") }
-    if trace is :seen_further_on | :came_back { scan("1", "B", :seen, "DXB", "10:15") }
-    if trace == :came_back { scan("1", "A", :seen, "AMS", "10:20") }
+    if trace is :loaded | :taken_off { Peers.add_scan("1", "A", :loaded, "AMS", "08:40") }
+    if trace == :taken_off { Peers.add_scan("1", "B", :unloaded, "AMS", "08:50") }
+    if trace is :seen_further_on | :came_back { Peers.add_scan("1", "B", :seen, "DXB", "10:15") }
+    if trace == :came_back { Peers.add_scan("1", "A", :seen, "AMS", "10:20") }
     wait(30m * if is_soon { elapsed % 3 } else { elapsed })
 
     (start, asked) = modeled_check(legs, fates, trace, 15m * transfer)
@@ -2437,7 +2427,7 @@ test "whatever a tagged bag's scans are, a check, a cart and a cancel match a mo
     expect gist(reroute()) == "TAG 1 A1 B2"
     for record in records {
       (airline, airport) = (record.airline.letter(), Airport(record.stop.code))
-      scan("1", airline, record.event, airport, scan_times[record.time])
+      Peers.add_scan("1", airline, record.event, airport, scan_times[record.time])
     }
 
     // Of two other airports that tie, the more alarming comes last.
@@ -2503,7 +2493,7 @@ fn bring_about(mishap: Mishap) {
   match mishap {
     :nothing => {}
     :load(tag) => Peers.load("{tag}", "B")
-    :see(tag, place) => scan("{tag}", "A", :seen, Airport(place.code), "08:00")
+    :see(tag, place) => Peers.add_scan("{tag}", "A", :seen, Airport(place.code), "08:00")
     :cancel(row) => Peers.cancel(flight(departures[row]).number)
     :garble(row) => Peers.garble(flight(departures[row]).number, FakeResponse { status: 500 })
     :stop_releasing(airline) => Peers.ignore_releases(airline.letter(), 500)
@@ -2531,7 +2521,7 @@ fn follow(run: CommandResult, edit tags: Map<Text, List<Text>>) {
       ["VOID", bag] => expect tags.swap_remove(bag) is not none
       ["OK", bag] => expect tags.has(bag)
       ["CANCELED", bag] | ["NO", "TAG", bag] =>
-        expect not tags.has(bag) and held_for(bag).is_empty()
+        expect not tags.has(bag) and Peers.held_for(bag).is_empty()
       ["TAG", bag, ..] => {
         legs: List<Text> = notice.words().list()[2..].map(word => "{word}")
         expect tags.get_or_insert(bag, legs) == legs  // No bag gets a second tag beside its first.
@@ -2539,10 +2529,6 @@ fn follow(run: CommandResult, edit tags: Map<Text, List<Text>>) {
       else => {}
     }
   }
-}
-
-fn held_for(bag: Str) -> List<Text> {
-  Peers.claims.values().filter(sent => sent.is_held and sent.bag == bag).map(sent => sent.flight)
 }
 
 fn not_canceled(legs: [Text]) -> List<Text> { legs.filter(leg => Peers.room.get(leg) != 0) }
@@ -2564,21 +2550,21 @@ test "over many runs, tags keep their space, loaded bags get none, and none is l
         expect gist(canceled).count("VOID") == gist(canceled).count("VOID {tag}")
         if Peers.loaded.has("{tag}") { expect not canceled.stdout.contains("VOID") }
         follow(canceled, edit tags)
-        for bag, legs in tags { expect held_for(bag) == not_canceled(legs) }
+        for bag, legs in tags { expect Peers.held_for(bag) == not_canceled(legs) }
       }
 
       if turn.has_check {
         checked = check(airport: turn.place.code)
         expect checked.stderr == ""
         follow(checked, edit tags)
-        for bag, legs in tags { expect held_for(bag) == not_canceled(legs) }
+        for bag, legs in tags { expect Peers.held_for(bag) == not_canceled(legs) }
         for bag, _ in Peers.loaded { expect not checked.stdout.contains("VOID {tag_number(bag)}") }
       }
 
       run = run_turn(turn)
       expect run.stderr == ""
       follow(run, edit tags)
-      for bag, legs in tags { expect held_for(bag) == not_canceled(legs) }
+      for bag, legs in tags { expect Peers.held_for(bag) == not_canceled(legs) }
       for bag, _ in Peers.loaded {
         expect not run.stdout.contains("TAG {tag_number(bag)}")
         expect Peers.claims.values()[earlier_claims..].all(sent => sent.bag != bag)
@@ -2588,6 +2574,8 @@ test "over many runs, tags keep their space, loaded bags get none, and none is l
     Peers.accept_releases()
     write_cart([])
     expect reroute() == CommandResult {}
-    for bag in ["1", "2", "3"] { expect held_for(bag) == not_canceled(tags.get(bag) else []) }
+    for bag in ["1", "2", "3"] {
+      expect Peers.held_for(bag) == not_canceled(tags.get(bag) else [])
+    }
   })
 }

@@ -1,13 +1,8 @@
-import ./codes { Airport }
-import ./helpers { at, flight }
+import ./helpers { at, route_by_dubai, scan }
 import ./scans { Event }
 
-fn scan(event: Event, airport: Airport, time: Str) -> Scan { Scan { event, airport, at: at(time) } }
-
 fn progress_at(time: Str, found: [Scan]) -> Progress {
-  trip = routes.Trip { from: "AMS", to: "SIN", now: at("09:00"), transfer: 45m }
-  flights = [flight("A1 AMS 10:00 DXB 13:00"), flight("B2 DXB 14:00 SIN 19:00")]
-  of(routes.earliest(trip, flights) else panic("they connect"), found, "AMS", at(time))
+  of(route_by_dubai(), found, "AMS", at(time))
 }
 
 test "a flight has left or landed from that very moment" {

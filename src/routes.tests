@@ -1,8 +1,4 @@
-import ./helpers { at, flight }
-
-fn to_singapore() -> Trip {
-  Trip { from: "AMS", to: "SIN", now: at("09:00"), transfer: 45m }
-}
+import ./helpers { at, flight, to_singapore }
 
 fn numbers(lines: [Str]) -> Text {
   route = earliest(to_singapore(), lines.map(line => flight(line))) else return "no route"

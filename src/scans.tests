@@ -1,6 +1,4 @@
-import ./helpers { at }
-
-fn scan(event: Event, airport: Airport, time: Str) -> Scan { Scan { event, airport, at: at(time) } }
+import ./helpers { scan }
 
 expect loading([], "AMS") is none
 
