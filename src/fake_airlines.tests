@@ -25,15 +25,13 @@ pub shared type FakeAirlines {
   pub claims: Map<Text, Claim> = Map(),  // all that were ever asked for, by id
   pub released: Set<Text> = Set(),
   pub room: Map<Text, Int> = Map(),  // a flight that isn't listed has room for everything
-  pub loaded: Map<Text, Text> = Map(),  // the airline that has loaded each of these bags
-  pub history: Map<(Text, Text), List<Scan>> = Map(),  // other scans, by bag and airline
+  scans: Map<(Text, Text), List<Scan>> = Map(),  // by bag and airline
+  // By bag and flight. Each joins `scans` when the next claim for that bag and flight comes.
+  scans_during_claims: Map<(Text, Text), Scan> = Map(),
 
   // Ways to misbehave.
   pub garbled: Map<Text, FakeResponse> = Map(),  // what's sent in place of a flight's confirmation
   pub release_status: Map<Text, Int> = Map(),  // what an airline says when it ignores a release
-  pub leaving: Set<Text> = Set(),  // bags that are loaded as soon as they're claimed for
-  pub late_scans: Map<Text, Scan> = Map(),  // each turns up as soon as its bag is claimed for
-  pub boarding: Set<Text> = Set(),  // flights whose bags are loaded as soon as they're asked about
   pub scan_replies: Map<Text, FakeResponse> = Map(),  // what's sent in place of a bag's scans
   pub stuck: Set<Text> = Set(),  // bags whose releases hang
   pub stuck_flights: Set<Text> = Set(),  // flights whose releases hang
@@ -41,12 +39,14 @@ pub shared type FakeAirlines {
   pub outages: Map<(Text, Text), FakeResponse> = Map(),
 }
 
+pub fn FakeAirlines.new() -> FakeAirlines { FakeAirlines {} }
+
 pub FakeAirlines is Peers {
   fn respond(edit self, request: PeerRequest) -> FakeResponse {
     expect request.header("authorization") == "Bearer token-{request.peer}"
     if @outages.get((request.peer, request.route[0])) is some(reply) { return reply }
     match request.route {
-      ["GET", "bags", tag, "scans"] => @scans(request, short_name(tag))
+      ["GET", "bags", tag, "scans"] => @list_scans(request, short_name(tag))
       ["PUT", "claims", id] => @take_claim(request, id)
       ["DELETE", "claims", id] => @release(request, id)
       else => FakeResponse { status: 404 }
@@ -54,14 +54,14 @@ pub FakeAirlines is Peers {
   }
 }
 
-fn FakeAirlines.scans(self, request: PeerRequest, tag: Text) -> FakeResponse {
-  if @scan_replies.get(tag) is some(reply) { return reply }
-  var found = copy (@history.get((tag, request.peer)) else [])
-  if @loaded.get(tag) == request.peer {
-    found.push(Scan { event: :loaded, airport: "AMS", at: request.at })
-  }
-
+fn FakeAirlines.list_scans(self, request: PeerRequest, bag: Text) -> FakeResponse {
+  if @scan_replies.get(bag) is some(reply) { return reply }
+  found = @scans.get((bag, request.peer)) else []
   FakeResponse { body: json.object().put("scans", found).finish() }
+}
+
+pub fn FakeAirlines.record_scan(edit self, bag: Text, airline: Text, scan: Scan) {
+  @scans.get_or_insert((bag, airline), []).push(scan)
 }
 
 fn FakeAirlines.take_claim(edit self, request: PeerRequest, id: Str) -> FakeResponse {
@@ -79,9 +79,8 @@ fn FakeAirlines.take_claim(edit self, request: PeerRequest, id: Str) -> FakeResp
     @claims.count((other_id, other) => other.is_held and other.flight == flight and other_id != id)
   is_held = not (@room.get(flight) is some(room) and taken >= room)
   @claims[id] = Claim { booking, bag, flight, leg: leg_of(request), is_held }
-  if @leaving.has(bag) or @boarding.has(flight) { @loaded[bag] = request.peer }
-  if @late_scans.swap_remove(bag) is some(scan) {
-    @history.get_or_insert((bag, request.peer), []).push(scan)
+  if @scans_during_claims.swap_remove((bag, flight)) is some(scan) {
+    @record_scan(bag, request.peer, scan)
   }
 
   if not is_held { return FakeResponse { status: 409 } }
@@ -129,6 +128,16 @@ pub fn FakeAirlines.held_for(self, bag: Str) -> List<Text> {
   @claims.values().filter(sent => sent.is_held and sent.bag == bag).map(sent => sent.flight)
 }
 
+// The bags that have ever been scanned as loaded.
+pub fn FakeAirlines.loaded_bags(self) -> Set<Text> {
+  var bags = Set<Text>()
+  for (bag, _), found in @scans {
+    if found.any(scan => scan.event == :loaded) { bags.add(bag) }
+  }
+
+  bags
+}
+
 pub fn FakeAirlines.hold(edit self, booking: Text, bag: Text, flight: Text) {
   @claims["{booking}.1"] = Claim { booking, bag, flight, leg: flight, is_held: true }
 }
@@ -142,8 +151,6 @@ pub fn FakeAirlines.cancel(edit self, flight: Str) {
   }
 }
 
-pub fn FakeAirlines.load(edit self, tag: Str, airline: Str) { @loaded[tag] = airline }
-
 pub fn FakeAirlines.add_scan(
   edit self,
   bag: Text,
@@ -152,12 +159,13 @@ pub fn FakeAirlines.add_scan(
   airport: Airport,
   time_of_day: Str,
 ) {
-  @history.get_or_insert((bag, airline), []).push(helpers.scan(event, airport, time_of_day))
+  @record_scan(bag, airline, helpers.scan(event, airport, time_of_day))
 }
 
-pub fn FakeAirlines.scan_during_claim(edit self, tag: Str, scan: Scan) { @late_scans[tag] = scan }
-pub fn FakeAirlines.load_during_claim(edit self, tag: Str) { @leaving.add(tag) }
-pub fn FakeAirlines.load_when_asked(edit self, flight: Str) { @boarding.add(flight) }
+pub fn FakeAirlines.add_scan_during_claim(edit self, bag: Text, flight: Text, scan: Scan) {
+  @scans_during_claims[(bag, flight)] = scan
+}
+
 pub fn FakeAirlines.garble(edit self, flight: Str, reply: FakeResponse) { @garbled[flight] = reply }
 
 pub fn FakeAirlines.garble_scans(edit self, tag: Str, reply: FakeResponse) {

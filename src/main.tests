@@ -8,11 +8,11 @@ import server/scenarios {
 import ./codes { Airport }
 import ./fake_airlines { FakeAirlines, busy, hang }
 import ./helpers { at, by_dubai, flight, scan, short_name, tag_number }
-import ./scans { Event }
+import ./scans { Event, Scan }
 import ./timetable { Airline, Flight }
 
 with scenarios
-with Peers = FakeAirlines {}
+with Peers = FakeAirlines.new()
 
 // The routes to Singapore are, from the earliest, A1 and B2, A3 and B4, and B5 alone.
 const departures: List<Text> = [
@@ -96,6 +96,11 @@ fn gist(run: CommandResult) -> Text {
   }
 
   notices.join(", ")
+}
+
+// The airline scans the bag as loaded in Amsterdam.
+fn load_now(bag: Text, airline: Text) {
+  Peers.record_scan(bag, airline, Scan { event: :loaded, airport: "AMS", at: Clock.now() })
 }
 
 // ## Routes
@@ -221,7 +226,7 @@ test "a flight that this run has filled isn't asked again" {
 
 test "the rest of a party keeps its route when one bag is loaded meanwhile" {
   with_cart(["1,ANN,SIN", "2,ANN,SIN"], () => {
-    Peers.load_during_claim("1")
+    Peers.add_scan_during_claim("1", "B2", scan(:loaded, "AMS", "09:00"))
     expect gist(reroute()) == "LOADED 1, TAG 2 A1 B2" and Peers.held() == "2 A1 B2"
   })
 }
@@ -419,7 +424,7 @@ test "a second run prints the same tag, and takes no more space" {
 test "a bag that's loaded onto its new flight keeps its space" {
   with_cart(["1,ANN,SIN"], () => {
     _ = reroute()
-    Peers.load("1", "A")
+    load_now("1", "A")
     wait(each(0s, 61m))
     expect gist(reroute()) == "LOADED 1" and Peers.held() == "1 A1 B2"
   })
@@ -663,7 +668,7 @@ fn asked_since(calls: Size) -> Text {
 test "a run with a cart doesn't ask about a loaded bag's route, even if it's broken" {
   with_tags(1, () => {
     retime_a1("10:16", "13:16")
-    Peers.load("1", "A")
+    load_now("1", "A")
     calls = Peers.respond.calls.size
     expect gist(reroute()) == "LOADED 1" and asked_since(calls) == ""
   })
@@ -775,7 +780,7 @@ test "nothing is claimed for a voided bag that's loaded while the other tags are
       () => check(),
       () => {
         wait(10s)  // Bag 1 is void after 4 s, and bag 2's route is released after 16 s.
-        Peers.load("1", "A")
+        load_now("1", "A")
       },
     )
 
@@ -816,7 +821,7 @@ test "a bag that's still in the air when its next flight leaves gets ALERT" {
 test "a bag that's loaded while a check asks about its route keeps its tag" {
   with_tags(1, () => {
     Peers.cancel("B2")
-    Peers.load_when_asked("B2")
+    Peers.add_scan_during_claim("1", "B2", scan(:loaded, "AMS", "09:00"))
     expect check()
       == CommandResult { exit_code: 1, stdout: "ALERT 0074100001 at DXB, {b2_dropped}" }
     expect Peers.released.is_empty()
@@ -1089,14 +1094,14 @@ test "a tagged bag that was taken off its flight keeps its tag until that flight
 
 test "a bag that's loaded while its route is being claimed gets no tag, and keeps no space" {
   with_cart(["1,ANN,SIN"], () => {
-    Peers.load_during_claim("1")
+    Peers.add_scan_during_claim("1", "B2", scan(:loaded, "AMS", "09:00"))
     expect gist(reroute()) == "LOADED 1" and Peers.held() == ""
   })
 }
 
 test "a bag that either airline has loaded is left alone" {
   with_cart(["1,ANN,SIN"], () => {
-    Peers.load("1", each("A", "B"))
+    load_now("1", each("A", "B"))
     expect reroute() == CommandResult {
       stdout: "LOADED 0074100001 at AMS 2027-03-01 09:00Z, so it isn't rerouted\n",
     }
@@ -1128,7 +1133,7 @@ test "a bag that one airline flew in is rerouted once the other has seen it here
 test "a loaded bag isn't given a new route, even if its earlier tag is out of date" {
   with_cart(["1,ANN,SIN"], () => {
     _ = reroute()
-    Peers.load("1", "A")
+    load_now("1", "A")
     write_cart(["1,ANN,DOH"])
     expect gist(reroute()) == "LOADED 1" and Peers.held() == "1 A1 B2"
   })
@@ -1182,7 +1187,7 @@ test "a bag that was scanned here and then loaded elsewhere has left" {
 
 test "an inbound loading that only the second check finds gives SCAN, and frees the new route" {
   with_cart(["1,P,SIN", "2,P,SIN"], () => {
-    Peers.scan_during_claim("1", scan(:loaded, "LHR", "06:00"))
+    Peers.add_scan_during_claim("1", "A1", scan(:loaded, "LHR", "06:00"))
     run = reroute()
     expect gist(run) == "SCAN 1, TAG 2 A1 B2" and run.exit_code == 3 and Peers.held() == "2 A1 B2"
   })
@@ -1292,7 +1297,7 @@ test "a bag with no tag that was only seen elsewhere gets SCAN, and one with no 
 test "a later scan elsewhere that only the second check finds gives SCAN, and frees the new route" {
   with_cart(["1,P1,SIN"], () => {
     Peers.add_scan("1", "A", :seen, "AMS", "07:00")
-    Peers.scan_during_claim("1", scan(:seen, "JFK", "08:00"))
+    Peers.add_scan_during_claim("1", "A1", scan(:seen, "JFK", "08:00"))
     expect gist(reroute()) == "SCAN 1" and Peers.held() == ""
   })
 }
@@ -1412,7 +1417,7 @@ test "a bag that's off its route gets ALERT, even if a scan on its route is just
 test "a scan off the route that only the second reading finds gives that ALERT in place of VOID" {
   with_tagged_bag(() => {
     Peers.cancel("B2")
-    Peers.scan_during_claim("1", scan(:seen, "JFK", "08:00"))
+    Peers.add_scan_during_claim("1", "A1", scan(:seen, "JFK", "08:00"))
     expect check() == CommandResult { exit_code: 1, stdout: "ALERT 0074100001 at JFK, {off_route}" }
     expect Peers.released.is_empty()
   })
@@ -1515,7 +1520,7 @@ test "a check doesn't hold a bag for an avoided flight that it needn't ask about
     write_timetable(by_dubai)
     write_cart(["4,P4,SIN"])
     _ = reroute()
-    Peers.load("4", "A")
+    load_now("4", "A")
     expect gist(check()) == "HOLD 1, HOLD 2, HOLD 3, HOLD 4"
     wait_until("10:30")
     expect gist(check()) == "HOLD 1, HOLD 2, HOLD 3, OK 4"
@@ -2005,7 +2010,7 @@ test "whatever fails while a tag is replaced, the old route is released" {
 
 test "whatever fails, a loaded bag is never claimed for" {
   with_cart(["1,ANN,SIN"], () => {
-    Peers.load("1", "B")
+    load_now("1", "B")
     run = simulate(() => reroute())
     expect not run.stdout.contains("TAG") and Peers.claims.is_empty()
   })
@@ -2035,7 +2040,7 @@ test "two handlers who run the same bag at once get the same tag" {
 test "whatever fails during a check, a loaded bag keeps its space and no other space is lost" {
   set_time_limit(120s)
   with_tags(2, () => {
-    Peers.load("2", "A")
+    load_now("2", "A")
     Peers.cancel("B2")
     run = simulate(() => check())
     expect not run.stdout.contains("OK") and not run.stdout.contains("VOID 0074100002")
@@ -2492,7 +2497,7 @@ type Turns = List<Turn> where it.size <= 6
 fn bring_about(mishap: Mishap) {
   match mishap {
     :nothing => {}
-    :load(tag) => Peers.load("{tag}", "B")
+    :load(tag) => load_now("{tag}", "B")
     :see(tag, place) => Peers.add_scan("{tag}", "A", :seen, Airport(place.code), "08:00")
     :cancel(row) => Peers.cancel(flight(departures[row]).number)
     :garble(row) => Peers.garble(flight(departures[row]).number, FakeResponse { status: 500 })
@@ -2548,7 +2553,7 @@ test "over many runs, tags keep their space, loaded bags get none, and none is l
         canceled = cancel("{tag}", turn.place.code)
         expect canceled.stderr == "" and asked_since(calls) == ""
         expect gist(canceled).count("VOID") == gist(canceled).count("VOID {tag}")
-        if Peers.loaded.has("{tag}") { expect not canceled.stdout.contains("VOID") }
+        if Peers.loaded_bags().has("{tag}") { expect not canceled.stdout.contains("VOID") }
         follow(canceled, edit tags)
         for bag, legs in tags { expect Peers.held_for(bag) == not_canceled(legs) }
       }
@@ -2558,14 +2563,16 @@ test "over many runs, tags keep their space, loaded bags get none, and none is l
         expect checked.stderr == ""
         follow(checked, edit tags)
         for bag, legs in tags { expect Peers.held_for(bag) == not_canceled(legs) }
-        for bag, _ in Peers.loaded { expect not checked.stdout.contains("VOID {tag_number(bag)}") }
+        for bag in Peers.loaded_bags() {
+          expect not checked.stdout.contains("VOID {tag_number(bag)}")
+        }
       }
 
       run = run_turn(turn)
       expect run.stderr == ""
       follow(run, edit tags)
       for bag, legs in tags { expect Peers.held_for(bag) == not_canceled(legs) }
-      for bag, _ in Peers.loaded {
+      for bag in Peers.loaded_bags() {
         expect not run.stdout.contains("TAG {tag_number(bag)}")
         expect Peers.claims.values()[earlier_claims..].all(sent => sent.bag != bag)
       }
