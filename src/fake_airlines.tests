@@ -31,7 +31,6 @@ pub shared type FakeAirlines {
 
   // Ways to misbehave.
   pub garbled: Map<Text, FakeResponse> = Map(),  // what's sent in place of a flight's confirmation
-  pub release_status: Map<Text, Int> = Map(),  // what an airline says when it ignores a release
   pub scan_replies: Map<Text, FakeResponse> = Map(),  // what's sent in place of a bag's scans
   pub stuck: Set<Text> = Set(),  // bags whose releases hang
   pub stuck_flights: Set<Text> = Set(),  // flights whose releases hang
@@ -98,7 +97,6 @@ fn stop_of(request: PeerRequest, airport_field: Str, time_field: Str) -> Text {
 }
 
 fn FakeAirlines.release(edit self, request: PeerRequest, id: Str) -> FakeResponse {
-  if @release_status.get(request.peer) is some(status) { return FakeResponse { status } }
   if @claims.get(id) is some(sent) and (@stuck.has(sent.bag) or @stuck_flights.has(sent.flight)) {
     return hang()
   }
@@ -172,17 +170,19 @@ pub fn FakeAirlines.garble_scans(edit self, tag: Str, reply: FakeResponse) {
   @scan_replies[tag] = reply
 }
 
+// Begins an outage.
 pub fn FakeAirlines.break_down(edit self, airline: Text, method: Text, reply: FakeResponse) {
   @outages[(airline, method)] = reply
 }
 
-pub fn FakeAirlines.recover(edit self) { @outages.clear() }
-
-pub fn FakeAirlines.ignore_releases(edit self, airline: Str, status: Int) {
-  @release_status[airline] = status
+// Begins an outage of the airline's releases.
+pub fn FakeAirlines.ignore_releases(edit self, airline: Text, status: Int) {
+  @break_down(airline, "DELETE", FakeResponse { status })
 }
+
+// A fault that's set for one bag or one flight isn't an outage, and goes on.
+pub fn FakeAirlines.end_outages(edit self) { @outages.clear() }
 
 pub fn FakeAirlines.hang_on_release(edit self, tag: Str) { @stuck.add(tag) }
 pub fn FakeAirlines.hang_on_flight(edit self, flight: Str) { @stuck_flights.add(flight) }
 pub fn FakeAirlines.stop_hanging(edit self, tag: Str) { _ = @stuck.swap_remove(tag) }
-pub fn FakeAirlines.accept_releases(edit self) { @release_status.clear() }

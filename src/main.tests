@@ -392,7 +392,7 @@ test "a bag gets no other route until its space is released" {
     expect gist(reroute()) == "HOLD 1" and Peers.held() == "1 A1"
     expect gist(reroute()) == "HOLD 1" and Peers.held() == "1 A1"
 
-    Peers.accept_releases()
+    Peers.end_outages()
     expect gist(reroute()) == "TAG 1 A3 B4" and Peers.held() == "1 A3 B4"
   })
 }
@@ -406,7 +406,7 @@ test "space that's left over is released even if its bag is no longer on the car
     wait(each(0s, 24h))
     expect gist(reroute()) == "HOLD 1"
 
-    Peers.accept_releases()
+    Peers.end_outages()
     expect reroute() == CommandResult {} and Peers.held() == ""
   })
 }
@@ -484,7 +484,7 @@ test "a void tag's space is released by a later run, even if its bag has left th
     Peers.ignore_releases("A", 500)
     expect gist(reroute()) == "VOID 1, HOLD 1" and Peers.held() == "1 A1"
 
-    Peers.accept_releases()
+    Peers.end_outages()
     write_cart([])
     expect reroute() == CommandResult {} and Peers.held() == ""
   })
@@ -765,7 +765,7 @@ test "a voided bag that gets no new tag belongs on the cart, and later checks do
     expect gist(check()) == "VOID 1, {line}"
 
     Peers.set_room("B5", 1)
-    Peers.accept_releases()
+    Peers.end_outages()
     expect check() == CommandResult {} and Peers.held() == ""
     expect gist(reroute()) == "TAG 1 B5"
   })
@@ -1001,7 +1001,7 @@ test "a cancel gives HOLD until every leg is released" {
     again = cancel("1")
     expect gist(again) == "HOLD 1" and again.exit_code == 3
 
-    Peers.accept_releases()
+    Peers.end_outages()
     expect cancel("1") == CommandResult { stdout: canceled_1 } and Peers.held() == "2 A1 B2"
   })
 }
@@ -1017,7 +1017,7 @@ test "a tag from another airport is only canceled once its bag is scanned here" 
     run = cancel("1", "DXB")
     expect gist(run) == "HOLD 1" and run.exit_code == 3
 
-    Peers.recover()
+    Peers.end_outages()
     expect Peers.held() == "1 A1 B2, 2 A1 B2" and gist(check()) == "OK 1, OK 2"
     if event == :loaded {
       expect gist(cancel("1", "DXB")) == "LOADED 1" and Peers.released.is_empty()
@@ -1471,7 +1471,7 @@ test "releases that hang aren't waited for with every bag, and the other airline
       expect Peers.held().count("B2") == 8 and not Peers.held().contains("A1")
     }
 
-    Peers.recover()
+    Peers.end_outages()
     expect_recovery(8)
   })
 }
@@ -1571,7 +1571,7 @@ test "whatever is out of order, it costs a minute and not a wait for each bag" (
     if earlier == :unreleased_space {
       Peers.ignore_releases("B", 404)
       _ = reroute()
-      Peers.accept_releases()
+      Peers.end_outages()
     }
 
     outages = others + [first]
@@ -1583,7 +1583,7 @@ test "whatever is out of order, it costs a minute and not a wait for each bag" (
     run = reroute_within(1m * outages.size)
     expect run.stdout.count("TAG") + run.stdout.count("HOLD") == 8
     expect_tags_stand(run)
-    Peers.recover()
+    Peers.end_outages()
     expect_recovery(8)
   })
 }
@@ -1604,7 +1604,7 @@ fn leave_collapsed(routes: [List<Text>]) {
   for airline in ["A", "B"] { Peers.ignore_releases(airline, 404) }
   write_cart(rows.map(row => row[..]))
   expect reroute().stdout.count("HOLD") == routes.size
-  Peers.accept_releases()
+  Peers.end_outages()
 }
 
 const to_new_york: List<Text> = [
@@ -2502,7 +2502,7 @@ fn bring_about(mishap: Mishap) {
     :cancel(row) => Peers.cancel(flight(departures[row]).number)
     :garble(row) => Peers.garble(flight(departures[row]).number, FakeResponse { status: 500 })
     :stop_releasing(airline) => Peers.ignore_releases(airline.letter(), 500)
-    :mend => Peers.accept_releases()
+    :mend => Peers.end_outages()
     :hour_passes => wait(1h)
   }
 }
@@ -2578,7 +2578,7 @@ test "over many runs, tags keep their space, loaded bags get none, and none is l
       }
     }
 
-    Peers.accept_releases()
+    Peers.end_outages()
     write_cart([])
     expect reroute() == CommandResult {}
     for bag in ["1", "2", "3"] {
