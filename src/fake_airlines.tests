@@ -28,21 +28,25 @@ pub shared type FakeAirlines {
   scans: Map<(Text, Text), List<Scan>> = Map(),  // by bag and airline
   // By bag and flight. Each joins `scans` when the next claim for that bag and flight comes.
   scans_during_claims: Map<(Text, Text), Scan> = Map(),
+  requests: List<PeerRequest> = [],  // those since the latest run began
 
   // Ways to misbehave.
-  pub garbled: Map<Text, FakeResponse> = Map(),  // what's sent in place of a flight's confirmation
-  pub scan_replies: Map<Text, FakeResponse> = Map(),  // what's sent in place of a bag's scans
-  pub stuck: Set<Text> = Set(),  // bags whose releases hang
-  pub stuck_flights: Set<Text> = Set(),  // flights whose releases hang
+  garbled: Map<Text, FakeResponse> = Map(),       // what's sent in place of a flight's confirmation
+  scan_replies: Map<Text, FakeResponse> = Map(),  // what's sent in place of a bag's scans
+  stuck: Set<Text> = Set(),                       // bags whose releases hang
+  pub stuck_flights: Set<Text> = Set(),           // flights whose releases hang
   // What an airline says to every call with some method, without acting on it.
-  pub outages: Map<(Text, Text), FakeResponse> = Map(),
+  outages: Map<(Text, Text), FakeResponse> = Map(),
 }
 
 pub fn FakeAirlines.new() -> FakeAirlines { FakeAirlines {} }
 
+// ## Answering
+
 pub FakeAirlines is Peers {
   fn respond(edit self, request: PeerRequest) -> FakeResponse {
     expect request.header("authorization") == "Bearer token-{request.peer}"
+    @requests.push(request)
     if @outages.get((request.peer, request.route[0])) is some(reply) { return reply }
     match request.route {
       ["GET", "bags", tag, "scans"] => @list_scans(request, short_name(tag))
@@ -57,10 +61,6 @@ fn FakeAirlines.list_scans(self, request: PeerRequest, bag: Text) -> FakeRespons
   if @scan_replies.get(bag) is some(reply) { return reply }
   found = @scans.get((bag, request.peer)) else []
   FakeResponse { body: json.object().put("scans", found).finish() }
-}
-
-pub fn FakeAirlines.record_scan(edit self, bag: Text, airline: Text, scan: Scan) {
-  @scans.get_or_insert((bag, airline), []).push(scan)
 }
 
 fn FakeAirlines.take_claim(edit self, request: PeerRequest, id: Str) -> FakeResponse {
@@ -109,6 +109,21 @@ fn FakeAirlines.release(edit self, request: PeerRequest, id: Str) -> FakeRespons
   FakeResponse { status: 204 }
 }
 
+// ## What a test can ask
+
+// The latest run's calls, such as "A GET, B GET, A DELETE".
+pub fn FakeAirlines.calls_in_run(self) -> Text {
+  @requests.map(request => "{request.peer} {request.route[0]}").join(", ")
+}
+
+// The bag and flight of each of the latest run's claims, such as "1 A1, 1 B2".
+pub fn FakeAirlines.claims_in_run(self) -> Text {
+  @requests
+    .filter(request => request.route[0] == "PUT")
+    .map(request => "{short_name(request.text_at("bag"))} {request.text_at("flight")}")
+    .join(", ")
+}
+
 // The space that's held, in the order of the tags, such as "1 A1 B2, 2 B5".
 pub fn FakeAirlines.held(self) -> Text {
   var by_bag = Map<Text, Text>()
@@ -136,6 +151,10 @@ pub fn FakeAirlines.loaded_bags(self) -> Set<Text> {
   bags
 }
 
+// ## Setting the scene
+
+pub fn FakeAirlines.begin_run(edit self) { @requests.clear() }
+
 pub fn FakeAirlines.hold(edit self, booking: Text, bag: Text, flight: Text) {
   @claims["{booking}.1"] = Claim { booking, bag, flight, leg: flight, is_held: true }
 }
@@ -147,6 +166,10 @@ pub fn FakeAirlines.cancel(edit self, flight: Str) {
   for _, edit each_claim in @claims {
     if each_claim.flight == flight { each_claim.is_held = false }
   }
+}
+
+pub fn FakeAirlines.record_scan(edit self, bag: Text, airline: Text, scan: Scan) {
+  @scans.get_or_insert((bag, airline), []).push(scan)
 }
 
 pub fn FakeAirlines.add_scan(
@@ -163,6 +186,8 @@ pub fn FakeAirlines.add_scan(
 pub fn FakeAirlines.add_scan_during_claim(edit self, bag: Text, flight: Text, scan: Scan) {
   @scans_during_claims[(bag, flight)] = scan
 }
+
+// ## Misbehaving
 
 pub fn FakeAirlines.garble(edit self, flight: Str, reply: FakeResponse) { @garbled[flight] = reply }
 

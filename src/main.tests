@@ -64,12 +64,6 @@ fn write_flights(flights: [Flight]) {
   write_file("timetable", text)
 }
 
-fn reroute(options: Str = "", airport: Str = "AMS") -> CommandResult {
-  run = run_command("--airport {airport} cart timetable {options}".trim())
-  expect_legs_were_claimed(run)
-  run
-}
-
 // Each leg on a tag has to be one that was claimed for that bag, with the same airports and times.
 fn expect_legs_were_claimed(run: CommandResult) {
   var bag = ""
@@ -79,6 +73,25 @@ fn expect_legs_were_claimed(run: CommandResult) {
       expect Peers.claims.any((_, sent) => sent.bag == bag and sent.leg == leg)
     }
   }
+}
+
+fn run_job(arguments: Str) -> CommandResult {
+  Peers.begin_run()
+  run = run_command(arguments.trim())
+  expect_legs_were_claimed(run)
+  run
+}
+
+fn reroute(options: Str = "", airport: Str = "AMS") -> CommandResult {
+  run_job("--airport {airport} cart timetable {options}")
+}
+
+fn check(options: Str = "", airport: Str = "AMS") -> CommandResult {
+  run_job("--airport {airport} --check timetable {options}")
+}
+
+fn cancel(bag: Str, airport: Str = "AMS") -> CommandResult {
+  run_job("--airport {airport} --cancel {tag_number(bag)}")
 }
 
 // Shortens the output to its gist, such as "TAG 1 A1 B2, LOADED 2, NO ROUTE 3".
@@ -364,7 +377,7 @@ test "a call that fails is tried three times" {
   with_cart(["1,ANN,DXB"], () => {
     Peers.garble("A1", FakeResponse { status: 503 })
     expect gist(reroute()) == "HOLD 1"
-    expect Peers.respond.calls.count(call => call.args.request.route[0] == "PUT") == 3
+    expect Peers.claims_in_run() == "1 A1, 1 A1, 1 A1"
   })
 }
 
@@ -656,21 +669,11 @@ test "the first problem on a route is the one that counts" {
   })
 }
 
-// The flights that have been asked about since this many calls, such as "1 A1, 1 B2".
-fn asked_since(calls: Size) -> Text {
-  Peers.respond.calls[calls..]
-    .map(call => call.args.request)
-    .filter(request => request.route[0] == "PUT")
-    .map(request => "{short_name(request.text_at("bag"))} {request.text_at("flight")}")
-    .join(", ")
-}
-
 test "a run with a cart doesn't ask about a loaded bag's route, even if it's broken" {
   with_tags(1, () => {
     retime_a1("10:16", "13:16")
     load_now("1", "A")
-    calls = Peers.respond.calls.size
-    expect gist(reroute()) == "LOADED 1" and asked_since(calls) == ""
+    expect gist(reroute()) == "LOADED 1" and Peers.claims_in_run() == ""
   })
 }
 
@@ -685,12 +688,6 @@ test "a booking is forgotten by its booked times" {
 
 // ## Checks
 
-fn check(options: Str = "", airport: Str = "AMS") -> CommandResult {
-  run = run_command("--airport {airport} --check timetable {options}".trim())
-  expect_legs_were_claimed(run)
-  run
-}
-
 const b2_dropped = "because B2 no longer has space for it\n"
 const not_loaded = "because A1 has left and it isn't scanned as loaded\n"
 const b2_has_left = "because B2 has left and it isn't scanned as loaded\n"
@@ -699,10 +696,9 @@ const off_route = "because that isn't on its route\n"
 test "a check confirms the tags that start at its airport, and no others" {
   with_tags(2, () => {
     Peers.add_scan("2", "A", :loaded, "AMS", "08:50")
-    calls = Peers.respond.calls.size
-    expect check(airport: "DXB") == CommandResult {} and Peers.respond.calls.size == calls
+    expect check(airport: "DXB") == CommandResult {} and Peers.calls_in_run() == ""
     expect check() == CommandResult { stdout: "OK 0074100001\nOK 0074100002\n" }
-    expect asked_since(calls) == "1 A1, 1 B2, 2 A1, 2 B2" and Peers.claims.size == 4
+    expect Peers.claims_in_run() == "1 A1, 1 B2, 2 A1, 2 B2" and Peers.claims.size == 4
   })
 }
 
@@ -775,7 +771,6 @@ test "nothing is claimed for a voided bag that's loaded while the other tags are
   with_tags(2, () => {
     Peers.cancel("B2")
     set_peer_behavior("A", Behavior { path: "/claims", delay: 4s })
-    calls = Peers.respond.calls.size
     (run, _) = tasks.all(
       () => check(),
       () => {
@@ -785,7 +780,7 @@ test "nothing is claimed for a voided bag that's loaded while the other tags are
     )
 
     expect gist(run) == "VOID 1, VOID 2, LOADED 1, TAG 2 B5"
-    expect asked_since(calls) == "1 A1, 1 B2, 2 A1, 2 B2, 2 A1, 2 B2, 2 B5"
+    expect Peers.claims_in_run() == "1 A1, 1 B2, 2 A1, 2 B2, 2 A1, 2 B2, 2 B5"
   })
 }
 
@@ -794,10 +789,9 @@ test "after the first flight, a check asks about the rest, and misses the bag th
     Peers.add_scan("1", "A", :loaded, "AMS", "09:40")
     Peers.add_scan("3", "B", :seen, "DXB", "13:05")
     wait_until("13:10")
-    calls = Peers.respond.calls.size
     find = "FIND 0074100002, {not_loaded}"
     expect check() == CommandResult { exit_code: 1, stdout: "OK 0074100001\n{find}OK 0074100003\n" }
-    expect asked_since(calls) == "1 B2, 3 B2"
+    expect Peers.claims_in_run() == "1 B2, 3 B2"
 
     wait_until("19:30")
     alert = "ALERT 0074100003 at DXB, {b2_has_left}"
@@ -811,10 +805,9 @@ test "a bag that's still in the air when its next flight leaves gets ALERT" {
     Peers.add_scan("1", "A", :loaded, "AMS", "09:40")
     retime_a1("10:00", "15:00")
     wait_until("14:30")
-    calls = Peers.respond.calls.size
     alert = "ALERT 0074100001 at DXB, {no_time_for_b2}"
     expect check() == CommandResult { exit_code: 1, stdout: alert }
-    expect asked_since(calls) == "" and Peers.released.is_empty()
+    expect Peers.claims_in_run() == "" and Peers.released.is_empty()
   })
 }
 
@@ -835,9 +828,8 @@ test "so does one whose flight leaves while it's being checked" {
     Peers.cancel("B2")
     wait(at("10:00") - 3s - Clock.now())
     set_peer_behavior("B", Behavior { path, delay })
-    calls = Peers.respond.calls.size
     expect check() == CommandResult { exit_code: 1, stdout: "FIND 0074100001, {not_loaded}" }
-    expect asked_since(calls) == "1 A1, 1 B2" and Peers.released.is_empty()
+    expect Peers.claims_in_run() == "1 A1, 1 B2" and Peers.released.is_empty()
   })
 }
 
@@ -853,7 +845,6 @@ test "a check holds a bag if the second reading of its scans fails" {
   with_tags(1, () => {
     Peers.cancel("B2")
     set_peer_behavior("B", Behavior { path: "/claims", delay: 4s })
-    calls = Peers.respond.calls.size
     (run, _) = tasks.all(
       () => check(),
       () => {
@@ -862,7 +853,7 @@ test "a check holds a bag if the second reading of its scans fails" {
       },
     )
 
-    expect gist(run) == "HOLD 1" and asked_since(calls) == "1 A1, 1 B2"
+    expect gist(run) == "HOLD 1" and Peers.claims_in_run() == "1 A1, 1 B2"
     expect Peers.released.is_empty()
   })
 }
@@ -888,10 +879,6 @@ test "a check takes no cart, and needs a good timetable" {
 
 // ## Cancels
 
-fn cancel(bag: Str, airport: Str = "AMS") -> CommandResult {
-  run_command("--airport {airport} --cancel {tag_number(bag)}")
-}
-
 // Bags 1 and 2 are in party P1. Each was seen here, and has a tag for A1 and B2.
 fn with_tagged_party(scene: fn()) {
   with_cart(["1,P1,SIN", "2,P1,SIN"], () => {
@@ -902,21 +889,13 @@ fn with_tagged_party(scene: fn()) {
   })
 }
 
-// The calls that have been made since this many, such as "A DELETE, B DELETE".
-fn calls_since(calls: Size) -> Text {
-  Peers.respond.calls[calls..]
-    .map(call => "{call.args.request.peer} {call.args.request.route[0]}")
-    .join(", ")
-}
-
 const void_1 = "VOID 0074100001 and take off its earlier tag, because it was canceled\n"
 const canceled_1 = "CANCELED 0074100001\n"
 
 test "a canceled bag holds nothing, isn't checked, and can be routed like a new one" {
   with_tagged_party(() => {
-    calls = Peers.respond.calls.size
     expect cancel("1") == CommandResult { stdout: void_1 + canceled_1 }
-    expect calls_since(calls) == "A GET, B GET, A DELETE, B DELETE" and Peers.held() == "2 A1 B2"
+    expect Peers.calls_in_run() == "A GET, B GET, A DELETE, B DELETE" and Peers.held() == "2 A1 B2"
     expect check() == CommandResult { stdout: "OK 0074100002\n" }
 
     write_cart(["1,P1,SIN"])
@@ -926,9 +905,8 @@ test "a canceled bag holds nothing, isn't checked, and can be routed like a new 
 
 test "there's no tag to cancel for an unknown bag, or one that's been canceled" {
   with_tagged_party(() => {
-    calls = Peers.respond.calls.size
     expect cancel("9") == CommandResult { exit_code: 1, stdout: "NO TAG 0074100009\n" }
-    expect calls_since(calls) == ""
+    expect Peers.calls_in_run() == ""
 
     expect cancel("1").exit_code == 0
     expect cancel("1") == CommandResult { exit_code: 1, stdout: "NO TAG 0074100001\n" }
@@ -985,9 +963,8 @@ test "a cancel releases a collapsed route whatever the scans say" {
   with_cart([], () => {
     leave_collapsed([by_dubai])
     Peers.add_scan("1", "A", each(Event.all), each("AMS", "DXB"), "08:50")
-    calls = Peers.respond.calls.size
     expect cancel("1") == CommandResult { stdout: canceled_1 }
-    expect calls_since(calls) == "A DELETE, B DELETE" and Peers.held() == ""
+    expect Peers.calls_in_run() == "A DELETE, B DELETE" and Peers.held() == ""
   })
 }
 
@@ -1258,9 +1235,8 @@ test "a bag that flew with no loading isn't rerouted when its old cart is run ag
   with_tagged_bag(() => {
     Peers.add_scan("1", each("A", "B"), :unloaded, "DXB", "13:10")
     wait_until("13:20")
-    calls = Peers.respond.calls.size
     expect reroute() == CommandResult { exit_code: 3, stdout: scan_1 }
-    expect calls_since(calls) == "A GET, B GET" and check() == CommandResult { stdout: ok_1 }
+    expect Peers.calls_in_run() == "A GET, B GET" and check() == CommandResult { stdout: ok_1 }
   })
 }
 
@@ -1324,10 +1300,9 @@ fn with_loaded_bag(scene: fn()) {
 
 // The check may only ask for the scans, so the bag keeps its space.
 fn expect_stranded(airport: Str, reason: Str) {
-  calls = Peers.respond.calls.size
   expect check()
     == CommandResult { exit_code: 1, stdout: "ALERT 0074100001 at {airport}, {reason}" }
-  expect calls_since(calls) == "A GET, B GET"
+  expect Peers.calls_in_run() == "A GET, B GET"
 }
 
 test "a bag that's left behind gets ALERT from when its flight leaves until it moves on" {
@@ -1493,7 +1468,7 @@ test "an airline that fails quickly is still asked about every earlier tag" {
     wait(pause)
     Peers.break_down("B", method, FakeResponse { status: 404 })
     expect reroute().stdout.count("HOLD") == 8
-    expect Peers.respond.calls.count(call => call.result?.status == 404) == 8
+    expect Peers.calls_in_run().count("B {method}") == 8
   })
 }
 
@@ -1774,7 +1749,7 @@ test "a cancel whose release is skipped gives HOLD, and gets its turn in the nex
 // ## Waiting for the ledger
 
 // Starts a run while another has the ledger. It's then suspended, so that it only gets its turn
-// after `meanwhile`.
+// after `meanwhile`. Its calls are counted from then.
 fn run_after_waiting(arguments: Str, meanwhile: fn()) -> CommandResult {
   write_file("slow-cart", "tag,party,destination\n{tag_number("9")},P9,SIN\n")
   Peers.garble_scans("9", hang())
@@ -1786,6 +1761,7 @@ fn run_after_waiting(arguments: Str, meanwhile: fn()) -> CommandResult {
   expect slow.wait_for_exit(1m) == 3
 
   meanwhile()
+  Peers.begin_run()
   waiting.signal(:cont)
   exit_code = waiting.wait_for_exit(1m) else panic("it got its turn")
   CommandResult { exit_code, stdout: waiting.stdout(), stderr: waiting.stderr() }
@@ -1815,7 +1791,6 @@ test "a cart that waited goes by the newer timetable" {
 
 test "a timetable that goes wrong during the wait stops the run before it calls an airline" {
   with_cart(["1,P1,SIN"], () => {
-    var calls = 0
     run = run_after_waiting(each("--check timetable", "cart timetable"), () => {
       if each(true, false) {
         write_timetable(by_dubai + too_tight)
@@ -1824,10 +1799,9 @@ test "a timetable that goes wrong during the wait stops the run before it calls 
       }
 
       leave_old_booking("0074100002", "tentative")  // Not even this is released.
-      calls = Peers.respond.calls.size
     })
 
-    expect run.exit_code == 2 and run.stdout == "" and calls_since(calls) == ""
+    expect run.exit_code == 2 and run.stdout == "" and Peers.calls_in_run() == ""
     expect run.stderr.contains("reroute: can't read the timetable: ")
   })
 }
@@ -2335,14 +2309,13 @@ test "a check matches a model, whatever has become of a bag and its three flight
     wait(30m * if is_soon { elapsed % 3 } else { elapsed })
 
     (start, asked) = modeled_check(legs, fates, trace, 15m * transfer)
-    calls = Peers.respond.calls.size
     run = check("--transfer {15 * transfer}m")
     expect run.stdout.starts_with(start) and run.stderr == ""
     if start.starts_with("VOID") {
-      expect asked_since(calls).starts_with(asked.join(", ")) and Peers.released.size >= 3
+      expect Peers.claims_in_run().starts_with(asked.join(", ")) and Peers.released.size >= 3
     } else {
       expect run.stdout.lines().size == start.lines().size
-      expect asked_since(calls) == asked.join(", ") and Peers.released.is_empty()
+      expect Peers.claims_in_run() == asked.join(", ") and Peers.released.is_empty()
     }
   })
 }
@@ -2450,10 +2423,9 @@ test "whatever a tagged bag's scans are, a check, a cart and a cancel match a mo
     wait_until(scan_times[now])
     expect check().stdout == bag.check_line(at(scan_times[now]))
 
-    calls = Peers.respond.calls.size
     run = if is_canceled { cancel("1") } else { reroute() }
     if bag.refusal() is some(line) {
-      expect gist(run) == line and calls_since(calls) == "A GET, B GET"
+      expect gist(run) == line and Peers.calls_in_run() == "A GET, B GET"
     } else if is_canceled {
       expect gist(run) == "VOID 1, CANCELED 1"
     } else {
@@ -2549,9 +2521,8 @@ test "over many runs, tags keep their space, loaded bags get none, and none is l
       bring_about(turn.mishap)
       earlier_claims = Peers.claims.size
       if turn.canceled is some(tag) {
-        calls = Peers.respond.calls.size
         canceled = cancel("{tag}", turn.place.code)
-        expect canceled.stderr == "" and asked_since(calls) == ""
+        expect canceled.stderr == "" and Peers.claims_in_run() == ""
         expect gist(canceled).count("VOID") == gist(canceled).count("VOID {tag}")
         if Peers.loaded_bags().has("{tag}") { expect not canceled.stdout.contains("VOID") }
         follow(canceled, edit tags)
