@@ -116,6 +116,26 @@ fn load_now(bag: Text, airline: Text) {
   Peers.record_scan(bag, airline, Scan { event: :loaded, airport: "AMS", at: Clock.now() })
 }
 
+const b2_and_b5: List<Text> = ["B2 DXB 14:00 SIN 19:00", "B5 AMS 17:00 SIN 23:00"]
+
+fn retime_a1(departs: Str, arrives: Str) {
+  write_timetable(b2_and_b5 + ["A1 AMS {departs} DXB {arrives}"])
+}
+
+// Like `with_cart`, but each bag was seen here, and already has a tag for A1 and B2. The only other
+// flight is B5, which leaves at 17:00, so that there's still another route once those have left.
+fn with_tags(rows: [Str], scene: fn()) {
+  bags = rows.map(row => "{row.cut(',').0}")
+  with_cart(rows, () => {
+    retime_a1("10:00", "13:00")
+    for bag in bags { Peers.add_scan(bag, "A", :seen, "AMS", "07:00") }
+    expect gist(reroute()) == bags.map(bag => "TAG {bag} A1 B2").join(", ")
+    scene()
+  })
+}
+
+fn wait_until(time: Str) { wait(at(time) - Clock.now()) }
+
 // ## Routes
 
 test "a bag gets the route that arrives first" {
@@ -565,28 +585,8 @@ test "a booking is forgotten two days after it lands" {
 
 // ## Delays
 
-const onward: List<Text> = ["B2 DXB 14:00 SIN 19:00", "B5 AMS 12:00 SIN 23:00"]
-
-// Bags 1, 2 and so on are in parties P1, P2 and so on. Each was seen here, and has a tag for A1 and
-// B2. The only other flight is B5.
-fn with_tags(count: Size, scene: fn()) {
-  rows = List.filled_by(count, i => "{i + 1},P{i + 1},SIN")
-  with_cart(rows.map(row => row[..]), () => {
-    retime_a1("10:00", "13:00")
-    for i in 0..count { Peers.add_scan("{i + 1}", "A", :seen, "AMS", "07:00") }
-    expect reroute().stdout.count("B2") == count
-    scene()
-  })
-}
-
-fn retime_a1(departs: Str, arrives: Str) {
-  write_timetable(onward + ["A1 AMS {departs} DXB {arrives}"])
-}
-
-fn wait_until(time: Str) { wait(at(time) - Clock.now()) }
-
 test "a delayed flight's tag is printed again with its new times, and confirmed with the old" {
-  with_tags(1, () => {
+  with_tags(["1,P1,SIN"], () => {
     claims = Peers.claims
     retime_a1("10:15", "13:15")
     wait_until("10:05")
@@ -603,7 +603,7 @@ test "a delayed flight's tag is printed again with its new times, and confirmed 
 
 test "a tag is void once its flight has left, by the current times" {
   (departs, now) = each(("09:30", "09:30"), ("10:15", "10:15"))
-  with_tags(1, () => {
+  with_tags(["1,P1,SIN"], () => {
     retime_a1(departs, "13:00")
     wait_until(now)
     run = reroute()
@@ -612,8 +612,8 @@ test "a tag is void once its flight has left, by the current times" {
 }
 
 test "a bag joins its party on a flight that's delayed" {
-  with_tags(1, () => {
-    write_timetable(onward + ["A1 AMS 10:15 DXB 13:15", "A6 AMS 11:00 SIN 18:00"])
+  with_tags(["1,P1,SIN"], () => {
+    write_timetable(b2_and_b5 + ["A1 AMS 10:15 DXB 13:15", "A6 AMS 11:00 SIN 18:00"])
     write_cart(["2,P1,SIN"])
     run = reroute()
     expect gist(run) == "TAG 2 A1 B2" and run.stdout.contains("A1 AMS 2027-03-01 10:15Z")
@@ -621,7 +621,7 @@ test "a bag joins its party on a flight that's delayed" {
 }
 
 test "a delayed flight that stalls is avoided by earlier tags and new routes alike" {
-  with_tags(2, () => {
+  with_tags(["1,P1,SIN", "2,P2,SIN"], () => {
     retime_a1("10:15", "13:15")
     Peers.garble("A1", hang())
     write_cart(["1,P1,SIN", "2,P2,SIN", "3,P3,SIN"])
@@ -632,7 +632,7 @@ test "a delayed flight that stalls is avoided by earlier tags and new routes ali
 const no_time_for_b2 = "because there's no longer time to connect to B2\n"
 
 test "a tag is void if a connection has shrunk to less than the transfer time" {
-  with_tags(1, () => {
+  with_tags(["1,P1,SIN"], () => {
     if each(true, false) {
       retime_a1("10:16", "13:16")
     } else {
@@ -646,11 +646,11 @@ test "a tag is void if a connection has shrunk to less than the transfer time" {
 }
 
 test "a connection that hasn't shrunk stands, even with a longer transfer time" {
-  with_tags(1, () => { expect gist(reroute("--transfer 2h")) == "TAG 1 A1 B2" })
+  with_tags(["1,P1,SIN"], () => { expect gist(reroute("--transfer 2h")) == "TAG 1 A1 B2" })
 }
 
 test "the first problem on a route is the one that counts" {
-  with_tags(1, () => {
+  with_tags(["1,P1,SIN"], () => {
     retime_a1("10:16", "13:16")
     match each(0..3) {
       0 => {
@@ -670,7 +670,7 @@ test "the first problem on a route is the one that counts" {
 }
 
 test "a run with a cart doesn't ask about a loaded bag's route, even if it's broken" {
-  with_tags(1, () => {
+  with_tags(["1,P1,SIN"], () => {
     retime_a1("10:16", "13:16")
     load_now("1", "A")
     expect gist(reroute()) == "LOADED 1" and Peers.claims_in_run() == ""
@@ -678,7 +678,7 @@ test "a run with a cart doesn't ask about a loaded bag's route, even if it's bro
 }
 
 test "a booking is forgotten by its booked times" {
-  with_tags(1, () => {
+  with_tags(["1,P1,SIN"], () => {
     write_timetable(["B2 DXB 18:00 SIN 23:00"])
     write_cart([])
     wait(59h)
@@ -694,7 +694,7 @@ const b2_has_left = "because B2 has left and it isn't scanned as loaded\n"
 const off_route = "because that isn't on its route\n"
 
 test "a check confirms the tags that start at its airport, and no others" {
-  with_tags(2, () => {
+  with_tags(["1,P1,SIN", "2,P2,SIN"], () => {
     Peers.add_scan("2", "A", :loaded, "AMS", "08:50")
     expect check(airport: "DXB") == CommandResult {} and Peers.calls_in_run() == ""
     expect check() == CommandResult { stdout: "OK 0074100001\nOK 0074100002\n" }
@@ -703,13 +703,13 @@ test "a check confirms the tags that start at its airport, and no others" {
 }
 
 test "a check passes a tag whose connection is long enough, or hasn't shrunk" {
-  with_tags(1, () => {
+  with_tags(["1,P1,SIN"], () => {
     var options = ""
     match each(0..3) {
       0 => retime_a1("10:15", "13:15")
       1 => {
         row = "A,A1,AMS,2027-03-01T22:00:00Z,DXB,2027-03-02T01:00:00Z\n"
-        write_timetable(onward)
+        write_timetable(b2_and_b5)
         others = read_file("timetable") else panic("it was written")
         write_file("timetable", "{others}{row}")
       }
@@ -721,12 +721,12 @@ test "a check passes a tag whose connection is long enough, or hasn't shrunk" {
 }
 
 test "a check voids a broken tag, unless its bag has gone" {
-  with_tags(2, () => {
+  with_tags(["1,P1,SIN", "2,P2,SIN"], () => {
     Peers.add_scan("2", "A", :loaded, "AMS", "08:50")
     Peers.cancel("B2")
     void = "VOID 0074100001 and take off its earlier tag, {b2_dropped}"
     alert = "ALERT 0074100002 at DXB, {b2_dropped}"
-    tag = "TAG 0074100001 to SIN, party P1\n  B5 AMS 2027-03-01 12:00Z -> SIN 2027-03-01 23:00Z\n"
+    tag = "TAG 0074100001 to SIN, party P1\n  B5 AMS 2027-03-01 17:00Z -> SIN 2027-03-01 23:00Z\n"
     expect check() == CommandResult { exit_code: 1, stdout: void + alert + tag }
     expect Peers.held() == "1 B5, 2 A1"
     expect check() == CommandResult { exit_code: 1, stdout: "OK 0074100001\n{alert}" }
@@ -734,7 +734,7 @@ test "a check voids a broken tag, unless its bag has gone" {
 }
 
 test "a check replaces a tag whose connection has shrunk too far" {
-  with_tags(1, () => {
+  with_tags(["1,P1,SIN"], () => {
     retime_a1("10:16", "13:16")
     run = check()
     expect run.stdout.starts_with("VOID 0074100001 and take off its earlier tag, {no_time_for_b2}")
@@ -755,7 +755,7 @@ test "voided bags are routed in order of tag number, with their parties and dest
 
 test "a voided bag that gets no new tag belongs on the cart, and later checks don't route it" {
   (is_full, line) = each((true, "NO ROUTE 1"), (false, "HOLD 1"))
-  with_tags(1, () => {
+  with_tags(["1,P1,SIN"], () => {
     Peers.cancel("B2")
     if is_full { Peers.set_room("B5", 0) } else { Peers.ignore_releases("A", 500) }
     expect gist(check()) == "VOID 1, {line}"
@@ -768,7 +768,7 @@ test "a voided bag that gets no new tag belongs on the cart, and later checks do
 }
 
 test "nothing is claimed for a voided bag that's loaded while the other tags are checked" {
-  with_tags(2, () => {
+  with_tags(["1,P1,SIN", "2,P2,SIN"], () => {
     Peers.cancel("B2")
     set_peer_behavior("A", Behavior { path: "/claims", delay: 4s })
     (run, _) = tasks.all(
@@ -785,7 +785,7 @@ test "nothing is claimed for a voided bag that's loaded while the other tags are
 }
 
 test "after the first flight, a check asks about the rest, and misses the bag that didn't go" {
-  with_tags(3, () => {
+  with_tags(["1,P1,SIN", "2,P2,SIN", "3,P3,SIN"], () => {
     Peers.add_scan("1", "A", :loaded, "AMS", "09:40")
     Peers.add_scan("3", "B", :seen, "DXB", "13:05")
     wait_until("13:10")
@@ -801,7 +801,7 @@ test "after the first flight, a check asks about the rest, and misses the bag th
 }
 
 test "a bag that's still in the air when its next flight leaves gets ALERT" {
-  with_tags(1, () => {
+  with_tags(["1,P1,SIN"], () => {
     Peers.add_scan("1", "A", :loaded, "AMS", "09:40")
     retime_a1("10:00", "15:00")
     wait_until("14:30")
@@ -812,7 +812,7 @@ test "a bag that's still in the air when its next flight leaves gets ALERT" {
 }
 
 test "a bag that's loaded while a check asks about its route keeps its tag" {
-  with_tags(1, () => {
+  with_tags(["1,P1,SIN"], () => {
     Peers.cancel("B2")
     Peers.add_scan_during_claim("1", "B2", scan(:loaded, "AMS", "09:00"))
     expect check()
@@ -824,7 +824,7 @@ test "a bag that's loaded while a check asks about its route keeps its tag" {
 // The second reading of the scans ends at 10:00:01, or doesn't begin until then.
 test "so does one whose flight leaves while it's being checked" {
   (path, delay) = each(("/claims", 4s), ("/bags", 2s))
-  with_tags(1, () => {
+  with_tags(["1,P1,SIN"], () => {
     Peers.cancel("B2")
     wait(at("10:00") - 3s - Clock.now())
     set_peer_behavior("B", Behavior { path, delay })
@@ -834,7 +834,7 @@ test "so does one whose flight leaves while it's being checked" {
 }
 
 test "a check holds a bag whose scans or claims get no usable answer" {
-  with_tags(1, () => {
+  with_tags(["1,P1,SIN"], () => {
     Peers.break_down("B", each("PUT", "GET"), FakeResponse { status: 503 })
     run = check()
     expect gist(run) == "HOLD 1" and run.exit_code == 3 and Peers.released.is_empty()
@@ -842,7 +842,7 @@ test "a check holds a bag whose scans or claims get no usable answer" {
 }
 
 test "a check holds a bag if the second reading of its scans fails" {
-  with_tags(1, () => {
+  with_tags(["1,P1,SIN"], () => {
     Peers.cancel("B2")
     set_peer_behavior("B", Behavior { path: "/claims", delay: 4s })
     (run, _) = tasks.all(
@@ -879,21 +879,11 @@ test "a check takes no cart, and needs a good timetable" {
 
 // ## Cancels
 
-// Bags 1 and 2 are in party P1. Each was seen here, and has a tag for A1 and B2.
-fn with_tagged_party(scene: fn()) {
-  with_cart(["1,P1,SIN", "2,P1,SIN"], () => {
-    write_timetable(by_dubai)
-    for bag in ["1", "2"] { Peers.add_scan(bag, "A", :seen, "AMS", "07:00") }
-    expect gist(reroute()) == "TAG 1 A1 B2, TAG 2 A1 B2"
-    scene()
-  })
-}
-
 const void_1 = "VOID 0074100001 and take off its earlier tag, because it was canceled\n"
 const canceled_1 = "CANCELED 0074100001\n"
 
 test "a canceled bag holds nothing, isn't checked, and can be routed like a new one" {
-  with_tagged_party(() => {
+  with_tags(["1,P1,SIN", "2,P1,SIN"], () => {
     expect cancel("1") == CommandResult { stdout: void_1 + canceled_1 }
     expect Peers.calls_in_run() == "A GET, B GET, A DELETE, B DELETE" and Peers.held() == "2 A1 B2"
     expect check() == CommandResult { stdout: "OK 0074100002\n" }
@@ -904,7 +894,7 @@ test "a canceled bag holds nothing, isn't checked, and can be routed like a new 
 }
 
 test "there's no tag to cancel for an unknown bag, or one that's been canceled" {
-  with_tagged_party(() => {
+  with_tags(["1,P1,SIN", "2,P1,SIN"], () => {
     expect cancel("9") == CommandResult { exit_code: 1, stdout: "NO TAG 0074100009\n" }
     expect Peers.calls_in_run() == ""
 
@@ -914,7 +904,7 @@ test "there's no tag to cancel for an unknown bag, or one that's been canceled" 
 }
 
 test "a bag that gets FIND can be canceled" {
-  with_tagged_party(() => {
+  with_tags(["1,P1,SIN", "2,P1,SIN"], () => {
     wait_until("10:30")
     expect gist(check()) == "FIND 1, FIND 2"
     expect cancel("1") == CommandResult { stdout: void_1 + canceled_1 }
@@ -923,7 +913,7 @@ test "a bag that gets FIND can be canceled" {
 }
 
 test "a loaded bag isn't canceled, and is still checked" {
-  with_tagged_bag(() => {
+  with_tags(["1,P1,SIN"], () => {
     Peers.add_scan("1", each("A", "B"), :loaded, "AMS", "09:40")
     wait_until(each("09:45", "11:00"))
     line = "LOADED 0074100001 at AMS 2027-03-01 09:40Z, so it isn't canceled\n"
@@ -933,7 +923,7 @@ test "a loaded bag isn't canceled, and is still checked" {
 }
 
 test "a bag that was taken off its flight can be canceled" {
-  with_tagged_bag(() => {
+  with_tags(["1,P1,SIN"], () => {
     Peers.add_scan("1", "A", :loaded, "AMS", "09:40")
     Peers.add_scan("1", "A", :unloaded, "AMS", "09:50")
     wait_until("09:55")
@@ -942,7 +932,7 @@ test "a bag that was taken off its flight can be canceled" {
 }
 
 test "a bag that has flown can only be canceled where it is" {
-  with_tagged_bag(() => {
+  with_tags(["1,P1,SIN"], () => {
     Peers.add_scan("1", "A", :unloaded, "DXB", "13:10")
     wait_until("13:20")
     expect cancel("1") == CommandResult { exit_code: 3, stdout: scan_1 }
@@ -952,7 +942,7 @@ test "a bag that has flown can only be canceled where it is" {
 }
 
 test "a cancel holds a bag whose scans can't be had" {
-  with_tagged_bag(() => {
+  with_tags(["1,P1,SIN"], () => {
     Peers.break_down("B", "GET", FakeResponse { status: 503 })
     run = cancel("1")
     expect gist(run) == "HOLD 1" and run.exit_code == 3 and Peers.released.is_empty()
@@ -969,7 +959,7 @@ test "a cancel releases a collapsed route whatever the scans say" {
 }
 
 test "a cancel gives HOLD until every leg is released" {
-  with_tagged_party(() => {
+  with_tags(["1,P1,SIN", "2,P1,SIN"], () => {
     Peers.ignore_releases("B", 503)
     first = cancel("1")
     expect first.stdout.starts_with(void_1) and gist(first) == "VOID 1, HOLD 1"
@@ -984,7 +974,7 @@ test "a cancel gives HOLD until every leg is released" {
 }
 
 test "a tag from another airport is only canceled once its bag is scanned here" {
-  with_tagged_party(() => {
+  with_tags(["1,P1,SIN", "2,P1,SIN"], () => {
     expect cancel("1", "DXB")
       == CommandResult { exit_code: 3, stdout: "SCAN 0074100001 at DXB and run again\n" }
 
@@ -1220,19 +1210,11 @@ test "a bag whose scans can't be understood is held" {
 
 // ## Bags that have flown
 
-// Bag 1 was seen here, and has a tag for A1 and B2. The only other flight is B5, in the evening.
-fn with_tagged_bag(scene: fn()) {
-  with_tags(1, () => {
-    write_timetable(by_dubai + ["B5 AMS 17:00 SIN 23:00"])
-    scene()
-  })
-}
-
 const scan_1 = "SCAN 0074100001 at AMS and run again\n"
 const ok_1 = "OK 0074100001\n"
 
 test "a bag that flew with no loading isn't rerouted when its old cart is run again" {
-  with_tagged_bag(() => {
+  with_tags(["1,P1,SIN"], () => {
     Peers.add_scan("1", each("A", "B"), :unloaded, "DXB", "13:10")
     wait_until("13:20")
     expect reroute() == CommandResult { exit_code: 3, stdout: scan_1 }
@@ -1241,7 +1223,7 @@ test "a bag that flew with no loading isn't rerouted when its old cart is run ag
 }
 
 test "it's rerouted once it has a scan here that's at least as late" {
-  with_tagged_bag(() => {
+  with_tags(["1,P1,SIN"], () => {
     Peers.add_scan("1", each("A", "B"), :unloaded, "DXB", "13:10")
     Peers.add_scan("1", "A", :seen, "AMS", each("13:10", "13:15"))
     wait_until("13:20")
@@ -1251,7 +1233,7 @@ test "it's rerouted once it has a scan here that's at least as late" {
 }
 
 test "a scan elsewhere that's dated in the future counts until one here is as late" {
-  with_tagged_bag(() => {
+  with_tags(["1,P1,SIN"], () => {
     Peers.add_scan("1", "B", :seen, "DXB", "09:30")
     wait_until("09:10")
     Peers.add_scan("1", "A", :seen, "AMS", "09:10")
@@ -1279,7 +1261,7 @@ test "a later scan elsewhere that only the second check finds gives SCAN, and fr
 }
 
 test "a check takes a bag that was last scanned elsewhere to have gone, even before its flight" {
-  with_tagged_bag(() => {
+  with_tags(["1,P1,SIN"], () => {
     Peers.add_scan("1", "B", :seen, "DXB", "09:00")
     Peers.cancel("B2")
     wait_until("09:10")
@@ -1292,7 +1274,7 @@ test "a check takes a bag that was last scanned elsewhere to have gone, even bef
 // ## Stranded bags
 
 fn with_loaded_bag(scene: fn()) {
-  with_tagged_bag(() => {
+  with_tags(["1,P1,SIN"], () => {
     Peers.add_scan("1", "A", :loaded, "AMS", "09:40")
     scene()
   })
@@ -1352,7 +1334,7 @@ test "a loading that the bag has since come off doesn't excuse a later scan" {
 }
 
 test "a loading after the bag's flight has left can still give OK" {
-  with_tagged_bag(() => {
+  with_tags(["1,P1,SIN"], () => {
     Peers.add_scan("1", "A", :loaded, "AMS", "10:20")
     wait_until("10:30")
     expect check() == CommandResult { stdout: ok_1 }
@@ -1390,7 +1372,7 @@ test "a bag that's off its route gets ALERT, even if a scan on its route is just
 }
 
 test "a scan off the route that only the second reading finds gives that ALERT in place of VOID" {
-  with_tagged_bag(() => {
+  with_tags(["1,P1,SIN"], () => {
     Peers.cancel("B2")
     Peers.add_scan_during_claim("1", "A1", scan(:seen, "JFK", "08:00"))
     expect check() == CommandResult { exit_code: 1, stdout: "ALERT 0074100001 at JFK, {off_route}" }
@@ -1474,7 +1456,7 @@ test "an airline that fails quickly is still asked about every earlier tag" {
 
 test "a check isn't kept waiting for every tag either" {
   method = each("GET", "PUT")
-  with_tags(8, () => {
+  with_tags(eight_bags, () => {
     Peers.break_down("B", method, hang())
     began = Clock.now()
     expect check().stdout.count("HOLD") == 8 and Clock.now() - began < 1m
@@ -2013,7 +1995,7 @@ test "two handlers who run the same bag at once get the same tag" {
 
 test "whatever fails during a check, a loaded bag keeps its space and no other space is lost" {
   set_time_limit(120s)
-  with_tags(2, () => {
+  with_tags(["1,P1,SIN", "2,P2,SIN"], () => {
     load_now("2", "A")
     Peers.cancel("B2")
     run = simulate(() => check())
@@ -2027,7 +2009,7 @@ test "whatever fails during a check, a loaded bag keeps its space and no other s
 
 test "a check and a cart at once replace a broken tag just once" {
   set_time_limit(120s)
-  with_tags(1, () => {
+  with_tags(["1,P1,SIN"], () => {
     retime_a1("10:16", "13:16")
     (checked, carted) = simulate(only: [], () => tasks.all(() => check(), () => reroute()))
     (first, second) = (gist(checked), gist(carted))
@@ -2048,7 +2030,7 @@ test "a tag that couldn't be printed is printed by the next run" {
 
 test "whatever fails during a cancel, CANCELED is true, and the other bag keeps its tag" {
   set_time_limit(120s)
-  with_tagged_party(() => {
+  with_tags(["1,P1,SIN", "2,P1,SIN"], () => {
     run = simulate(() => cancel("1"))
     if run.stdout.contains("CANCELED") { expect Peers.held() == "2 A1 B2" }
     if not run.stdout.contains("VOID") { expect Peers.held() == "1 A1 B2, 2 A1 B2" }
@@ -2062,7 +2044,7 @@ test "whatever fails during a cancel, CANCELED is true, and the other bag keeps 
 
 test "two handlers who cancel the same tag at once void it just once" {
   set_time_limit(120s)
-  with_tagged_party(() => {
+  with_tags(["1,P1,SIN", "2,P1,SIN"], () => {
     runs = simulate(only: [], () => tasks.map_index(2, _ => cancel("1")))
     expect runs.map(run => gist(run)).sorted() == ["NO TAG 1", "VOID 1, CANCELED 1"]
     expect Peers.held() == "2 A1 B2"
@@ -2071,7 +2053,7 @@ test "two handlers who cancel the same tag at once void it just once" {
 
 test "a cancel and a check that replaces the same tag at once leave the bag no space" {
   set_time_limit(120s)
-  with_tags(1, () => {
+  with_tags(["1,P1,SIN"], () => {
     retime_a1("10:16", "13:16")
     (checked, canceled) = simulate(only: [], () => tasks.all(() => check(), () => cancel("1")))
     expect gist(checked) == "" or gist(checked) == "VOID 1, TAG 1 B5"
@@ -2080,7 +2062,7 @@ test "a cancel and a check that replaces the same tag at once leave the bag no s
 }
 
 test "a tag keeps its space if a cancel can't print VOID" {
-  with_tagged_party(() => {
+  with_tags(["1,P1,SIN", "2,P1,SIN"], () => {
     process = start_command("--airport AMS --cancel 0074100001")
     process.close_output()
     expect process.wait_for_exit(1m) == 3
