@@ -1,140 +1,31 @@
-// These tests run the real main against two fake airlines, on a simulated disk, network and clock.
-// Each begins on 2027-03-01 at 09:00 UTC, with a cart in Amsterdam.
+// How a run starts: its command line, its files and its wait for the ledger. The tests of what it
+// does next are in scenes/, and scenes/setup.tests has the helpers for both.
 import tasks
 import server/scenarios {
-  Behavior, CommandResult, FakeResponse, Peers, peer_address, remove_file, run_command, set_peer,
-  set_peer_behavior, host, partition, read_file, wait, start_command, write_file,
+  Behavior, CommandResult, FakeResponse, Peers, host, partition, read_file, remove_file,
+  run_command, set_peer, set_peer_behavior, start_command, wait, write_file,
 }
 import ./codes { Airport }
 import ./fake_airlines { FakeAirlines, busy, hang }
-import ./helpers { at, by_dubai, flight, scan, short_name, tag_number }
-import ./scans { Event, Scan }
+import ./helpers { at, by_dubai, flight, scan, tag_number }
+import ./scans { Event }
 import ./timetable { Airline, Flight }
+import ./scenes/setup {
+  a1_has_left, b2_and_b5, b2_dropped, b2_has_left, cancel, check, departures, direct,
+  expect_recovery, expect_tags_stand, gist, leave_collapsed, load_now, no_time_for_b2, off_route,
+  ok_1, reroute, retime_a1, scan_1, wait_until, with_airline_b_at, with_cart, with_tags, write_cart,
+  write_flights, write_timetable,
+}
 
 with scenarios
 with Peers = FakeAirlines.new()
 
-// The routes to Singapore are, from the earliest, A1 and B2, A3 and B4, and B5 alone.
-const departures: List<Text> = [
-  "B5 AMS 12:00 SIN 23:00",
-  "A1 AMS 10:00 DXB 13:00",
-  "B2 DXB 14:00 SIN 19:00",
-  "A3 AMS 11:00 DOH 14:00",
-  "B4 DOH 15:00 SIN 21:00",
-]
-
-// Each bag is a row of the cart with a short name for its tag, such as "1,ANN,SIN".
-fn with_cart(bags: [Str], scene: fn()) { with_airline_b_at(peer_address("B"), bags, scene) }
-
-fn with_airline_b_at(url: Str, bags: [Str], scene: fn()) {
-  variables: [Str] = [
-    "AIRLINE_A_URL={peer_address("A")}",
-    "AIRLINE_B_URL={url}",
-    "AIRLINE_A_TOKEN=token-A",
-    "AIRLINE_B_TOKEN=token-B",
-    "LEDGER_DIR=ledger",
-  ]
-  scenarios.run(main, autostart: false, settings: variables, files: [("ledger/README", "")], () => {
-    write_cart(bags)
-    write_timetable(departures)
-    scene()
-  })
+// The tests in scenes/ start the program through this, since only this file can name `main`.
+pub fn with_program(variables: [Str], files: [(Str, [u8])], scene: fn()) {
+  scenarios.run(main, autostart: false, settings: variables, files: files, scene)
 }
 
-fn write_cart(bags: [Str]) {
-  var text = "tag,party,destination\n"
-  for row in bags {
-    (bag, some(rest)) = row.cut(',') else panic("that's a row")
-    text.add("{tag_number(bag)},{rest}\n")
-  }
-
-  write_file("cart", text)
-}
-
-fn write_timetable(lines: [Text]) { write_flights(lines.map(line => flight(line))) }
-
-fn write_flights(flights: [Flight]) {
-  var text = "airline,flight,from,departs,to,arrives\n"
-  for leg in flights {
-    text.add(
-      "{leg.airline.letter()},{leg.number},{leg.from},{leg.departs},{leg.to},{leg.arrives}\n"
-    )
-  }
-
-  write_file("timetable", text)
-}
-
-// Each leg on a tag has to be one that was claimed for that bag, with the same airports and times.
-fn expect_legs_were_claimed(run: CommandResult) {
-  var bag = ""
-  for line in run.stdout.lines() {
-    if line.strip_prefix("TAG ") is some(rest) { bag = short_name(rest.cut(' ').0) }
-    if line.strip_prefix("  ") is some(leg) {
-      expect Peers.claims.any((_, sent) => sent.bag == bag and sent.leg == leg)
-    }
-  }
-}
-
-fn run_job(arguments: Str) -> CommandResult {
-  Peers.begin_run()
-  run = run_command(arguments.trim())
-  expect_legs_were_claimed(run)
-  run
-}
-
-fn reroute(options: Str = "", airport: Str = "AMS") -> CommandResult {
-  run_job("--airport {airport} cart timetable {options}")
-}
-
-fn check(options: Str = "", airport: Str = "AMS") -> CommandResult {
-  run_job("--airport {airport} --check timetable {options}")
-}
-
-fn cancel(bag: Str, airport: Str = "AMS") -> CommandResult {
-  run_job("--airport {airport} --cancel {tag_number(bag)}")
-}
-
-// Shortens the output to its gist, such as "TAG 1 A1 B2, LOADED 2, NO ROUTE 3".
-fn gist(run: CommandResult) -> Text {
-  var notices = List<Text>()
-  for line in run.stdout.lines() {
-    words = line.replace(",", "").words().map(word => "{word}")
-    if line.starts_with(" ") {
-      notices[notices.size - 1].add(" {words[0]}")
-    } else {
-      notices.push(
-        words[..if words[0] == "NO" { 3 } else { 2 }].map(word => short_name(word)).join(" ")
-      )
-    }
-  }
-
-  notices.join(", ")
-}
-
-// The airline scans the bag as loaded in Amsterdam.
-fn load_now(bag: Text, airline: Text) {
-  Peers.record_scan(bag, airline, Scan { event: :loaded, airport: "AMS", at: Clock.now() })
-}
-
-const b2_and_b5: List<Text> = ["B2 DXB 14:00 SIN 19:00", "B5 AMS 17:00 SIN 23:00"]
-
-fn retime_a1(departs: Str, arrives: Str) {
-  write_timetable(b2_and_b5 + ["A1 AMS {departs} DXB {arrives}"])
-}
-
-// Like `with_cart`, but each bag was seen here, and already has a tag for A1 and B2. The only other
-// flight is B5, which leaves at 17:00, so that there's still another route once those have left.
-fn with_tags(rows: [Str], scene: fn()) {
-  bags = rows.map(row => "{row.cut(',').0}")
-  with_cart(rows, () => {
-    retime_a1("10:00", "13:00")
-    for bag in bags { Peers.add_scan(bag, "A", :seen, "AMS", "07:00") }
-    expect gist(reroute()) == bags.map(bag => "TAG {bag} A1 B2").join(", ")
-    scene()
-  })
-}
-
-fn wait_until(time: Str) { wait(at(time) - Clock.now()) }
+fn with_no_settings(scene: fn()) { with_program([], [], scene) }
 
 // ## Routes
 
@@ -629,8 +520,6 @@ test "a delayed flight that stalls is avoided by earlier tags and new routes ali
   })
 }
 
-const no_time_for_b2 = "because there's no longer time to connect to B2\n"
-
 test "a tag is void if a connection has shrunk to less than the transfer time" {
   with_tags(["1,P1,SIN"], () => {
     if each(true, false) {
@@ -687,11 +576,6 @@ test "a booking is forgotten by its booked times" {
 }
 
 // ## Checks
-
-const b2_dropped = "because B2 no longer has space for it\n"
-const not_loaded = "because A1 has left and it isn't scanned as loaded\n"
-const b2_has_left = "because B2 has left and it isn't scanned as loaded\n"
-const off_route = "because that isn't on its route\n"
 
 test "a check confirms the tags that start at its airport, and no others" {
   with_tags(["1,P1,SIN", "2,P2,SIN"], () => {
@@ -789,7 +673,7 @@ test "after the first flight, a check asks about the rest, and misses the bag th
     Peers.add_scan("1", "A", :loaded, "AMS", "09:40")
     Peers.add_scan("3", "B", :seen, "DXB", "13:05")
     wait_until("13:10")
-    find = "FIND 0074100002, {not_loaded}"
+    find = "FIND 0074100002, {a1_has_left}"
     expect check() == CommandResult { exit_code: 1, stdout: "OK 0074100001\n{find}OK 0074100003\n" }
     expect Peers.claims_in_run() == "1 B2, 3 B2"
 
@@ -828,7 +712,7 @@ test "so does one whose flight leaves while it's being checked" {
     Peers.cancel("B2")
     wait(at("10:00") - 3s - Clock.now())
     set_peer_behavior("B", Behavior { path, delay })
-    expect check() == CommandResult { exit_code: 1, stdout: "FIND 0074100001, {not_loaded}" }
+    expect check() == CommandResult { exit_code: 1, stdout: "FIND 0074100001, {a1_has_left}" }
     expect Peers.claims_in_run() == "1 A1, 1 B2" and Peers.released.is_empty()
   })
 }
@@ -870,7 +754,7 @@ test "a check takes no cart, and needs a good timetable" {
     ("timetable", row, "too few arguments"),
   )
   files = [("cart", "tag,party,destination\n0074100001,P,SIN\n"), ("timetable", header + rows)]
-  scenarios.run(main, autostart: false, () => {
+  with_no_settings(() => {
     for (name, text) in files { write_file(name, text) }
     run = run_command("--airport AMS {arguments}")
     expect run.exit_code == 2 and run.stdout == "" and run.stderr.contains(message)
@@ -1008,7 +892,7 @@ test "a mistake in a cancel is refused before any setting is read" {
     ("0074100001 cart.csv timetable.csv", "--cancel takes no files"),
     ("0074100001 cart.csv cart.csv timetable.csv", "--cancel takes no files"),
   )
-  scenarios.run(main, autostart: false, () => {
+  with_no_settings(() => {
     run = run_command("--airport AMS --cancel {arguments}")
     expect run.exit_code == 2 and run.stdout == "" and run.stderr.contains(message)
   })
@@ -1210,9 +1094,6 @@ test "a bag whose scans can't be understood is held" {
 
 // ## Bags that have flown
 
-const scan_1 = "SCAN 0074100001 at AMS and run again\n"
-const ok_1 = "OK 0074100001\n"
-
 test "a bag that flew with no loading isn't rerouted when its old cart is run again" {
   with_tags(["1,P1,SIN"], () => {
     Peers.add_scan("1", each("A", "B"), :unloaded, "DXB", "13:10")
@@ -1346,7 +1227,7 @@ test "a loaded bag can be left behind by its first flight" {
   with_loaded_bag(() => {
     Peers.add_scan("1", "B", :seen, "AMS", "10:20")
     wait_until("10:30")
-    expect_stranded("AMS", not_loaded)
+    expect_stranded("AMS", a1_has_left)
   })
 }
 
@@ -1547,30 +1428,11 @@ test "whatever is out of order, it costs a minute and not a wait for each bag" (
 
 // ## Releases that keep stalling
 
-// Bags 1, 2 and so on are each tagged for one of these routes to Singapore, and then those tags are
-// voided. The airlines release nothing, so the routes are left in the ledger.
-fn leave_collapsed(routes: [List<Text>]) {
-  var rows = List<Text>()
-  for i, lines in routes {
-    write_timetable(lines)
-    write_cart(["{i + 1},OLD,SIN"])
-    expect reroute().exit_code == 0
-    rows.push("{i + 1},P,SIN")
-  }
-
-  for airline in ["A", "B"] { Peers.ignore_releases(airline, 404) }
-  write_cart(rows.map(row => row[..]))
-  expect reroute().stdout.count("HOLD") == routes.size
-  Peers.end_outages()
-}
-
 const to_new_york: List<Text> = [
   "A7 AMS 10:00 FRA 11:00",
   "B8 FRA 12:00 JFK 19:00",
   "B9 AMS 12:00 JFK 21:00",
 ]
-
-fn direct(number: Int) -> List<Text> { ["A{number} AMS 10:00 SIN 20:00"] }
 
 test "stalls in releasing one flight don't hold up the airline's others" {
   with_cart([], () => {
@@ -1871,7 +1733,7 @@ test "the first mistake is reported: in the options, the cart, the timetable, th
     ("--check timetable", bag, a1 + a1_in_local_time, "listed twice"),
     ("--transfer=-1m --cancel 0074100001", bag, a1, "--transfer has to be a length of time"),
   )
-  scenarios.run(main, autostart: false, () => {
+  with_no_settings(() => {
     write_file("cart", "tag,party,destination\n{bags}")
     write_file("timetable", "airline,flight,from,departs,to,arrives\n{flights}")
     run = run_command("--airport AMS {arguments}")
@@ -1907,7 +1769,7 @@ test "an option that's given twice is refused before any setting is read" {
     ("--airport AMS --check timetable --check", "--check"),
     ("--airport AMS --cancel 0074100001 --check --check", "--check"),
   )
-  scenarios.run(main, autostart: false, () => {
+  with_no_settings(() => {
     write_cart(["1,P,SIN"])
     write_timetable(direct(1))
     message = "reroute: {option} was given twice (see --help)\n"
@@ -1925,23 +1787,6 @@ test "a file with an option's name isn't a repeat" {
 // ## Whatever fails
 //
 // At every claim, the fake airlines also check that the bag has no space on another route.
-
-// Every tag that a run has printed and not taken back has to have all of its space.
-fn expect_tags_stand(run: CommandResult) {
-  held = Peers.held().split_text(", ").list().map(route => "TAG {route}")
-  for notice in gist(run).split_text(", ") {
-    if notice.starts_with("TAG") { expect held.has(notice) }
-  }
-}
-
-// Once the trouble is over, one more run tags every bag, and no other space is held.
-fn expect_recovery(bag_count: Int) {
-  wait(1m)  // Calls that were delayed arrive in this time.
-  run = reroute()
-  tags = gist(run).split_text(", ").filter_map(notice => notice.strip_prefix("TAG "))
-  expect run.exit_code == 0 and tags.size == bag_count
-  expect Peers.held() == tags.sorted().join(", ")
-}
 
 test "whatever fails while a party is booked, its tags stand and no space is lost" {
   set_time_limit(120s)
@@ -2243,11 +2088,11 @@ fn modeled_check(
   }
 
   if trace == :came_back and has_gone and legs[0].departs <= now {
-    return ("ALERT 0074100001 at AMS, {not_loaded}", [])
+    return ("ALERT 0074100001 at AMS, {a1_has_left}", [])
   }
 
   if has_gone and legs.all(leg => leg.arrives <= now) { return ("", []) }
-  if not has_gone and legs[0].departs <= now { return ("FIND 0074100001, {not_loaded}", []) }
+  if not has_gone and legs[0].departs <= now { return ("FIND 0074100001, {a1_has_left}", []) }
 
   var asked = List<Text>()
   for i, leg in legs {
@@ -2358,14 +2203,14 @@ fn Whereabouts.is_loaded(self) -> Bool { @is_loaded_here or @is_loaded_elsewhere
 
 fn Whereabouts.check_line(self, now: Moment) -> Text {
   if not @is_loaded() and not @has_flown and @stop == :start {
-    return if now < at("10:00") { ok_1 } else { "FIND 0074100001, {not_loaded}" }
+    return if now < at("10:00") { ok_1 } else { "FIND 0074100001, {a1_has_left}" }
   }
 
   alert = "ALERT 0074100001 at {@stop.code}, "
   if @stop == :astray { return alert + off_route }
   is_aboard = @loadings.any(loading => loading.stop == @stop)
   if @stop.onward_flight() is some(leg) and leg.departs <= now and not is_aboard {
-    return alert + if @stop == :start { not_loaded } else { b2_has_left }
+    return alert + if @stop == :start { a1_has_left } else { b2_has_left }
   }
 
   if now < at("19:00") { ok_1 } else { "" }
