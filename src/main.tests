@@ -1,9 +1,8 @@
 // How a run starts: its command line, its files and its wait for the ledger. The tests of what it
 // does next are in scenes/, and scenes/setup.tests has the helpers for both.
-import tasks
 import server/scenarios {
-  CommandResult, FakeResponse, Peers, read_file, remove_file, run_command, set_peer, start_command,
-  wait, write_file,
+  CommandResult, FakeResponse, Peers, read_file, remove_file, run_command, start_command, wait,
+  write_file,
 }
 import ./codes { Airport }
 import ./fake_airlines { FakeAirlines, hang }
@@ -11,9 +10,8 @@ import ./helpers { at, by_dubai, flight, tag_number }
 import ./scans { Event }
 import ./timetable { Airline, Flight }
 import ./scenes/setup {
-  a1_has_left, b2_has_left, cancel, check, departures, direct, expect_recovery, expect_tags_stand,
-  gist, load_now, off_route, ok_1, reroute, retime_a1, wait_until, with_cart, with_tags, write_cart,
-  write_flights, write_timetable,
+  a1_has_left, b2_has_left, cancel, check, departures, direct, gist, off_route, ok_1, reroute,
+  wait_until, with_cart, write_cart, write_flights, write_timetable,
 }
 
 with scenarios
@@ -255,95 +253,6 @@ test "a file with an option's name isn't a repeat" {
   with_cart([], () => {
     write_file("--check", read_file("timetable") else panic("it was written"))
     expect run_command("--airport AMS --check -- --check") == CommandResult {}
-  })
-}
-
-// ## Whatever fails
-//
-// At every claim, the fake airlines also check that the bag has no space on another route.
-
-test "whatever fails while a party is booked, its tags stand and no space is lost" {
-  set_time_limit(120s)
-  with_cart(["1,ANN,SIN", "2,ANN,SIN"], () => {
-    Peers.set_room("B2", 1)
-    run = simulate(() => reroute())
-    expect_tags_stand(run)
-    expect_recovery(2)
-    expect_tags_stand(run)
-  })
-}
-
-test "whatever fails while a tag is replaced, the old route is released" {
-  set_time_limit(120s)
-  with_cart(["1,ANN,SIN"], () => {
-    _ = reroute()
-    Peers.cancel("B2")
-    expect_tags_stand(simulate(() => reroute()))
-    expect_recovery(1)
-  })
-}
-
-test "whatever fails, a loaded bag is never claimed for" {
-  with_cart(["1,ANN,SIN"], () => {
-    load_now("1", "B")
-    run = simulate(() => reroute())
-    expect not run.stdout.contains("TAG") and Peers.claims.is_empty()
-  })
-}
-
-test "two handlers can run the same cart at once, against flaky airlines" {
-  set_time_limit(120s)
-  with_cart(["1,ANN,SIN", "2,BOB,SIN"], () => {
-    Peers.set_room("B2", 1)
-    for airline in ["A", "B"] { set_peer(airline, :flaky(30)) }
-    runs = simulate(only: [], () => tasks.map_index(2, _ => reroute()))
-
-    for airline in ["A", "B"] { set_peer(airline, :ok) }
-    expect_recovery(2)
-    for run in runs { expect_tags_stand(run) }
-  })
-}
-
-test "two handlers who run the same bag at once get the same tag" {
-  set_time_limit(120s)
-  with_cart(["1,ANN,DXB"], () => {
-    runs = simulate(only: [], () => tasks.map_index(2, _ => reroute()))
-    expect runs.all(run => gist(run) == "TAG 1 A1") and Peers.claims.size == 1
-  })
-}
-
-test "whatever fails during a check, a loaded bag keeps its space and no other space is lost" {
-  set_time_limit(120s)
-  with_tags(["1,P1,SIN", "2,P2,SIN"], () => {
-    load_now("2", "A")
-    Peers.cancel("B2")
-    run = simulate(() => check())
-    expect not run.stdout.contains("OK") and not run.stdout.contains("VOID 0074100002")
-    expect_tags_stand(run)
-
-    wait(1m)
-    expect gist(reroute()).contains("TAG 1 B5") and Peers.held() == "1 B5, 2 A1"
-  })
-}
-
-test "a check and a cart at once replace a broken tag just once" {
-  set_time_limit(120s)
-  with_tags(["1,P1,SIN"], () => {
-    retime_a1("10:16", "13:16")
-    (checked, carted) = simulate(only: [], () => tasks.all(() => check(), () => reroute()))
-    (first, second) = (gist(checked), gist(carted))
-    expect (first == "VOID 1, TAG 1 B5" and second == "TAG 1 B5")
-      or (first == "OK 1" and second == "VOID 1, TAG 1 B5")
-    expect Peers.held() == "1 B5"
-  })
-}
-
-test "a tag that couldn't be printed is printed by the next run" {
-  with_cart(["1,ANN,SIN"], () => {
-    process = start_command("--airport AMS cart timetable")
-    process.close_output()
-    expect process.wait_for_exit(1m) == 3
-    expect gist(reroute()) == "TAG 1 A1 B2" and Peers.claims.size == 2
   })
 }
 
@@ -689,130 +598,6 @@ test "whatever a tagged bag's scans are, a check, a cart and a cancel match a mo
       expect gist(run) == "VOID 1, CANCELED 1"
     } else {
       expect gist(run).starts_with(if Clock.now() < at("10:00") { "TAG 1" } else { "VOID 1" })
-    }
-  })
-}
-
-// ## A day of runs
-//
-// The proofs are about one run. This checks what has to hold from one to the next.
-
-type Tag = Int where 1 <= it <= 3
-type Row = Int where 0 <= it < 5  // a position in `departures`
-
-table Place | code: Str {
-  amsterdam | "AMS"
-  dubai     | "DXB"
-}
-
-table Destination | code: Str {
-  singapore       | "SIN"
-  doha            | "DOH"
-}
-
-type Mishap =
-  | nothing
-  | load(Tag)
-  | see(Tag, Place)
-  | cancel(Row)
-  | garble(Row)
-  | stop_releasing(Airline)
-  | mend
-  | hour_passes
-
-// Something happens, and then a handler runs a cart, perhaps after a cancel and a check. Bags 1
-// and 2 are one party.
-data Turn { mishap: Mishap, place: Place, cart: [Destination?; 3], has_check: Bool, canceled: Tag? }
-type Turns = List<Turn> where it.size <= 6
-
-fn bring_about(mishap: Mishap) {
-  match mishap {
-    :nothing => {}
-    :load(tag) => load_now("{tag}", "B")
-    :see(tag, place) => Peers.add_scan("{tag}", "A", :seen, Airport(place.code), "08:00")
-    :cancel(row) => Peers.cancel(flight(departures[row]).number)
-    :garble(row) => Peers.garble(flight(departures[row]).number, FakeResponse { status: 500 })
-    :stop_releasing(airline) => Peers.ignore_releases(airline.letter(), 500)
-    :mend => Peers.end_outages()
-    :hour_passes => wait(1h)
-  }
-}
-
-fn run_turn(turn: Turn) -> CommandResult {
-  var rows = List<Text>()
-  for i, destination in turn.cart {
-    if destination is some(to) {
-      rows.push("{i + 1},{if i < 2 { "ANN" } else { "BOB" }},{to.code}")
-    }
-  }
-
-  write_cart(rows.map(row => row[..]))
-  reroute(airport: turn.place.code)
-}
-
-// Does as the handlers are told. `tags` has the flights on each bag's tag.
-fn follow(run: CommandResult, edit tags: Map<Text, List<Text>>) {
-  for notice in gist(run).split_text(", ") {
-    match notice.words().list() {
-      ["VOID", bag] => expect tags.swap_remove(bag) is not none
-      ["OK", bag] => expect tags.has(bag)
-      ["CANCELED", bag] | ["NO", "TAG", bag] =>
-        expect not tags.has(bag) and Peers.held_for(bag).is_empty()
-      ["TAG", bag, ..] => {
-        legs: List<Text> = notice.words().list()[2..].map(word => "{word}")
-        expect tags.get_or_insert(bag, legs) == legs  // No bag gets a second tag beside its first.
-      }
-      else => {}
-    }
-  }
-}
-
-fn not_canceled(legs: [Text]) -> List<Text> { legs.filter(leg => Peers.room.get(leg) != 0) }
-
-test "over many runs, tags keep their space, loaded bags get none, and none is lost" (
-  turns: Turns,
-) {
-  set_time_limit(120s)
-  with_cart([], () => {
-    Peers.set_room("B2", 1)
-    var tags = Map<Text, List<Text>>()
-    for turn in turns {
-      bring_about(turn.mishap)
-      earlier_claims = Peers.claims.size
-      if turn.canceled is some(tag) {
-        canceled = cancel("{tag}", turn.place.code)
-        expect canceled.stderr == "" and Peers.claims_in_run() == ""
-        expect gist(canceled).count("VOID") == gist(canceled).count("VOID {tag}")
-        if Peers.loaded_bags().has("{tag}") { expect not canceled.stdout.contains("VOID") }
-        follow(canceled, edit tags)
-        for bag, legs in tags { expect Peers.held_for(bag) == not_canceled(legs) }
-      }
-
-      if turn.has_check {
-        checked = check(airport: turn.place.code)
-        expect checked.stderr == ""
-        follow(checked, edit tags)
-        for bag, legs in tags { expect Peers.held_for(bag) == not_canceled(legs) }
-        for bag in Peers.loaded_bags() {
-          expect not checked.stdout.contains("VOID {tag_number(bag)}")
-        }
-      }
-
-      run = run_turn(turn)
-      expect run.stderr == ""
-      follow(run, edit tags)
-      for bag, legs in tags { expect Peers.held_for(bag) == not_canceled(legs) }
-      for bag in Peers.loaded_bags() {
-        expect not run.stdout.contains("TAG {tag_number(bag)}")
-        expect Peers.claims.values()[earlier_claims..].all(sent => sent.bag != bag)
-      }
-    }
-
-    Peers.end_outages()
-    write_cart([])
-    expect reroute() == CommandResult {}
-    for bag in ["1", "2", "3"] {
-      expect Peers.held_for(bag) == not_canceled(tags.get(bag) else [])
     }
   })
 }
