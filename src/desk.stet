@@ -1,5 +1,5 @@
 // Works through a cart: this is where scans, routes, the airlines and the ledger come together.
-part cancel, check
+part desk/cancel, desk/check, desk/output, desk/releasing, desk/scanning, desk/terms
 
 import io
 import ./airlines { Airlines, Answer, Trouble }
@@ -206,23 +206,6 @@ fn time_until(flight: Flight) -> Duration {
   flight.departs - Clock.now()
 }
 
-// Takes back a tag and releases its route. Returns whether the bag is free to take another. The
-// handlers are told first, so that a crash can't leave them trusting a tag that has no space.
-fn Desk.withdraw(edit self, booking: Booking, reason: VoidReason) -> Bool {
-  proved require @ledger.bookings.get(booking.bag.tag) == booking, @may_void(booking.bag)
-  claim if succeeds and result { not @ledger.bookings.has(booking.bag.tag) }
-  claim @only_changed_for([booking.bag], old self), records_all_space(@ledger, @airlines)
-  claim before Ledger.set_stage(_, changed, stage) {
-    stage == :tentative
-      and last Desk.tell(_, changed.bag, outcome) returned _
-      and outcome is :void(_)
-  }
-
-  @tell(booking.bag, :void(reason))
-  @ledger.set_stage(booking, :tentative)
-  not @back_out([booking]).is_empty()
-}
-
 // ## Booking
 
 // Books as many of the party as possible on one route, and then does the same for the rest. Each
@@ -400,206 +383,4 @@ fn Desk.issue(edit self, booking: Booking, route: Route) -> Issued {
   @ledger.set_stage(booking, :tagged)
   @print_tag(booking, route)
   :printed
-}
-
-// Releases tentative bookings, and returns the bags that are now free to take another route. The
-// others are put on hold, and stay in the ledger for the next run to release.
-fn Desk.back_out(edit self, bookings: [Booking]) -> List<Bag> {
-  spec bags = bookings.map(booking => booking.bag)
-  proved require every booking in bookings { @may_release(booking) }
-  claim @only_changed_for(bags, old self)
-  claim if succeeds {
-    every bag in result { bags.has(bag) and not @ledger.bookings.has(bag.tag) }
-  }
-
-  claim if succeeds and cart.are_distinct(bags) { cart.are_distinct(result) }
-
-  // A booking is kept until all of its space is released.
-  claim before Ledger.remove(_, booking) { Airlines.release(_, booking) returned _ }
-
-  // It keeps its place in the queue for as long as any of its legs is skipped.
-  claim before Ledger.postpone(_, tag) {
-    any Airlines.release(_, booking) failed e { booking.bag.tag == tag and e.has_tried_every_leg }
-  }
-
-  var freed = List<Bag>()
-  for at, booking in bookings {
-    invariant every bag in freed { bags[..at].has(bag) and not @ledger.bookings.has(bag.tag) }
-    invariant @only_changed_for(bags, old self), every each in bookings { @may_release(each) }
-    invariant if cart.are_distinct(bags) { cart.are_distinct(freed) }
-
-    @airlines.release(booking) catch e {
-      if e.has_tried_every_leg { @ledger.postpone(booking.bag.tag) }
-      @tell(booking.bag, :on_hold(e.trouble))
-      continue
-    }
-
-    @ledger.remove(booking)
-    freed.push(booking.bag)
-  }
-
-  freed
-}
-
-// ## Scans and output
-
-// If it returns false, the handlers have been told why.
-fn Desk.is_still_here(edit self, bag: Bag) -> Bool {
-  claim if succeeds and result { @airlines.saw_still_here(bag, @airport) }
-  claim if succeeds and result and @ledger.bookings.has(bag.tag) { @may_void(bag) }
-  claim @only_changed_for([bag], old self)
-
-  found = @fetch_scans(bag) catch trouble {
-    @tell(bag, :on_hold(trouble))
-    return false
-  }
-
-  @tell(bag, @absence(bag, found) else return true)
-  false
-}
-
-// Returns what to tell the handlers if the bag has left, or may never have come.
-fn Desk.absence(self, bag: Bag, found: [Scan]) -> Outcome? {
-  claim if result is some(outcome) {
-    if found.any(scan => scan.airport == @airport) and not scans.show_no_loading(found, @airport) {
-      outcome is :loaded(_)
-    } else {
-      outcome is :unscanned(_)
-    }
-  }
-
-  has_been_here = scans.any_at(found, @airport)
-  if scans.loading(found, @airport) is some(loading) {
-    return if has_been_here { :loaded(loading) } else { :unscanned(@airport) }
-  }
-
-  if scans.is_elsewhere(found, @airport) { return :unscanned(@airport) }
-
-  is_tagged_elsewhere =
-    @ledger.bookings.get(bag.tag) is some(booking) and booking.route.first().from != @airport
-  if is_tagged_elsewhere and not has_been_here { :unscanned(@airport) } else { none }
-}
-
-fn Desk.fetch_scans(edit self, bag: Bag) -> List<Scan> {
-  claim if succeeds { @airlines.latest_scans.get(bag.tag) == result }
-
-  if @scan_stalls.outage() is some(trouble) { fail trouble }
-  found = @airlines.scans(bag.tag) catch trouble {
-    @scan_stalls.note_failure(trouble)
-    fail trouble
-  }
-
-  @scan_stalls.note_success()
-  found
-}
-
-fn Desk.print_tag(self, booking: Booking, route: Route) {
-  spec bag = booking.bag
-
-  // A tag shows its booking's flights, which go from this airport to that bag's destination.
-  proved require @may_show(booking, route), route.goes(@airport, bag.destination)
-
-  // No connection on it has shrunk to less than the transfer time.
-  proved require route.still_connects(booking.route, @transfer)
-
-  // Its legs are confirmed, with no release since, and the ledger has it as tagged.
-  proved require @airlines.have_confirmed(bag, booking.route),
-    @ledger.bookings.get(bag.tag)?.stage == :tagged
-
-  // The bag's latest scans don't show it as loaded, or at another airport.
-  proved require @airlines.saw_still_here(bag, @airport)
-
-  io.write_stdout(report.describe(booking.bag, :tagged(route)))
-}
-
-fn Desk.tell(edit self, bag: Bag, outcome: Outcome) {
-  proved require outcome is not :tagged(_) | :ok
-
-  // A bag isn't said to have left unless it's been scanned here.
-  proved require if outcome is :loaded(_) | :not_canceled(_) { @airlines.saw_at(bag, @airport) }
-
-  // Nor is its tag from another airport taken back, so that tag keeps its space. And no run takes
-  // back the tag of a bag that's loaded, or whose latest scan is at another airport.
-  proved require if outcome is :void(_) { @may_void(bag) }
-
-  // The rules that wait for a line, such as VOID, rely on its having been written.
-  claim if succeeds {
-    last report.describe(bag, outcome) returned text and io.write_stdout(text) returned _
-  }
-
-  @exit_code = max(@exit_code, outcome.exit_code())
-  io.write_stdout(report.describe(bag, outcome))
-}
-
-fn Desk.tell_each(edit self, bags: [Bag], outcome: Outcome) {
-  proved require outcome is :no_route | :on_hold(_)
-
-  for bag in bags { @tell(bag, outcome) }
-}
-
-// ## Terms for the proofs
-
-// Whether the ledger has every booking that may have space.
-spec fn records_all_space(book: Ledger, servers: Airlines) -> Bool {
-  every tag: Text {
-    if servers.held.get(tag) is some(booking) { booking.bag.tag == tag and book.has(booking) }
-  }
-}
-
-// Whether this long is left before the route begins, by a clock that was read after the latest wait
-// for an airline.
-spec fn is_in_time(route: Route, margin: Duration) -> Bool {
-  (last time_until(flight) returned left and flight == route.legs[0] and left >= margin)
-    and (after Airlines.scans returned _ { time_until called })
-    and Airlines.secure never called
-    and Airlines.release never called
-}
-
-// A tag that's printed again has the current times, and a new one has those that were just claimed.
-spec fn Desk.may_show(self, booking: Booking, route: Route) -> Bool {
-  route == if booking.stage == :tagged { booking.route.retimed(@flights) } else { booking.route }
-}
-
-// Whether a bag may be given a new route.
-spec fn Desk.is_waiting(self, bag: Bag) -> Bool {
-  @airlines.saw_still_here(bag, @airport) and not @ledger.bookings.has(bag.tag)
-}
-
-// Whether a new booking has all of its space, but no tag yet.
-spec fn Desk.is_ready(self, booking: Booking) -> Bool {
-  @ledger.bookings.get(booking.bag.tag) == booking
-    and booking.stage == :tentative
-    and @airlines.have_confirmed(booking.bag, booking.route)
-}
-
-// Whether the bag has no booking that a tag stands for, and none but this one.
-spec fn Desk.may_release(self, booking: Booking) -> Bool {
-  if @ledger.bookings.get(booking.bag.tag) is some(saved) {
-    saved.is_same_as(booking) and saved.stage == :tentative
-  } else {
-    true
-  }
-}
-
-spec fn Desk.may_void(self, bag: Bag) -> Bool {
-  @ledger.bookings.get(bag.tag) is some(booking)
-    and @airlines.saw_still_here(bag, @airport)
-    and (booking.route.legs[0].from == @airport or @airlines.saw_at(bag, @airport))
-}
-
-spec fn Desk.are_waiting(self, bags: [Bag]) -> Bool {
-  cart.are_distinct(bags) and every bag in bags { @is_waiting(bag) }
-}
-
-// Whether all that's known of every other bag is as it was.
-spec fn Desk.only_changed_for(self, bags: [Bag], earlier: Desk) -> Bool {
-  every tag: Text { cart.has_tag(bags, tag) or @is_unchanged(tag, earlier) }
-}
-
-// Whether all that's known of this bag is as it was.
-spec fn Desk.is_unchanged(self, tag: Text, earlier: Desk) -> Bool {
-  @airlines.latest_scans.get(tag) == earlier.airlines.latest_scans.get(tag)
-    and @airlines.held.get(tag) == earlier.airlines.held.get(tag)
-    and @airlines.confirmed.get(tag) == earlier.airlines.confirmed.get(tag)
-    and @ledger.bookings.get(tag) == earlier.ledger.bookings.get(tag)
 }

@@ -1,0 +1,52 @@
+// Reads a bag's scans, and finds out whether it's still here.
+part of desk
+
+// If it returns false, the handlers have been told why.
+fn Desk.is_still_here(edit self, bag: Bag) -> Bool {
+  claim if succeeds and result { @airlines.saw_still_here(bag, @airport) }
+  claim if succeeds and result and @ledger.bookings.has(bag.tag) { @may_void(bag) }
+  claim @only_changed_for([bag], old self)
+
+  found = @fetch_scans(bag) catch trouble {
+    @tell(bag, :on_hold(trouble))
+    return false
+  }
+
+  @tell(bag, @absence(bag, found) else return true)
+  false
+}
+
+// Returns what to tell the handlers if the bag has left, or may never have come.
+fn Desk.absence(self, bag: Bag, found: [Scan]) -> Outcome? {
+  claim if result is some(outcome) {
+    if found.any(scan => scan.airport == @airport) and not scans.show_no_loading(found, @airport) {
+      outcome is :loaded(_)
+    } else {
+      outcome is :unscanned(_)
+    }
+  }
+
+  has_been_here = scans.any_at(found, @airport)
+  if scans.loading(found, @airport) is some(loading) {
+    return if has_been_here { :loaded(loading) } else { :unscanned(@airport) }
+  }
+
+  if scans.is_elsewhere(found, @airport) { return :unscanned(@airport) }
+
+  is_tagged_elsewhere =
+    @ledger.bookings.get(bag.tag) is some(booking) and booking.route.first().from != @airport
+  if is_tagged_elsewhere and not has_been_here { :unscanned(@airport) } else { none }
+}
+
+fn Desk.fetch_scans(edit self, bag: Bag) -> List<Scan> {
+  claim if succeeds { @airlines.latest_scans.get(bag.tag) == result }
+
+  if @scan_stalls.outage() is some(trouble) { fail trouble }
+  found = @airlines.scans(bag.tag) catch trouble {
+    @scan_stalls.note_failure(trouble)
+    fail trouble
+  }
+
+  @scan_stalls.note_success()
+  found
+}
