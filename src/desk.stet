@@ -10,7 +10,7 @@ import ./codes { Airport, TagNumber }
 import ./ledger { Booking, Ledger }
 import ./plans
 import ./progress
-import ./report { Break, CancelResult, Outcome, VoidReason }
+import ./report { Break, CancelResult, Outcome, Purpose, VoidReason }
 import ./routes { Route, Trip }
 import ./scans { Scan }
 import ./space { Space }

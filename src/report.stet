@@ -11,8 +11,7 @@ import ./timetable { Flight }
 
 pub type Outcome =
   | tagged(Route)
-  | loaded(Scan)
-  | not_canceled(Scan)  // because of this loading
+  | loaded(Scan, Purpose)  // this loading isn't over, so the bag is left as it is
   | unscanned(Airport)  // the bag may be somewhere else, and a scan at this airport would settle it
   | no_route
   | void(VoidReason)  // an earlier tag no longer stands, and another outcome follows
@@ -22,6 +21,9 @@ pub type Outcome =
   | alert(Break)      // the bag has gone, so it's too late to give it another route
   | stranded(Stranding)
 
+// What a run would do with a bag that's still here.
+pub type Purpose = reroute | cancel
+
 pub type VoidReason = missed(Flight) | broken(Break) | changed | canceled
 
 // The first problem on a tag's route.
@@ -30,17 +32,17 @@ pub type Cause = dropped | no_time_to_connect
 
 // A run exits with the highest code of any bag.
 pub table Outcome.exit_code(self) -> u8 {
-  :tagged(_) or :loaded(_) or :void(_) or :ok => 0
-  :no_route or :not_canceled(_)               => 1
-  :missing(_) or :alert(_) or :stranded(_)    => 1
-  :unscanned(_) or :on_hold(_)                => 3
+  :tagged(_) or :loaded(_, :reroute) or :void(_) or :ok => 0
+  :no_route or :loaded(_, :cancel)                      => 1
+  :missing(_) or :alert(_) or :stranded(_)              => 1
+  :unscanned(_) or :on_hold(_)                          => 3
 }
 
 pub fn describe(bag: Bag, outcome: Outcome) -> Text {
   match outcome {
     :tagged(route) => "TAG {bag.tag} to {bag.destination}, party {bag.party}\n{itinerary(route)}"
-    :loaded(scan) => "{loading(bag, scan)}, so it isn't rerouted\n"
-    :not_canceled(scan) => "{loading(bag, scan)}, so it isn't canceled\n"
+    :loaded(scan, :reroute) => "{loading(bag, scan)}, so it isn't rerouted\n"
+    :loaded(scan, :cancel) => "{loading(bag, scan)}, so it isn't canceled\n"
     :unscanned(airport) => "SCAN {bag.tag} at {airport} and run again\n"
     :no_route => "NO ROUTE {bag.tag} to {bag.destination}\n"
     :void(reason) => "VOID {bag.tag} and take off its earlier tag, because {explain(reason)}\n"

@@ -167,7 +167,7 @@ fn Desk.issue(edit self, booking: Booking, route: Route) -> Issued {
     is_in_time(shown, if booking.stage == :tagged { 0s } else { old @transfer })
   }
 
-  if not @is_still_here(booking.bag) { return :withheld }
+  if not @verify_here_or_tell(booking.bag, :reroute) { return :withheld }
 
   // A bag that has its tag already may be on its way to the flight.
   needed = if booking.stage == :tagged { 0s } else { @transfer }

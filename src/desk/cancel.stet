@@ -19,25 +19,8 @@ fn Desk.cancel(edit self, tag: Text, released: [Bag]) {
   booking = @ledger.bookings.get(tag) else return @finish_cancel(tag, :no_tag)
 
   // A booking that's still tentative couldn't be released, so its bag is already on hold.
-  if booking.stage == :tentative or not @may_cancel(booking) { return }
+  if booking.stage == :tentative or not @verify_here_or_tell(booking.bag, :cancel) { return }
   if @withdraw(booking, :canceled) { @finish_cancel(tag, :canceled) }
-}
-
-// A bag keeps its tag if a cart would give it LOADED or SCAN. If it returns false, the handlers
-// have been told why.
-fn Desk.may_cancel(edit self, booking: Booking) -> Bool {
-  proved require @ledger.bookings.get(booking.bag.tag) == booking
-  claim if succeeds and result { @may_void(booking.bag) }
-  claim @only_changed_for([booking.bag], old self)
-
-  found = @fetch_scans(booking.bag) catch trouble {
-    @tell(booking.bag, :on_hold(trouble))
-    return false
-  }
-
-  outcome = @absence(booking.bag, found) else return true
-  @tell(booking.bag, if outcome is :loaded(scan) { :not_canceled(scan) } else { outcome })
-  false
 }
 
 fn Desk.finish_cancel(edit self, tag: Text, ending: CancelResult) {

@@ -26,10 +26,10 @@ fn Desk.needs_route(edit self, bag: Bag) -> Bool {
     desk.airlines.saw_still_here(booking.bag, desk.airport)
   }
 
-  earlier = @ledger.bookings.get(bag.tag) else return @is_still_here(bag)
+  earlier = @ledger.bookings.get(bag.tag) else return @verify_here_or_tell(bag, :reroute)
 
   // A booking that's still tentative couldn't be released, so its bag is already on hold.
-  if earlier.stage == :tentative or not @is_still_here(bag) { return false }
+  if earlier.stage == :tentative or not @verify_here_or_tell(bag, :reroute) { return false }
 
   route = earlier.route.retimed(@flights)
   if @outdated(earlier, route, bag) is some(reason) { return @withdraw(earlier, reason) }

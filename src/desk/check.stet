@@ -22,7 +22,7 @@ fn Desk.check_tags(edit self) -> List<Bag> {
   for at, bag in freed {
     invariant @are_waiting(waiting), every each in waiting { freed[..at].has(each) }
 
-    if @is_still_here(bag) { waiting.push(bag) }
+    if @verify_here_or_tell(bag, :reroute) { waiting.push(bag) }
   }
 
   waiting
@@ -80,11 +80,7 @@ fn Desk.locate(edit self, bag: Bag, route: Route) -> Sighting? {
       and after Airlines.scans returned _ { read_clock called }
   }
 
-  found = @fetch_scans(bag) catch trouble {
-    @tell(bag, :on_hold(trouble))
-    return none
-  }
-
+  found = try @fetch_scans_or_hold(bag)
   now = read_clock()
   match progress.of(route, found, @airport, now) {
     :waiting => return Sighting { has_gone: false, now }

@@ -25,7 +25,7 @@ fn Desk.tell(edit self, bag: Bag, outcome: Outcome) {
   proved require outcome is not :tagged(_) | :ok
 
   // A bag isn't said to have left unless it's been scanned here.
-  proved require if outcome is :loaded(_) | :not_canceled(_) { @airlines.saw_at(bag, @airport) }
+  proved require if outcome is :loaded(_, _) { @airlines.saw_at(bag, @airport) }
 
   // Nor is its tag from another airport taken back, so that tag keeps its space. And no run takes
   // back the tag of a bag that's loaded, or whose latest scan is at another airport.
