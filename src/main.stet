@@ -74,32 +74,43 @@ fn ledger_folder() -> Path {
   settings.path("LEDGER_DIR") else fail error.other("LEDGER_DIR isn't set")
 }
 
+fn wait_for_ledger() -> Ledger {
+  folder = ledger_folder() catch e { fail Failure.cannot_start("{e}") }
+  Ledger.open(folder) catch e { fail Failure.cannot_start("can't open the ledger: {e}") }
+}
+
 fn read_cart(file: cli.File) -> List<Bag> {
   cart.parse(io.read_text(file.path())) catch e {
     fail Failure.cannot_start("can't read the cart: {e}")
   }
 }
 
-// A pipe can only be read once, so only a regular file can be read again.
-data Timetable { flights: List<Flight>, can_be_read_again: Bool }
+// One reading of the timetable's file. Only a regular file can be read again, and not a pipe.
+data Timetable { file: cli.File, flights: List<Flight>, can_be_read_again: Bool }
 
 fn read_timetable(file: cli.File) -> Timetable {
   {
     can_be_read_again = io.stat(file.path())?.kind == :file
-    Timetable { flights: timetable.parse(io.read_text(file.path())), can_be_read_again }
+    Timetable { file, flights: timetable.parse(io.read_text(file.path())), can_be_read_again }
   } catch e {
     fail Failure.cannot_start("can't read the timetable: {e}")
   }
 }
 
-fn read_job(options: Options) -> (Job, Timetable) {
+// Returns the flights that the file has now, or those of this reading if it was piped.
+fn Timetable.read_again(take self) -> List<Flight> {
+  if @can_be_read_again { read_timetable(@file).flights } else { @flights }
+}
+
+// A cancel has no timetable.
+fn read_job(options: Options) -> (Job, Timetable?) {
   if options.cancel is some(tag) {
     if options.check {
       fail Failure.cannot_start("--cancel can't be used with --check")
     }
 
     if not options.files.is_empty() { fail Failure.cannot_start("--cancel takes no files") }
-    return (:cancel(tag), Timetable { flights: [], can_be_read_again: false })
+    return (:cancel(tag), none)
   }
 
   mistake: LogLine = match options.files {
@@ -125,25 +136,23 @@ fn run(options: Options) -> u8 {
           or after Ledger.open returned _ { read_timetable called }))
   }
 
+  // The files come first, so that a mistake in one is reported without a wait.
   (job, first_reading) = read_job(options)
-  servers = Airlines.from_settings() catch e { fail Failure.cannot_start("{e}") }
-  folder = ledger_folder() catch e { fail Failure.cannot_start("{e}") }
-  book = Ledger.open(folder) catch e { fail Failure.cannot_start("can't open the ledger: {e}") }
+  airlines = Airlines.from_settings() catch e { fail Failure.cannot_start("{e}") }
+  ledger = wait_for_ledger()
 
   // The timetable may have changed during the wait, and other runs may have gone by the new one.
-  flights = if first_reading.can_be_read_again and options.files.last() is some(file) {
-    read_timetable(file).flights
-  } else {
-    first_reading.flights
+  flights = match take first_reading {
+    some(reading) => reading.read_again()
+    none => []
   }
 
-  var counter = Desk.new(options.airport, options.transfer, flights, servers, book)
-
-  counter.reroute(job) catch e {
+  var desk = Desk.new(options.airport, options.transfer, flights, airlines, ledger)
+  desk.reroute(job) catch e {
     fail Failure.stopped("stopped partway, so run it again: {e}")
   }
 
-  counter.exit_code
+  desk.exit_code
 }
 
 fn main() -> u8 {
