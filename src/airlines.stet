@@ -16,8 +16,8 @@ pub unique type Airlines {
   a: web.Client,
   b: web.Client,
   release_stalls: ReleaseStalls = ReleaseStalls.new(),
-  // There's no entry if the latest try to get the bag's scans failed.
-  pub readonly latest_scans: ProofOnly<SpecMap<Text, List<Scan>>> = proof_only(SpecMap()),
+  // All of the bag's scans, as this run last read them. There's no entry if that reading failed.
+  pub readonly last_reading: ProofOnly<SpecMap<Text, List<Scan>>> = proof_only(SpecMap()),
   // The booking that may have space, from its first claim until all of its legs are released.
   pub readonly held: ProofOnly<SpecMap<Text, Booking>> = proof_only(SpecMap()),
   // The leg from which the bag's latest claims confirmed all the rest, with no release begun since.
@@ -97,9 +97,9 @@ data ScanList is Json { scans: List<Scan> }
 
 // Either airline may have loaded the bag, so this needs an answer from both.
 pub fn Airlines.scans(edit self, tag: Text) -> List<Scan> {
-  claim if succeeds { @latest_scans.get(tag) == result } else { not @latest_scans.has(tag) }
+  claim if succeeds { @last_reading.get(tag) == result } else { not @last_reading.has(tag) }
   claim every other: Text {
-    other == tag or @latest_scans.get(other) == (old @latest_scans).get(other)
+    other == tag or @last_reading.get(other) == (old @last_reading).get(other)
   }
 
   // Each airline has answered about this bag, and none of its scans is left out.
@@ -110,10 +110,10 @@ pub fn Airlines.scans(edit self, tag: Text) -> List<Scan> {
     }
   }
 
-  @latest_scans = proof_only(@latest_scans.without(tag))
+  @last_reading = proof_only(@last_reading.without(tag))
   var found = List<Scan>()
   for airline in Airline.all { found.append(@scans_from(airline, tag)) }
-  @latest_scans = proof_only(@latest_scans.with_entry(tag, found))
+  @last_reading = proof_only(@last_reading.with_entry(tag, found))
   found
 }
 
@@ -126,16 +126,16 @@ fn Airlines.scans_from(self, airline: Airline, tag: Str) -> List<Scan> {
   list.scans
 }
 
-// Whether the bag's latest scans came, and don't show it as loaded or at another airport.
+// Whether the last reading of the bag's scans came, and shows it neither loaded nor elsewhere.
 pub spec fn Airlines.saw_still_here(self, bag: Bag, here: Str) -> Bool {
-  @latest_scans.get(bag.tag) is some(found)
+  @last_reading.get(bag.tag) is some(found)
     and scans.show_no_loading(found, here)
     and not scans.show_elsewhere(found, here)
 }
 
-// Whether the bag's latest scans came, and one of them was made here.
+// Whether the last reading of the bag's scans came, and has a scan that was made here.
 pub spec fn Airlines.saw_at(self, bag: Bag, here: Str) -> Bool {
-  @latest_scans.get(bag.tag) is some(found) and any scan in found { scan.airport == here }
+  @last_reading.get(bag.tag) is some(found) and any scan in found { scan.airport == here }
 }
 
 // ## Claims

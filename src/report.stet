@@ -12,7 +12,8 @@ import ./timetable { Flight }
 pub type Outcome =
   | tagged(Route)
   | loaded(Scan, Purpose)  // this loading isn't over, so the bag is left as it is
-  | unscanned(Airport)  // the bag may be somewhere else, and a scan at this airport would settle it
+  // the bag may be somewhere else, and a scan at this airport would settle it
+  | needs_scan(Airport)
   | no_route
   | void(VoidReason)  // an earlier tag no longer stands, and another outcome follows
   | on_hold(Trouble)  // running the command again may settle it
@@ -35,7 +36,7 @@ pub table Outcome.exit_code(self) -> u8 {
   :tagged(_) or :loaded(_, :reroute) or :void(_) or :ok => 0
   :no_route or :loaded(_, :cancel)                      => 1
   :missing(_) or :alert(_) or :stranded(_)              => 1
-  :unscanned(_) or :on_hold(_)                          => 3
+  :needs_scan(_) or :on_hold(_)                         => 3
 }
 
 pub fn describe(bag: Bag, outcome: Outcome) -> Text {
@@ -43,7 +44,7 @@ pub fn describe(bag: Bag, outcome: Outcome) -> Text {
     :tagged(route) => "TAG {bag.tag} to {bag.destination}, party {bag.party}\n{itinerary(route)}"
     :loaded(scan, :reroute) => "{loading(bag, scan)}, so it isn't rerouted\n"
     :loaded(scan, :cancel) => "{loading(bag, scan)}, so it isn't canceled\n"
-    :unscanned(airport) => "SCAN {bag.tag} at {airport} and run again\n"
+    :needs_scan(airport) => "SCAN {bag.tag} at {airport} and run again\n"
     :no_route => "NO ROUTE {bag.tag} to {bag.destination}\n"
     :void(reason) => "VOID {bag.tag} and take off its earlier tag, because {explain(reason)}\n"
     :on_hold(trouble) => {

@@ -133,7 +133,8 @@ fn Desk.ask_for_room(edit self, booking: Booking, accepted: Size) -> Bool {
 }
 
 fn Desk.secure(edit self, booking: Booking) -> Answer {
-  // Nothing is claimed for a bag unless its latest scans came, and don't show that it has left.
+  // Nothing is claimed for a bag unless the last reading of its scans came, and doesn't show that
+  // it has left.
   proved require @airlines.saw_still_here(booking.bag, @airport)
 
   // Space is only claimed for a booking that's been saved, by this run or an earlier one.

@@ -112,22 +112,22 @@ fn Desk.approve(self, booking: Booking, _route: Route, _now: Moment) {
     }
   }
 
-  // The bag's latest scans don't show it to be off its route or left behind.
+  // The last reading of the bag's scans doesn't show it to be off its route or left behind.
   proved require @saw_on_course(booking.bag, _route, _now)
 
   io.write_stdout(report.describe(booking.bag, :ok))
 }
 
-// Whether the bag's latest scans don't show that it has gone, and its first flight hasn't left.
+// Whether the bag hasn't gone, by the last reading of its scans, and its first flight hasn't left.
 spec fn Desk.saw_waiting(self, bag: Bag, route: Route, now: Moment) -> Bool {
-  @airlines.latest_scans.get(bag.tag) is some(found)
+  @airlines.last_reading.get(bag.tag) is some(found)
     and not progress.has_gone(route, found, @airport)
     and now < route.legs[0].departs
 }
 
 // Whether the bag is waiting for its first flight, or has gone and isn't stranded.
 spec fn Desk.saw_on_course(self, bag: Bag, route: Route, now: Moment) -> Bool {
-  @airlines.latest_scans.get(bag.tag) is some(found)
+  @airlines.last_reading.get(bag.tag) is some(found)
     and if progress.has_gone(route, found, @airport) {
       not progress.show_stranded(route, found, @airport, now)
     } else {

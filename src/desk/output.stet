@@ -15,7 +15,7 @@ fn Desk.print_tag(self, booking: Booking, route: Route) {
   proved require @airlines.have_confirmed(bag, booking.route),
     @ledger.bookings.get(bag.tag)?.stage == :tagged
 
-  // The bag's latest scans don't show it as loaded, or at another airport.
+  // The last reading of the bag's scans doesn't show it as loaded, or at another airport.
   proved require @airlines.saw_still_here(bag, @airport)
 
   io.write_stdout(report.describe(booking.bag, :tagged(route)))

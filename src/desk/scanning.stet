@@ -19,20 +19,20 @@ fn Desk.absence(self, bag: Bag, found: [Scan], purpose: Purpose) -> Outcome? {
     if found.any(scan => scan.airport == @airport) and not scans.show_no_loading(found, @airport) {
       outcome is :loaded(_, given) and given == purpose
     } else {
-      outcome is :unscanned(_)
+      outcome is :needs_scan(_)
     }
   }
 
   has_been_here = scans.any_at(found, @airport)
   if scans.loading(found, @airport) is some(loading) {
-    return if has_been_here { :loaded(loading, purpose) } else { :unscanned(@airport) }
+    return if has_been_here { :loaded(loading, purpose) } else { :needs_scan(@airport) }
   }
 
-  if scans.is_elsewhere(found, @airport) { return :unscanned(@airport) }
+  if scans.is_elsewhere(found, @airport) { return :needs_scan(@airport) }
 
   is_tagged_elsewhere =
     @ledger.bookings.get(bag.tag) is some(booking) and booking.route.first().from != @airport
-  if is_tagged_elsewhere and not has_been_here { :unscanned(@airport) } else { none }
+  if is_tagged_elsewhere and not has_been_here { :needs_scan(@airport) } else { none }
 }
 
 // Returns none if the scans can't be had, and the bag's HOLD line has then been printed.
@@ -46,7 +46,7 @@ fn Desk.fetch_scans_or_hold(edit self, bag: Bag) -> List<Scan>? {
 }
 
 fn Desk.fetch_scans(edit self, bag: Bag) -> List<Scan> {
-  claim if succeeds { @airlines.latest_scans.get(bag.tag) == result }
+  claim if succeeds { @airlines.last_reading.get(bag.tag) == result }
 
   if @scan_stalls.outage() is some(trouble) { fail trouble }
   found = @airlines.scans(bag.tag) catch trouble {

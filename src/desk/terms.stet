@@ -60,7 +60,7 @@ spec fn Desk.only_changed_for(self, bags: [Bag], earlier: Desk) -> Bool {
 
 // Whether all that's known of this bag is as it was.
 spec fn Desk.is_unchanged(self, tag: Text, earlier: Desk) -> Bool {
-  @airlines.latest_scans.get(tag) == earlier.airlines.latest_scans.get(tag)
+  @airlines.last_reading.get(tag) == earlier.airlines.last_reading.get(tag)
     and @airlines.held.get(tag) == earlier.airlines.held.get(tag)
     and @airlines.confirmed.get(tag) == earlier.airlines.confirmed.get(tag)
     and @ledger.bookings.get(tag) == earlier.ledger.bookings.get(tag)

@@ -217,14 +217,14 @@ fn delay_scans(delay: Duration) {
 }
 
 // A bag has to be tagged for A1 by 09:00:10. Its scans come at 09:00:06, and again at 09:00:12.
-test "a route is given up if the second check of the scans uses up the time" {
+test "a route is given up if the second reading of the scans uses up the time" {
   with_cart(["1,ANN,SIN"], () => {
     delay_scans(3s)
     expect gist(reroute("--transfer 3590s")) == "TAG 1 A3 B4" and Peers.held() == "1 A3 B4"
   })
 }
 
-// The bags have until 09:00:27, and their second checks end at 09:00:24, :30 and :36.
+// The bags have until 09:00:27, and their second readings end at 09:00:24, :30 and :36.
 test "if the time runs out among a party's tags, the rest of it takes a later route" {
   with_cart(["1,ANN,SIN", "2,ANN,SIN", "3,ANN,SIN"], () => {
     delay_scans(3s)

@@ -143,7 +143,7 @@ test "a bag that's loaded while a check asks about its route keeps its tag" {
 }
 
 // The second reading of the scans ends at 10:00:01, or doesn't begin until then.
-test "so does one whose flight leaves while it's being checked" {
+test "a bag whose flight leaves while a check asks about it keeps its tag" {
   (path, delay) = each(("/claims", 4s), ("/bags", 2s))
   with_tags(["1,P1,SIN"], () => {
     Peers.cancel("B2")

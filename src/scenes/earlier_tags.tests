@@ -33,7 +33,7 @@ test "a bag that misses its new flight too gives up that route for another" {
   })
 }
 
-test "a tag whose flight leaves while it's being checked is void, and isn't printed again" {
+test "a tag whose flight leaves while it's being confirmed is void, and isn't printed again" {
   with_cart(["1,ANN,SIN"], () => {
     _ = reroute()
     wait(at("10:00") - 3s - Clock.now())

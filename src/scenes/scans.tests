@@ -169,7 +169,7 @@ test "a tag from here keeps its space while its bag waits for a scan, even if it
   })
 }
 
-test "an inbound loading that only the second check finds gives SCAN, and frees the new route" {
+test "an inbound loading that only the second reading finds gives SCAN, and frees the route" {
   with_cart(["1,P,SIN", "2,P,SIN"], () => {
     Peers.add_scan_during_claim("1", "A1", scan(:loaded, "LHR", "06:00"))
     run = reroute()
@@ -186,7 +186,7 @@ test "a bag that flew with no loading isn't rerouted when its old cart is run ag
   })
 }
 
-test "it's rerouted once it has a scan here that's at least as late" {
+test "a bag that flew is rerouted once it has a scan here that's at least as late" {
   with_tags(["1,P1,SIN"], () => {
     Peers.add_scan("1", each("A", "B"), :unloaded, "DXB", "13:10")
     Peers.add_scan("1", "A", :seen, "AMS", each("13:10", "13:15"))
@@ -216,7 +216,7 @@ test "a bag with no tag that was only seen elsewhere gets SCAN, and one with no 
   })
 }
 
-test "a later scan elsewhere that only the second check finds gives SCAN, and frees the new route" {
+test "a later scan elsewhere that only the second reading finds gives SCAN, and frees the route" {
   with_cart(["1,P1,SIN"], () => {
     Peers.add_scan("1", "A", :seen, "AMS", "07:00")
     Peers.add_scan_during_claim("1", "A1", scan(:seen, "JFK", "08:00"))
