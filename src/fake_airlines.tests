@@ -191,8 +191,8 @@ pub fn FakeAirlines.add_scan_during_claim(edit self, bag: Text, flight: Text, sc
 
 pub fn FakeAirlines.garble(edit self, flight: Str, reply: FakeResponse) { @garbled[flight] = reply }
 
-pub fn FakeAirlines.garble_scans(edit self, tag: Str, reply: FakeResponse) {
-  @scan_replies[tag] = reply
+pub fn FakeAirlines.garble_scans(edit self, bag: Str, reply: FakeResponse) {
+  @scan_replies[bag] = reply
 }
 
 // Begins an outage.
@@ -208,6 +208,6 @@ pub fn FakeAirlines.ignore_releases(edit self, airline: Text, status: Int) {
 // A fault that's set for one bag or one flight isn't an outage, and goes on.
 pub fn FakeAirlines.end_outages(edit self) { @outages.clear() }
 
-pub fn FakeAirlines.hang_on_release(edit self, tag: Str) { @stuck.add(tag) }
+pub fn FakeAirlines.hang_on_release(edit self, bag: Str) { @stuck.add(bag) }
 pub fn FakeAirlines.hang_on_flight(edit self, flight: Str) { @stuck_flights.add(flight) }
-pub fn FakeAirlines.stop_hanging(edit self, tag: Str) { _ = @stuck.swap_remove(tag) }
+pub fn FakeAirlines.stop_hanging(edit self, bag: Str) { _ = @stuck.swap_remove(bag) }

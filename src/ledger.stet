@@ -95,6 +95,9 @@ pub fn Ledger.open(folder: Path) -> Ledger {
 
 // Starts a tentative booking, for a bag that has none.
 pub fn Ledger.begin(edit self, bag: Bag, route: Route) -> Booking {
+  // A second booking would overwrite the first one's file, and its space would never be released.
+  // The proof shows that no caller does that. It never runs, so the check is there to protect the
+  // ledger from a build that hasn't been proved.
   require not @bookings.has(bag.tag)
   proved require not @bookings.has(bag.tag), route.last().to == bag.destination
   claim if succeeds {

@@ -62,6 +62,8 @@ fn stranding(route: Route, found: [Scan], here: Str, now: Moment) -> Stranding? 
 fn is_aboard(found: [Scan], leg: Flight) -> Bool {
   claim result == show_aboard(found, leg)
 
+  // Being seen there before the departure is all that can follow a loading without undoing it. So
+  // with those scans left out, the bag is aboard just when no scan is later than a loading there.
   counted = found.filter(
     scan => not (scan.event == :seen and scan.airport == leg.from and scan.at < leg.departs)
   )

@@ -59,8 +59,8 @@ pub fn describe(bag: Bag, outcome: Outcome) -> Text {
   }
 }
 
-// How a cancel ends, unless its bag is held or has to be scanned. It isn't an Outcome, since the
-// tag number may be all that's known of the bag.
+// How a cancel ends, unless its bag is loaded, is held or has to be scanned. It isn't an Outcome,
+// since the tag number may be all that's known of the bag.
 pub table CancelResult | words: Str | exit_code: u8 {
   canceled             | "CANCELED" | 0
   no_tag               | "NO TAG"   | 1

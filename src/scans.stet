@@ -1,4 +1,5 @@
-// Decides from a bag's scans whether it has been loaded.
+// What a bag's scans say of it: whether it's loaded, which scan is its latest, and whether that's
+// at another airport. Nothing here reaches the outside world.
 import json { Json }
 import ./codes { Airport, Code }
 

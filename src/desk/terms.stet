@@ -2,9 +2,9 @@
 part of desk
 
 // Whether the ledger has every booking that may have space.
-spec fn records_all_space(book: Ledger, servers: Airlines) -> Bool {
+spec fn records_all_space(ledger: Ledger, airlines: Airlines) -> Bool {
   every tag: Text {
-    if servers.held.get(tag) is some(booking) { booking.bag.tag == tag and book.has(booking) }
+    if airlines.held.get(tag) is some(booking) { booking.bag.tag == tag and ledger.has(booking) }
   }
 }
 
