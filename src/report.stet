@@ -12,8 +12,7 @@ import ./timetable { Flight }
 pub type Outcome =
   | tagged(Route)
   | loaded(Scan, Purpose)  // this loading isn't over, so the bag is left as it is
-  // the bag may be somewhere else, and a scan at this airport would settle it
-  | needs_scan(Airport)
+  | needs_scan(Airport)    // the bag may be elsewhere, and a scan at this airport would settle it
   | no_route
   | void(VoidReason)  // an earlier tag no longer stands, and another outcome follows
   | on_hold(Trouble)  // running the command again may settle it
